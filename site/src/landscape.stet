@@ -1,0 +1,143 @@
+// The energy diagram, and the ways in which it can be pulled. The reactant's valley is in the
+// middle, and a hill separates it from each product's valley.
+must not panic
+
+pub const lowest_energy = -50
+pub const highest_energy = 100
+
+// A free energy in kJ/mol. It's a whole number, so that two heights that look equal are equal.
+pub type Energy = Int where lowest_energy <= it <= highest_energy
+
+// These are in the order in which they're drawn, from left to right.
+pub table Substance | letter: Str {
+  a                 | "A"
+  reactant          | "R"
+  b                 | "B"
+}
+
+pub table Product | substance: Substance | letter: Str {
+  a               | :a                   | "A"
+  b               | :b                   | "B"
+}
+
+pub fn Product.rival(self) -> Product {
+  if self == :a { :b } else { :a }
+}
+
+pub data Valleys { a: Energy, reactant: Energy, b: Energy }
+
+pub fn Valleys.energy(self, substance: Substance) -> Energy {
+  match substance {
+    :a => @a
+    :reactant => @reactant
+    :b => @b
+  }
+}
+
+// The higher of the two valleys beside a product's hill.
+fn Valleys.foot(self, product: Product) -> Energy { max(@reactant, @energy(product.substance)) }
+
+// Molecules cross a hill at its pass, which is level with its peak until a catalyst lowers it.
+pub data Hill { peak: Energy, pass: Energy }
+
+pub fn Hill.plain(peak: Energy) -> Hill { Hill { peak, pass: peak } }
+
+pub fn Hill.lowering(self) -> Int { @peak - @pass }
+
+pub type Landscape {
+  pub readonly valleys: Valleys,
+  pub readonly hill_a: Hill,
+  pub readonly hill_b: Hill,
+}
+  // A hill is never below either valley beside it, with or without its catalyst.
+  claim @hill_a.pass >= @valleys.a and @hill_a.pass >= @valleys.reactant
+  claim @hill_b.pass >= @valleys.b and @hill_b.pass >= @valleys.reactant
+  claim @hill_a.peak >= @hill_a.pass and @hill_b.peak >= @hill_b.pass
+
+// Returns none if a hill would be below a valley beside it, or a catalyst would raise a hill.
+pub fn Landscape.of(valleys: Valleys, hill_a: Hill, hill_b: Hill) -> Landscape? {
+  if not (valleys.foot(:a) <= hill_a.pass <= hill_a.peak) { return none }
+  if not (valleys.foot(:b) <= hill_b.pass <= hill_b.peak) { return none }
+  Landscape { valleys, hill_a, hill_b }
+}
+
+pub fn Landscape.hill(self, product: Product) -> Hill {
+  if product == :a { @hill_a } else { @hill_b }
+}
+
+pub fn Landscape.has_catalyst(self) -> Bool { @hill_a.lowering() > 0 or @hill_b.lowering() > 0 }
+
+pub fn Landscape.without_catalysts(self) -> Landscape {
+  claim result.valleys == @valleys and not result.has_catalyst()
+
+  Landscape { ..self, hill_a: Hill.plain(@hill_a.peak), hill_b: Hill.plain(@hill_b.peak) }
+}
+
+// Something that can be pulled up or down.
+pub type Handle = valley(Substance) | hill(Product) | catalyst(Product)
+
+pub fn Landscape.height(self, handle: Handle) -> Energy {
+  match handle {
+    :valley(substance) => @valleys.energy(substance)
+    :hill(product) => @hill(product).peak
+    :catalyst(product) => @hill(product).pass
+  }
+}
+
+// The lowest and the highest that a handle can go.
+pub fn Landscape.reach(self, handle: Handle) -> (Energy, Energy) {
+  claim result.0 <= @height(handle) <= result.1
+
+  match handle {
+    :valley(:a) => (lowest_energy, @hill_a.pass)
+    :valley(:b) => (lowest_energy, @hill_b.pass)
+    :valley(:reactant) => (lowest_energy, min(@hill_a.pass, @hill_b.pass))
+    :hill(product) => (@valleys.foot(product), highest_energy)
+    :catalyst(product) => (@valleys.foot(product), @hill(product).peak)
+  }
+}
+
+// Moves a handle as near to the wanted height as it can go.
+pub fn Landscape.moved(self, handle: Handle, wanted: Int) -> Landscape {
+  claim result.height(handle) == wanted.clamp(@reach(handle).0, @reach(handle).1)
+
+  // No valley moves unless it's the one that was pulled.
+  claim every substance: Substance {
+    handle == :valley(substance) or result.valleys.energy(substance) == @valleys.energy(substance)
+  }
+
+  // Nor does a hill, or its catalyst.
+  claim every product: Product {
+    handle == :hill(product) or result.hill(product).peak == @hill(product).peak
+  }
+
+  claim every product: Product {
+    handle == :hill(product)
+      or handle == :catalyst(product)
+      or result.hill(product) == @hill(product)
+  }
+
+  (low, high) = @reach(handle)
+  height: Energy = wanted.clamp(low, high)
+  match handle {
+    :valley(:a) => Landscape { ..self, valleys: Valleys { ..@valleys, a: height } }
+    :valley(:b) => Landscape { ..self, valleys: Valleys { ..@valleys, b: height } }
+    :valley(:reactant) => Landscape { ..self, valleys: Valleys { ..@valleys, reactant: height } }
+    :catalyst(product) => @with_hill(product, Hill { ..@hill(product), pass: height })
+    :hill(product) => {
+      // The catalyst goes on lowering the hill by as much as before, while there's room for that.
+      pass = max(height - @hill(product).lowering(), low)
+      @with_hill(product, Hill { peak: height, pass })
+    }
+  }
+}
+
+fn Landscape.with_hill(self, product: Product, hill: Hill) -> Landscape {
+  proved require @valleys.foot(product) <= hill.pass <= hill.peak
+
+  if product == :a {
+    Landscape { ..self, hill_a: hill }
+  } else {
+    Landscape { ..self, hill_b: hill }
+  }
+}
