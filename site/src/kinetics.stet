@@ -1,0 +1,113 @@
+// Turns heights into rates, and rates into amounts over time, for A ⇌ R ⇌ B. Every step is first
+// order, and the flask starts as pure R.
+import ./landscape { Landscape, Product, Substance, Valleys }
+import ./mixture { Yields }
+
+pub const coldest = -80
+pub const hottest = 200
+
+pub type Celsius = Int where coldest <= it <= hottest
+
+// All that someone can choose.
+pub data Setup { landscape: Landscape, celsius: Celsius }
+
+// The gas constant is in kJ/(mol·K), and Boltzmann's constant over Planck's is in 1/(s·K).
+const gas_constant = 8.314462618e-3
+const boltzmann_over_planck = 2.083661912e10
+
+pub fn kelvin(celsius: Celsius) -> F64 { F64(celsius) + 273.15 }
+
+// The factor exp(−E/RT), by which a climb of this many kJ/mol makes something rarer.
+pub fn boltzmann(climb: Int, celsius: Celsius) -> F64 {
+  (-F64(climb) / (gas_constant * kelvin(celsius))).exp()
+}
+
+// The mixture that the flask settles into. It isn't given the hills, so it can't depend on them.
+pub fn equilibrium(valleys: Valleys, celsius: Celsius) -> Yields {
+  a = boltzmann(valleys.a - valleys.reactant, celsius)
+  b = boltzmann(valleys.b - valleys.reactant, celsius)
+  total = 1.0 + (a + b)
+  Yields { a: a / total, b: b / total }
+}
+
+pub type Direction = forward | backward
+
+// One way over one hill: forward from the reactant, or backward from the product.
+pub data Step { product: Product, direction: Direction }
+
+pub fn Step.from(self) -> Substance {
+  if @direction == :forward { :reactant } else { @product.substance }
+}
+
+pub fn Step.to(self) -> Substance {
+  if @direction == :forward { @product.substance } else { :reactant }
+}
+
+// The climb from the valley that a step leaves to the pass, in kJ/mol.
+pub fn Setup.barrier(self, step: Step) -> Int {
+  claim result >= 0
+
+  @landscape.hill(step.product).pass - @landscape.valleys.energy(step.from())
+}
+
+// A step's rate constant, per second, by the Eyring equation.
+pub fn Setup.rate(self, step: Step) -> F64 {
+  boltzmann_over_planck * kelvin(@celsius) * boltzmann(@barrier(step), @celsius)
+}
+
+// The exact solution of the rate equations. The rates can differ by forty powers of ten, which
+// would defeat a simulation that took steps in time.
+pub type Course {
+  pub readonly forward_a: F64,
+  pub readonly forward_b: F64,
+  // The flask relaxes by two exponentials, and these are their rates.
+  pub readonly fast: F64,
+  pub readonly slow: F64,
+  // This is fast − slow, worked out without the subtraction, which would lose its digits.
+  gap: F64,
+  pub readonly settled: Yields,
+}
+
+pub fn Course.new(setup: Setup) -> Course {
+  forward_a = setup.rate(Step { product: :a, direction: :forward })
+  forward_b = setup.rate(Step { product: :b, direction: :forward })
+  back_a = setup.rate(Step { product: :a, direction: :backward })
+  back_b = setup.rate(Step { product: :b, direction: :backward })
+
+  // The two rates are a quadratic's roots. The smaller is found from their product, again to
+  // avoid a subtraction.
+  (both_a, both_b) = (forward_a + back_a, forward_b + back_b)
+  gap = ((both_a - both_b).powi(2) + 4.0 * forward_a * forward_b).sqrt()
+  fast = (both_a + both_b + gap) / 2.0
+  slow = (forward_a * back_b + forward_b * back_a + back_a * back_b) / fast
+  settled = equilibrium(setup.landscape.valleys, setup.celsius)
+  Course { forward_a, forward_b, fast, slow, gap, settled }
+}
+
+// Each product is the sum of two parts. One is in proportion to its forward rate, and rises and
+// fades. The other is in proportion to its share at equilibrium, and grows to take over.
+pub fn Course.yields_at(self, seconds: F64) -> Yields {
+  rush = (-@slow * seconds).exp() * -(-@gap * seconds).expm1() / @gap
+  settling = -(-@slow * seconds).expm1() - @slow * rush
+  Yields {
+    a: @forward_a * rush + @settled.a * settling,
+    b: @forward_b * rush + @settled.b * settling,
+  }
+}
+
+// Until this many seconds have passed, too little has reacted to show as a tenth of a percent.
+pub fn Course.first_stirring(self) -> F64 { 1e-4 / @fast }
+
+// By this many seconds, a float can't tell the mixture from equilibrium.
+pub fn Course.fully_settled(self) -> F64 { 45.0 / @slow }
+
+// The time at which something about the yields becomes true, given that it then stays true.
+pub fn Course.time_when(self, has_happened: fn(Yields) -> Bool) -> F64 {
+  var before = @first_stirring(), after = @fully_settled()
+  for _ in 0..48 {
+    middle = (before * after).sqrt()
+    if has_happened(@yields_at(middle)) { after = middle } else { before = middle }
+  }
+
+  after
+}
