@@ -1,5 +1,5 @@
 // Amounts as they're shown: rounded, never negative, and adding up to exactly the whole.
-import ./landscape { Substance }
+import ./landscape { Product, Substance }
 
 must not panic
 
@@ -10,6 +10,10 @@ const billion = 1_000_000_000
 
 // How much of the flask is each product, from 0 to 1, before any rounding. The rest is reactant.
 pub data Yields { a: F64, b: F64 }
+
+pub fn Yields.of(self, product: Product) -> F64 {
+  if product == :a { @a } else { @b }
+}
 
 pub type Whole = Int where 1 <= it <= 1000
 

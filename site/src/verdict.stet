@@ -1,0 +1,75 @@
+// Which product leads early, and which wins in the end.
+import ./kinetics { Course, Setup, Step, equilibrium }
+import ./landscape { Landscape, Product, Valleys }
+import ./mixture { Mixture }
+
+// The product that forms faster, or none if they tie.
+pub fn early_leader(landscape: Landscape) -> Product? {
+  claim every product: Product {
+    (result == product) == (landscape.hill(product).pass < landscape.hill(product.rival()).pass)
+  }
+
+  lower(landscape.hill_a.pass, landscape.hill_b.pass)
+}
+
+// The product that there's more of at equilibrium, or none if they tie.
+pub fn winner(valleys: Valleys) -> Product? {
+  claim (result == Product.a) == (valleys.a < valleys.b)
+  claim (result == Product.b) == (valleys.b < valleys.a)
+
+  lower(valleys.a, valleys.b)
+}
+
+fn lower(a: Int, b: Int) -> Product? {
+  if a == b { return none }
+  if a < b { Product.a } else { Product.b }
+}
+
+// How the race ends. All that the page says about equilibrium comes from here.
+pub data Ending { winner: Product?, mixture: Mixture }
+
+pub fn ending(setup: Setup) -> Ending {
+  valleys = setup.landscape.valleys
+  Ending { winner: winner(valleys), mixture: Mixture(equilibrium(valleys, setup.celsius)) }
+}
+
+pub proof fn hills_never_change_the_ending(setup: Setup, product: Product, height: Int) {
+  claim ending(Setup { ..setup, landscape: setup.landscape.moved(:hill(product), height) })
+    == ending(setup)
+  claim ending(Setup { ..setup, landscape: setup.landscape.moved(:catalyst(product), height) })
+    == ending(setup)
+}
+
+// What a catalyst mustn't seem to do is favor one direction. It takes as much off the way back as
+// off the way forward.
+pub proof fn catalysts_work_both_ways(setup: Setup, product: Product, height: Int) {
+  spec after = Setup { ..setup, landscape: setup.landscape.moved(:catalyst(product), height) }
+  spec forward = Step { product, direction: :forward }
+  spec backward = Step { product, direction: :backward }
+  claim setup.barrier(forward) - after.barrier(forward)
+    == setup.barrier(backward) - after.barrier(backward)
+}
+
+// The moment when the winner passes the early leader. There's never more than one.
+pub data Overtaking { by: Product, seconds: F64 }
+
+pub fn overtaking(setup: Setup) -> Overtaking? {
+  leader = try early_leader(setup.landscape)
+  by = try winner(setup.landscape.valleys)
+  if by == leader { return none }
+  seconds = Course(setup).time_when(yields => yields.of(by) > yields.of(leader))
+  Overtaking { by, seconds }
+}
+
+// The mixture when there's the most of a product that there will ever be.
+pub fn high_point(course: Course, product: Product) -> Mixture {
+  samples = 400
+  growth = (course.fully_settled() / course.first_stirring()).pow(1.0 / F64(samples))
+  var best = course.settled
+  for i in 0..samples {
+    yields = course.yields_at(course.first_stirring() * growth.powi(i))
+    if yields.of(product) > best.of(product) { best = yields }
+  }
+
+  Mixture(best)
+}

@@ -1,0 +1,53 @@
+import ./helpers { extreme_setups, setup_of }
+
+test "the lower hill leads, and the deeper valley overtakes it" {
+  setup = setup_of((-20, 65, 0, 80, -30))
+  expect early_leader(setup.landscape) == Product.a
+  expect ending(setup).winner == Product.b
+  expect ending(setup).mixture.percent(:b) == "98.3%"
+  expect high_point(Course(setup), :a).percent(:a) == "99.7%"
+
+  // By hand, A drains into B at 1.908e-5 a second, from 99.73% toward 1.74%.
+  passing = overtaking(setup) else panic("B overtakes A")
+  expect passing.by == :b and passing.seconds.is_near(37_150.0, 100.0)
+}
+
+test "a catalyst can change the early leader" {
+  landscape = setup_of((-20, 65, 0, 80, -30)).landscape
+  expect early_leader(landscape.moved(:catalyst(:b), 65)) is none
+  expect early_leader(landscape.moved(:catalyst(:b), 64)) == Product.b
+}
+
+test "nothing is overtaken after a tie, or if the leader wins" {
+  expect overtaking(setup_of((-20, 70, 0, 70, -30))) is none
+  expect overtaking(setup_of((-30, 65, 0, 80, -30))) is none
+  expect overtaking(setup_of((-31, 65, 0, 80, -30))) is none
+}
+
+// The verdict is read from the heights, so this holds it to the curves that the page draws.
+fn check_against_curves(setup: Setup) {
+  course = Course(setup)
+  if early_leader(setup.landscape) is some(leader) {
+    early = course.yields_at(course.first_stirring())
+    expect early.of(leader) > early.of(leader.rival())
+  }
+
+  Ending { winner, mixture } = ending(setup)
+  if winner is some(product) {
+    late = course.yields_at(course.fully_settled())
+    expect late.of(product) > late.of(product.rival())
+    expect mixture.tenths.of(product.substance) >= mixture.tenths.of(product.rival().substance)
+  } else {
+    expect mixture.tenths.a == mixture.tenths.b
+  }
+
+  Overtaking { by, seconds } = overtaking(setup) else return
+  (before, after) = (course.yields_at(seconds * 0.99), course.yields_at(seconds * 1.01))
+  expect before.of(by) < before.of(by.rival()) and after.of(by) > after.of(by.rival())
+}
+
+test "the verdict agrees with the curves" (setup: Setup) { check_against_curves(setup) }
+
+test "the verdict agrees with the curves at the extremes" {
+  for setup in extreme_setups() { check_against_curves(setup) }
+}
