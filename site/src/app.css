@@ -1,0 +1,28 @@
+main {
+  display: grid;
+  grid-template-columns: minmax(0, 1fr);
+  gap: 0.9rem;
+  max-width: 88rem;
+  margin-inline: auto;
+  padding: 0.9rem clamp(0.6rem, 2vw, 1.75rem) 3rem;
+}
+
+hgroup {
+  display: flex;
+  flex-wrap: wrap;
+  align-items: baseline;
+  gap: 0 1rem;
+}
+
+h1 { font-size: clamp(1.45rem, 3vw, 1.9rem) }
+
+hgroup p { margin: 0; color: var(--muted-foreground) }
+
+.workspace {
+  display: grid;
+  gap: 0.9rem;
+}
+
+@media (width >= 60rem) {
+  .workspace { grid-template-columns: minmax(0, 7fr) minmax(0, 5fr) }
+}

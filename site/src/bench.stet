@@ -1,0 +1,78 @@
+// The setup that's on show, and the ways to change it.
+import ./kinetics { Setup }
+import ./landscape { Handle, Hill, Landscape, Valleys }
+
+pub var setup = first_setup()
+
+fn first_setup() -> Setup {
+  landscape = Landscape.of(Valleys { a: -20, reactant: 0, b: -30 }, Hill.plain(65), Hill.plain(80))
+  Setup { landscape: landscape else panic("a hill is below a valley"), celsius: 25 }
+}
+
+pub type Control = handle(Handle) | temperature
+
+// One drag, or one run of key presses on the same control.
+pub data Adjustment {
+  control: Control,
+  before: Setup,
+  // Whether the handle is being pulled further than it can go.
+  is_stopped: Bool = false,
+}
+
+// The latest adjustment. It stays after it's over, until something else happens.
+pub var adjustment: Adjustment? = none
+
+// The pointer that's dragging a handle, and how far above the handle's height it took hold.
+data Grip { pointer: Int, handle: Handle, offset: F64 }
+
+var grip: Grip? = none
+
+pub live held: Handle? = @grip?.handle
+
+pub fn begin(control: Control) {
+  @grip = none
+  @adjustment = Adjustment { control, before: @setup }
+}
+
+// Carries on with this control's adjustment, or else begins one. Returns the setup from before it.
+fn resume(control: Control) -> Setup {
+  if @adjustment?.control != control { begin(control) }
+  @adjustment?.before else @setup
+}
+
+pub fn pull(handle: Handle, wanted: Int) {
+  // Going by the setup from before lets a catalyst that was squeezed out on the way come back.
+  before = resume(:handle(handle))
+  @setup = Setup { ..before, landscape: before.landscape.moved(handle, wanted) }
+  is_stopped = @setup.landscape.height(handle) != wanted
+  @adjustment = Adjustment { control: :handle(handle), before, is_stopped }
+}
+
+// The energy is that of the place where the pointer is.
+pub fn grab(handle: Handle, pointer: Int, energy: F64) {
+  begin(:handle(handle))
+  @grip = Grip { pointer, handle, offset: energy - F64(@setup.landscape.height(handle)) }
+}
+
+pub fn drag(pointer: Int, energy: F64) {
+  hold = @grip else return
+  if hold.pointer == pointer {
+    pull(hold.handle, (energy - hold.offset).round().to_int_clamped())
+  }
+}
+
+pub fn let_go(pointer: Int) {
+  if @grip?.pointer == pointer { @grip = none }
+}
+
+// Puts back whatever is being dragged.
+pub fn cancel_drag() {
+  if @grip is none { return }
+  @setup = @adjustment?.before else @setup
+  @grip = none
+  @adjustment = none
+}
+
+pub fn lose(pointer: Int) {
+  if @grip?.pointer == pointer { cancel_drag() }
+}

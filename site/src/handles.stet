@@ -1,0 +1,121 @@
+// The handles on the diagram, which can be dragged, or moved with the arrow keys.
+import icons { Icon }
+import page
+import ./bench
+import ./figures { signed }
+import ./landscape { Handle }
+import ./terrain
+
+// A hill and its catalyst take their product's letter.
+pub fn name(handle: Handle) -> Text {
+  match handle {
+    :valley(substance) => "Valley {substance.letter}"
+    :hill(product) => "Hill {product.letter}"
+    :catalyst(product) => "Catalyst {product.letter}"
+  }
+}
+
+fn id_of(handle: Handle) -> HtmlName {
+  match handle {
+    :valley(substance) => "valley-{substance.name}"
+    :hill(product) => "hill-{product.name}"
+    :catalyst(product) => "catalyst-{product.name}"
+  }
+}
+
+fn energy_under(event: PointerEvent) -> F64 {
+  stage = page.rect("#stage") else panic("handles are only drawn on the stage")
+  terrain.energy_at(100.0 * (event.client_y - stage.y) / stage.height)
+}
+
+fn press_key(handle: Handle, event: KeyEvent) {
+  if event.ctrl or event.alt or event.meta { return }
+  height = bench.setup.landscape.height(handle)
+  (low, high) = bench.setup.landscape.reach(handle)
+  wanted: Int = match event.key {
+    "ArrowUp" | "ArrowRight" => height + 1
+    "ArrowDown" | "ArrowLeft" => height - 1
+    "PageUp" => height + 10
+    "PageDown" => height - 10
+    "Home" => low
+    "End" => high
+    else => return
+  }
+
+  event.prevent_default()
+  bench.pull(handle, wanted)
+}
+
+// Something that moves a handle when it's dragged.
+view Pullable(handle: Handle, children: view(), ...div) {
+  <div
+    class.held={bench.held == handle}
+    style.left="{terrain.x_of(handle)}%"
+    on.pointerdown={
+      if event.button != 0 { return }
+      Window.focus(id_of(handle))
+      bench.grab(handle, event.id, energy_under(event))
+    }
+    on.pointermove={if bench.held is not none { bench.drag(event.id, energy_under(event)) }}
+    on.pointerup={bench.let_go(event.id)}
+    on.pointercancel={bench.lose(event.id)}
+    on.mousedown={event.prevent_default()}
+    ...
+  >
+    children()
+  </div>
+}
+
+// The whole column of a hill or a valley, so that a mouse needn't find the handle.
+pub view Column(handle: Handle) {
+  <Pullable handle={handle} class="column"></Pullable>
+}
+
+view Slider(handle: Handle, children: view(), ...div) {
+  live height = bench.setup.landscape.height(handle)
+  live reach = bench.setup.landscape.reach(handle)
+
+  <Pullable
+    handle={handle}
+    id={id_of(handle)}
+    class="handle"
+    style.top="{terrain.y_of(@height)}%"
+    role="slider"
+    tabindex="0"
+    aria-label={name(handle)}
+    aria-orientation="vertical"
+    aria-valuemin={@reach.0}
+    aria-valuemax={@reach.1}
+    aria-valuenow={@height}
+    aria-valuetext="{signed(@height)} kJ/mol"
+    on.keydown={press_key(handle, event)}
+    ...
+  >
+    children()
+  </Pullable>
+}
+
+pub view Knob(handle: Handle) {
+  live height = signed(bench.setup.landscape.height(handle))
+
+  match handle {
+    :valley(substance) => <Slider handle={handle} class="valley of-{substance.name}">
+      <b>{substance.letter}</b>
+      <span>{@height}</span>
+      <Icon name={icons.chevrons_up_down}/>
+    </Slider>
+    :hill(product) => <Slider handle={handle} class="hill of-{product.name}">
+      <span>{@height}</span>
+      <Icon name={icons.chevrons_up_down}/>
+    </Slider>
+    :catalyst(product) => {
+      lowering = bench.setup.landscape.hill(product).lowering()
+      <Slider handle={handle} class="catalyst" class.in-use={lowering > 0}>
+        <Icon name={icons.sparkles}/>
+        <span>
+          if lowering > 0 { {@height} } else { "catalyst" }
+        </span>
+      </Slider>
+    }
+  }
+}

@@ -1,0 +1,113 @@
+import test_tabs { BrowserTab, css, open_tab }
+import ./page_helpers { heights, press_times }
+
+with test_tabs
+
+// Where an energy is on the stage, in pixels from its top. The scale is 100 at 12% and −50 at 87%.
+fn pixels_down(tab: BrowserTab, energy: F64) -> F64 {
+  tab.bounding_box(css("#stage")).height * (0.62 - energy / 200.0)
+}
+
+fn point(tab: BrowserTab, across: F64, energy: F64) {
+  x = tab.bounding_box(css("#stage")).width * across
+  tab.point_at(css("#stage"), x, pixels_down(tab, energy))
+}
+
+// Takes hold of hill A's handle, which is a little above its peak of 65.
+fn hold_hill_a(tab: BrowserTab) {
+  point(tab, 0.32, 75.0)
+  tab.pointer_down()
+}
+
+test "the keys move a handle, and no other" {
+  tab = open_tab("/")
+  expect heights(tab) == "−20 65 0 80 −30"
+  press_times(tab, "Hill B", "up", 2)
+  tab.press_in("Valley A", "pagedown")
+  tab.press_in("Valley R", "down")
+  expect heights(tab) == "−30 65 −1 82 −30"
+}
+
+test "a hill stops at a valley, and a valley at a hill" {
+  tab = open_tab("/")
+  press_times(tab, "Hill A", "pagedown", 8)
+  expect heights(tab) == "−20 0 0 80 −30"
+  tab.press_in("Valley R", "up")
+  tab.press_in("Valley B", "end")
+  tab.press_in("Hill B", "down")
+  expect heights(tab) == "−20 0 0 80 80"
+}
+
+test "the ground is drawn through every height, and the old hill stays above a catalyst" {
+  tab = open_tab("/")
+  expect tab.count(css(".uncatalyzed")) == 0
+  press_times(tab, "Catalyst B", "pagedown", 3)
+  expect tab.texts(css(".catalyst")) == ["catalyst", "50"]
+
+  // These are the ends of the lines and curves, without the curves' control points.
+  ends = (tab.attribute(css(".skyline"), "d") else "").words().filter(word => word.has(','))
+  expect [1, 4, 7, 8, 11, 14].map(i => ends[i]).join(" ")
+    == "L18.50,72.00 32.00,29.50 45.50,62.00 L54.50,62.00 68.00,37.00 81.50,77.00"
+  expect (tab.attribute(css(".uncatalyzed"), "d") else "").contains(" 68.00,22.00 C")
+}
+
+test "a handle follows the pointer until it's let go" {
+  tab = open_tab("/")
+  hold_hill_a(tab)
+  expect heights(tab) == "−20 65 0 80 −30"
+  point(tab, 0.7, 50.0)
+  tab.pointer_up()
+  point(tab, 0.32, 47.0)
+  expect heights(tab) == "−20 40 0 80 −30"
+}
+
+test "a mouse can pull the ground itself" {
+  tab = open_tab("/")
+  point(tab, 0.86, 40.0)
+  tab.pointer_down()
+  point(tab, 0.86, 55.0)
+  tab.pointer_up()
+  tab.press("up")
+  expect heights(tab) == "−20 65 0 80 −14"
+}
+
+test "a hill that's dragged into the ground and back keeps its catalyst" {
+  tab = open_tab("/")
+  press_times(tab, "Catalyst A", "pagedown", 2)
+  hold_hill_a(tab)
+  point(tab, 0.32, -45.0)
+  expect heights(tab) == "−20 0 0 80 −30"
+  point(tab, 0.32, 80.0)
+  expect heights(tab) == "−20 70 0 80 −30"
+  expect tab.texts(css(".catalyst")) == ["50", "catalyst"]
+}
+
+test "Escape puts back what's being dragged" {
+  tab = open_tab("/")
+  hold_hill_a(tab)
+  point(tab, 0.32, 30.0)
+  tab.press("escape")
+  point(tab, 0.32, 20.0)
+  expect heights(tab) == "−20 65 0 80 −30"
+}
+
+test "a touch that's interrupted changes nothing" {
+  tab = open_tab("/")
+  x = tab.bounding_box(css("#stage")).width * 0.32
+  tab.finger_down(css("#stage"), x, pixels_down(tab, 75.0))
+  tab.finger_move(css("#stage"), x, pixels_down(tab, 45.0))
+  expect heights(tab) == "−20 35 0 80 −30"
+  tab.cancel_touch()
+  expect heights(tab) == "−20 65 0 80 −30"
+}
+
+test "a second finger takes over from the first" {
+  tab = open_tab("/")
+  width = tab.bounding_box(css("#stage")).width
+  tab.finger_down(css("#stage"), width * 0.32, pixels_down(tab, 75.0))
+  tab.finger_down(css("#stage"), width * 0.68, pixels_down(tab, 90.0), finger: 2)
+  tab.finger_move(css("#stage"), width * 0.32, pixels_down(tab, 20.0))
+  tab.finger_up()
+  tab.finger_move(css("#stage"), width * 0.68, pixels_down(tab, 60.0), finger: 2)
+  expect heights(tab) == "−20 65 0 50 −30"
+}
