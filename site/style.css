@@ -25,3 +25,33 @@ html, body { background: light-dark(#f6f3ea, #131512) }
   background: var(--card);
   box-shadow: 0 1px 3px #0000000d;
 }
+
+/* A slider draws whatever is in --track. */
+input[type="range"] {
+  appearance: none;
+  min-width: 0;
+  height: 1.6rem;
+  margin: 0;
+  background: var(--track, var(--accent)) center / 100% 0.5rem no-repeat;
+  cursor: pointer;
+}
+
+input[type="range"]::-webkit-slider-thumb {
+  appearance: none;
+  box-sizing: border-box;
+  width: 1.25rem;
+  height: 1.25rem;
+  border: 3px solid var(--foreground);
+  border-radius: 50%;
+  background: var(--card);
+  box-shadow: none;
+}
+
+input[type="range"]::-moz-range-thumb {
+  box-sizing: border-box;
+  width: 1.25rem;
+  height: 1.25rem;
+  border: 3px solid var(--foreground);
+  border-radius: 50%;
+  background: var(--card);
+}

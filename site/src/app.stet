@@ -1,7 +1,9 @@
 // Reaction Energy Hills: the frame of the page.
 import site
 import ./bench
+import ./chart { Chart }
 import ./diagram { Diagram }
+import ./thermostat { Thermostat }
 
 const config = site.Config { base: "./" }
 
@@ -16,6 +18,10 @@ view Page() {
     <div class="workspace">
       <section class="panel" aria-label="The landscape">
         <Diagram/>
+        <Thermostat/>
+      </section>
+      <section class="panel" aria-label="The race">
+        <Chart/>
       </section>
     </div>
   </main>

@@ -1,8 +1,13 @@
 // The setup that's on show, and the ways to change it.
-import ./kinetics { Setup }
+import ./kinetics { Celsius, Course, Setup }
 import ./landscape { Handle, Hill, Landscape, Valleys }
+import ./timeline { Timeline }
 
 pub var setup = first_setup()
+
+pub live course = Course(@setup)
+pub live uncatalyzed = Course(Setup { ..@setup, landscape: @setup.landscape.without_catalysts() })
+pub live timeline = Timeline.covering([@course, @uncatalyzed])
 
 fn first_setup() -> Setup {
   landscape = Landscape.of(Valleys { a: -20, reactant: 0, b: -30 }, Hill.plain(65), Hill.plain(80))
@@ -38,6 +43,11 @@ pub fn begin(control: Control) {
 fn resume(control: Control) -> Setup {
   if @adjustment?.control != control { begin(control) }
   @adjustment?.before else @setup
+}
+
+pub fn set_temperature(celsius: Celsius) {
+  _ = resume(:temperature)
+  @setup.celsius = celsius
 }
 
 pub fn pull(handle: Handle, wanted: Int) {

@@ -6,12 +6,16 @@
   user-select: none;
 }
 
-svg {
+svg, .heat, .frost {
   position: absolute;
   inset: 0;
   width: 100%;
   height: 100%;
 }
+
+/* The sky takes on the temperature. */
+.heat { background: linear-gradient(light-dark(#ffb38a, #3a1420), light-dark(#ffe9a8, #7a3a1c) 75%) }
+.frost { background: linear-gradient(light-dark(#9cc2f0, #060d24), light-dark(#eaf5ff, #1b3c66) 75%) }
 
 path { vector-effect: non-scaling-stroke }
 

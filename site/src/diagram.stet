@@ -2,6 +2,7 @@
 import ./bench
 import ./figures { signed }
 import ./handles { Column, Knob }
+import ./kinetics { coldest, hottest }
 import ./landscape { Handle }
 import ./terrain
 
@@ -13,7 +14,11 @@ const all_handles: List<Handle> = [
 const marked_energies: List<Int> = [100, 75, 50, 25, 0, -25, -50]
 
 pub view Diagram() {
+  live warmth = F64(bench.setup.celsius - coldest) / F64(hottest - coldest)
+
   <div id="stage" role="group" aria-label="Energy diagram">
+    <div class="heat" style.opacity={@warmth * @warmth}></div>
+    <div class="frost" style.opacity={(1.0 - @warmth).powi(4)}></div>
     <Scenery/>
     for energy in marked_energies {
       <span class="mark" aria-hidden="true" style.top="{terrain.y_of(energy)}%">

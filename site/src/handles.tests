@@ -40,7 +40,7 @@ test "a hill stops at a valley, and a valley at a hill" {
 
 test "the ground is drawn through every height, and the old hill stays above a catalyst" {
   tab = open_tab("/")
-  expect tab.count(css(".uncatalyzed")) == 0
+  expect tab.count(css("#stage .uncatalyzed")) == 0
   press_times(tab, "Catalyst B", "pagedown", 3)
   expect tab.texts(css(".catalyst")) == ["catalyst", "50"]
 
@@ -48,7 +48,7 @@ test "the ground is drawn through every height, and the old hill stays above a c
   ends = (tab.attribute(css(".skyline"), "d") else "").words().filter(word => word.has(','))
   expect [1, 4, 7, 8, 11, 14].map(i => ends[i]).join(" ")
     == "L18.50,72.00 32.00,29.50 45.50,62.00 L54.50,62.00 68.00,37.00 81.50,77.00"
-  expect (tab.attribute(css(".uncatalyzed"), "d") else "").contains(" 68.00,22.00 C")
+  expect (tab.attribute(css("#stage .uncatalyzed"), "d") else "").contains(" 68.00,22.00 C")
 }
 
 test "a handle follows the pointer until it's let go" {

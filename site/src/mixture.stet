@@ -15,6 +15,16 @@ pub fn Yields.of(self, product: Product) -> F64 {
   if product == :a { @a } else { @b }
 }
 
+pub fn Yields.fraction(self, substance: Substance) -> F64 {
+  exact = match substance {
+    :a => @a
+    :reactant => 1.0 - @a - @b
+    :b => @b
+  }
+
+  exact.clamp(0.0, 1.0)
+}
+
 pub type Whole = Int where 1 <= it <= 1000
 
 // A whole, such as a hundred dots, shared among the three substances.

@@ -7,3 +7,11 @@ pub fn heights(tab: BrowserTab) -> Text { tab.texts(css(".handle:not(.catalyst) 
 pub fn press_times(tab: BrowserTab, target: Str, key: Str, times: Int) {
   for _ in 0..times { tab.press_in(target, key) }
 }
+
+// The percentage that a line on the chart shows, at a whole percentage of the way across.
+pub fn plotted(tab: BrowserTab, line: Str, across: Int) -> F64 {
+  points = tab.attribute(css(line), "points") else panic("there's no such line")
+  point =
+    points.words().first_where(it => it.starts_with("{across}.00,")) else panic("no such point")
+  100.0 - ((point.cut(',').1 else "").to_float() else panic("that isn't a point"))
+}

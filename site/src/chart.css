@@ -1,0 +1,73 @@
+figure {
+  display: flex;
+  flex: 1;
+  flex-direction: column;
+  margin: 0;
+}
+
+.plot {
+  position: relative;
+  flex: 1;
+  min-height: 12rem;
+  margin: 2rem 1.4rem 1.6rem 3.4rem;
+  user-select: none;
+}
+
+svg {
+  position: absolute;
+  inset: 0;
+  width: 100%;
+  height: 100%;
+  overflow: visible;
+}
+
+.level, .tick {
+  position: absolute;
+  color: var(--muted-foreground);
+  font-size: 0.72rem;
+  white-space: nowrap;
+}
+
+.level { inset-inline: 0; border-top: 1px solid var(--border) }
+.level span { position: absolute; right: calc(100% + 0.55rem); translate: 0 -55% }
+.tick { inset-block: 0 -4px; border-left: 1px solid var(--border) }
+.tick span { position: absolute; top: calc(100% + 2px); translate: -50% 0 }
+
+polyline {
+  fill: none;
+  stroke: var(--tone);
+  stroke-width: 3px;
+  stroke-linejoin: round;
+  vector-effect: non-scaling-stroke;
+}
+
+.of-reactant polyline { stroke-width: 2px }
+.area { fill: var(--tone); opacity: 0.1 }
+.uncatalyzed { stroke-width: 1.5px; stroke-dasharray: 5 4; opacity: 0.8 }
+
+.leaders {
+  position: absolute;
+  inset: auto 0 calc(100% + 0.6rem);
+  display: flex;
+  gap: 2px;
+  overflow: clip;
+  border-radius: 5px;
+}
+
+.leaders span {
+  overflow: clip;
+  min-width: 0;
+  height: 1.25rem;
+  background: color-mix(in srgb, var(--tone) 14%, transparent);
+  color: var(--tone);
+  font-size: 0.75rem;
+  font-weight: 650;
+  line-height: 1.25rem;
+  text-align: center;
+}
+
+figcaption {
+  padding: 0 1rem 0.5rem;
+  color: var(--muted-foreground);
+  font-size: 0.75rem;
+}

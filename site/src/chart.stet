@@ -1,0 +1,69 @@
+// The chart of amounts over time.
+import ./bench
+import ./landscape { Product, Substance }
+import ./verdict
+
+pub view Chart() {
+  <figure>
+    <div class="plot" role="img" aria-label="The amounts of A, R and B over time">
+      <Grid/>
+      <Curves/>
+      <Leaders/>
+    </div>
+    <figcaption>
+      "Time runs on a log scale, so each step to the right is far longer than the last."
+      if bench.setup.landscape.has_catalyst() { " Dashed lines show the run with no catalyst." }
+    </figcaption>
+  </figure>
+}
+
+view Grid() {
+  for percent in [0, 25, 50, 75, 100] {
+    <div class="level" style.bottom="{percent}%"><span>"{percent}%"</span></div>
+  }
+  for tick in bench.timeline.ticks() {
+    <div class="tick" style.left="{100.0 * tick.position}%"><span>{tick.label}</span></div>
+  }
+}
+
+view Curves() {
+  <svg viewBox="0 0 100 100" preserveAspectRatio="none">
+    for substance in [Substance.reactant, Substance.a, Substance.b] {
+      points = bench.timeline.curve(bench.course, substance)
+      <g class="of-{substance.name}">
+        if substance != :reactant {
+          <polygon class="area" points="0,100 {points} 100,100"/>
+          if bench.setup.landscape.has_catalyst() {
+            <polyline
+              class="uncatalyzed"
+              points={bench.timeline.curve(bench.uncatalyzed, substance)}
+            />
+          }
+        }
+        <polyline class="curve" points={points}/>
+      </g>
+    }
+  </svg>
+}
+
+// A band over the chart, which says which product there's more of at each time.
+view Leaders() {
+  live landscape = bench.setup.landscape
+
+  <div class="leaders">
+    if verdict.overtaking(bench.setup) is some(passing) {
+      split = 100.0 * bench.timeline.position_of(passing.seconds)
+      <Lead product={passing.by.rival()} width={split}/>
+      <Lead product={passing.by} width={100.0 - split}/>
+    } else if (verdict.winner(@landscape.valleys) else verdict.early_leader(@landscape))
+        is some(product) {
+      <Lead product={product} width={100.0}/>
+    } else {
+      <span class="of-reactant" style.width="100%">"A and B are level"</span>
+    }
+  </div>
+}
+
+view Lead(product: Product, width: F64) {
+  <span class="of-{product.name}" style.width="{width.round_to(1)}%">"{product.letter} ahead"</span>
+}

@@ -1,0 +1,27 @@
+// The temperature control.
+import icons { Icon }
+import ./bench
+import ./figures { signed }
+import ./kinetics { coldest, hottest, kelvin }
+
+pub view Thermostat() {
+  live celsius: Int = bench.setup.celsius
+
+  <div class="thermostat">
+    <label for="temperature"><Icon name={icons.thermometer}/>"Temperature"</label>
+    <input
+      id="temperature"
+      type="range"
+      min={coldest}
+      max={hottest}
+      value={@celsius}
+      aria-valuetext="{signed(@celsius)} °C"
+      on.pointerdown={bench.begin(:temperature)}
+      on.input={bench.set_temperature(value.clamp(coldest, hottest))}
+    />
+    <span class="reading">
+      <b>"{signed(@celsius)} °C"</b>
+      <small>"{kelvin(bench.setup.celsius).to_fixed(0)} K"</small>
+    </span>
+  </div>
+}
