@@ -3,9 +3,13 @@ import site
 import ./bench
 import ./chart { Chart }
 import ./diagram { Diagram }
+import ./flask { Flask, Transport }
+import ./playback
 import ./thermostat { Thermostat }
 
 const config = site.Config { base: "./" }
+
+task open { playback.introduce() }
 
 view Page() {
   <main on.keydown.escape={bench.cancel_drag()}>
@@ -22,6 +26,8 @@ view Page() {
       </section>
       <section class="panel" aria-label="The race">
         <Chart/>
+        <Transport/>
+        <Flask/>
       </section>
     </div>
   </main>

@@ -9,7 +9,9 @@ figure {
   position: relative;
   flex: 1;
   min-height: 12rem;
-  margin: 2rem 1.4rem 1.6rem 3.4rem;
+  margin: 2.2rem 1.4rem 1.6rem 3.4rem;
+  cursor: ew-resize;
+  touch-action: pan-y;
   user-select: none;
 }
 
@@ -47,7 +49,7 @@ polyline {
 
 .leaders {
   position: absolute;
-  inset: auto 0 calc(100% + 0.6rem);
+  inset: auto 0 calc(100% + 0.75rem);
   display: flex;
   gap: 2px;
   overflow: clip;
@@ -66,8 +68,30 @@ polyline {
   text-align: center;
 }
 
+.playhead {
+  position: absolute;
+  inset-block: 0;
+  width: 2px;
+  background: color-mix(in srgb, var(--foreground) 55%, transparent);
+  translate: -50% 0;
+}
+
+.playhead span {
+  position: absolute;
+  left: 50%;
+  width: 1.15rem;
+  border-radius: 50%;
+  outline: 2px solid var(--card);
+  background: var(--tone);
+  color: var(--card);
+  font: 750 0.7rem / 1.15rem var(--font-sans);
+  text-align: center;
+  translate: -50% 50%;
+}
+
 figcaption {
-  padding: 0 1rem 0.5rem;
+  padding: 0 1.4rem 0 3.4rem;
+  text-align: center;
   color: var(--muted-foreground);
   font-size: 0.75rem;
 }

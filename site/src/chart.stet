@@ -1,20 +1,50 @@
 // The chart of amounts over time.
 import ./bench
 import ./landscape { Product, Substance }
+import ./playback
 import ./verdict
 
+const back_to_front: List<Substance> = [:reactant, :a, :b]
+
 pub view Chart() {
+  var is_scrubbing = false
+
   <figure>
-    <div class="plot" role="img" aria-label="The amounts of A, R and B over time">
+    <div
+      class="plot"
+      role="img"
+      aria-label="The amounts of A, R and B over time"
+      on.pointerdown={
+        @is_scrubbing = event.button == 0
+        if @is_scrubbing { playback.seek(event.x / event.width) }
+      }
+      on.pointermove={if @is_scrubbing { playback.seek(event.x / event.width) }}
+      on.pointerup={@is_scrubbing = false}
+      on.pointercancel={@is_scrubbing = false}
+    >
       <Grid/>
       <Curves/>
       <Leaders/>
+      <Playhead/>
     </div>
     <figcaption>
-      "Time runs on a log scale, so each step to the right is far longer than the last."
-      if bench.setup.landscape.has_catalyst() { " Dashed lines show the run with no catalyst." }
+      "Time, on a log scale."
+      if bench.setup.landscape.has_catalyst() { " Dashed lines: no catalyst." }
     </figcaption>
   </figure>
+}
+
+view Playhead() {
+  <div class="playhead" style.left="{100.0 * playback.position}%">
+    for substance in back_to_front {
+      <span
+        class="of-{substance.name}"
+        style.bottom="{100.0 * playback.yields.fraction(substance)}%"
+      >
+        {substance.letter}
+      </span>
+    }
+  </div>
 }
 
 view Grid() {
@@ -28,7 +58,7 @@ view Grid() {
 
 view Curves() {
   <svg viewBox="0 0 100 100" preserveAspectRatio="none">
-    for substance in [Substance.reactant, Substance.a, Substance.b] {
+    for substance in back_to_front {
       points = bench.timeline.curve(bench.course, substance)
       <g class="of-{substance.name}">
         if substance != :reactant {

@@ -15,3 +15,8 @@ pub fn plotted(tab: BrowserTab, line: Str, across: Int) -> F64 {
     points.words().first_where(it => it.starts_with("{across}.00,")) else panic("no such point")
   100.0 - ((point.cut(',').1 else "").to_float() else panic("that isn't a point"))
 }
+
+// The moment that's on show, and the amounts of A, R and B then.
+pub fn flask(tab: BrowserTab) -> Text {
+  "{tab.texts(css(".flask h3")).join("")}: {tab.texts(css(".flask dd")).join(" ")}"
+}

@@ -1,7 +1,8 @@
 // The chart's time axis, which is logarithmic, and the curves that are drawn along it.
-import ./figures { superscript, year }
+import ./figures { duration, superscript, year }
 import ./kinetics { Course }
 import ./landscape { Substance }
+import ./mixture { Yields }
 import ./terrain { Point }
 
 // The first and last times on the axis, in seconds.
@@ -24,6 +25,38 @@ pub fn Timeline.seconds_at(self, position: F64) -> F64 { @first * (@last / @firs
 
 pub fn Timeline.position_of(self, seconds: F64) -> F64 {
   ((seconds / @first).ln() / (@last / @first).ln()).clamp(0.0, 1.0)
+}
+
+// A moment in a run. The axis has no zero and no infinity, so its two ends stand for those.
+pub type Instant = start | after(seconds: F64) | equilibrium
+
+pub fn Instant.yields(self, course: Course) -> Yields {
+  match self {
+    :start => Yields { a: 0.0, b: 0.0 }
+    :after(seconds) => course.yields_at(seconds)
+    :equilibrium => course.settled
+  }
+}
+
+pub fn Instant.label(self) -> Text {
+  match self {
+    :start => "At the start"
+    :after(seconds) => "After {duration(seconds)}"
+    :equilibrium => "At equilibrium"
+  }
+}
+
+pub fn Timeline.instant_at(self, position: F64) -> Instant {
+  if position <= 0.0 { return :start }
+  if position >= 1.0 { :equilibrium } else { :after(@seconds_at(position)) }
+}
+
+pub fn Timeline.locate(self, instant: Instant) -> F64 {
+  match instant {
+    :start => 0.0
+    :after(seconds) => @position_of(seconds)
+    :equilibrium => 1.0
+  }
 }
 
 pub data Tick { key label: Text, position: F64 }

@@ -1,0 +1,53 @@
+// The controls for time, and what's in the flask at the chosen moment.
+import icons { Icon }
+import ./landscape { Substance }
+import ./playback
+
+const slider_steps = 200
+
+pub view Transport() {
+  live step = (playback.position * F64(slider_steps)).round().to_int_clamped(0, slider_steps)
+
+  <div class="transport">
+    <button
+      class="primary icon"
+      aria-label={if playback.is_playing { "Pause" } else { "Play" }}
+      on.click={playback.toggle()}
+    >
+      <Icon name={if playback.is_playing { icons.pause } else { icons.play }}/>
+    </button>
+    <input
+      type="range"
+      aria-label="Time"
+      aria-valuetext={playback.instant.label()}
+      min="0"
+      max={slider_steps}
+      value={@step}
+      on.input={playback.seek(F64(value) / F64(slider_steps))}
+    />
+  </div>
+}
+
+pub view Flask() {
+  <div class="flask">
+    <h3>{playback.instant.label()}</h3>
+    <div class="bar" aria-hidden="true">
+      for substance in Substance.all {
+        <span
+          class="of-{substance.name}"
+          style.flex-grow={playback.mixture.tenths.of(substance)}
+        ></span>
+      }
+    </div>
+    <dl>
+      for substance in Substance.all {
+        <div class="of-{substance.name}">
+          <dt>
+            "{if substance == :reactant { "Reactant" } else { "Product" }} {substance.letter}"
+          </dt>
+          <dd>{playback.mixture.percent(substance)}</dd>
+        </div>
+      }
+    </dl>
+  </div>
+}
