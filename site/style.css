@@ -32,7 +32,7 @@ input[type="range"] {
   min-width: 0;
   height: 1.6rem;
   margin: 0;
-  background: var(--track, var(--accent)) center / 100% 0.5rem no-repeat;
+  background: var(--track, linear-gradient(var(--accent) 0 0)) center / 100% 0.5rem no-repeat;
   cursor: pointer;
 }
 

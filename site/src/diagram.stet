@@ -4,6 +4,7 @@ import ./figures { signed }
 import ./handles { Column, Knob }
 import ./kinetics { coldest, hottest }
 import ./landscape { Handle }
+import ./molecules { Molecules }
 import ./terrain
 
 // From left to right, which is also the order of the Tab key.
@@ -20,6 +21,7 @@ pub view Diagram() {
     <div class="heat" style.opacity={@warmth * @warmth}></div>
     <div class="frost" style.opacity={(1.0 - @warmth).powi(4)}></div>
     <Scenery/>
+    <Molecules/>
     for energy in marked_energies {
       <span class="mark" aria-hidden="true" style.top="{terrain.y_of(energy)}%">
         {signed(energy)}

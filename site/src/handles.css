@@ -49,7 +49,7 @@
 
 .handle.held { cursor: grabbing }
 
-.hill { translate: -50% calc(-100% - 7px) }
+.hill { translate: -50% calc(-100% - 13px) }
 
 .valley {
   translate: -50% 7px;

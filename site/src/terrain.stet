@@ -1,5 +1,6 @@
 // Where the landscape is drawn. Positions are percentages of the picture's width and height, from
 // its top left corner, so that the picture can take any shape.
+import ./kinetics { Step }
 import ./landscape { Handle, Landscape, Product, Substance, highest_energy, lowest_energy }
 
 pub data Point { x: F64, y: F64 }
@@ -51,6 +52,25 @@ fn slopes(landscape: Landscape, product: Product, from: Substance, to: Substance
 fn Slope.controls(self) -> (Point, Point) {
   middle = (@from.x + @to.x) / 2.0
   (Point { x: middle, y: @from.y }, Point { x: middle, y: @to.y })
+}
+
+fn Slope.point_at(self, t: F64) -> Point {
+  (first, second) = @controls()
+  Point {
+    x: bezier(@from.x, first.x, second.x, @to.x, t),
+    y: bezier(@from.y, first.y, second.y, @to.y, t),
+  }
+}
+
+fn bezier(a: F64, b: F64, c: F64, d: F64, t: F64) -> F64 {
+  u = 1.0 - t
+  u * u * u * a + 3.0 * u * t * (u * b + t * c) + t * t * t * d
+}
+
+// A point on the ground, as progress over a hill goes from 0 to 1. The pass is at a half.
+pub fn along(landscape: Landscape, step: Step, progress: F64) -> Point {
+  [up, down] = slopes(landscape, step.product, step.from(), step.to())
+  if progress < 0.5 { up.point_at(2.0 * progress) } else { down.point_at(2.0 * progress - 1.0) }
 }
 
 // The line of the ground from edge to edge, as an SVG path. It goes over the passes.
