@@ -5,6 +5,7 @@ import ./chart { Chart }
 import ./diagram { Diagram }
 import ./flask { Flask, Transport }
 import ./playback
+import ./results { Headline, Results }
 import ./thermostat { Thermostat }
 
 const config = site.Config { base: "./" }
@@ -25,10 +26,12 @@ view Page() {
         <Thermostat/>
       </section>
       <section class="panel" aria-label="The race">
+        <Headline/>
         <Chart/>
         <Transport/>
         <Flask/>
       </section>
     </div>
+    <Results/>
   </main>
 }

@@ -1,7 +1,7 @@
 // Which product leads early, and which wins in the end.
 import ./kinetics { Course, Setup, Step, equilibrium }
-import ./landscape { Landscape, Product, Valleys }
-import ./mixture { Mixture }
+import ./landscape { Landscape, Product, Substance, Valleys }
+import ./mixture { Mixture, Yields }
 
 // The product that forms faster, or none if they tie.
 pub fn early_leader(landscape: Landscape) -> Product? {
@@ -72,4 +72,15 @@ pub fn high_point(course: Course, product: Product) -> Mixture {
   }
 
   Mixture(best)
+}
+
+// When every amount comes within one percentage point of equilibrium, after which none strays
+// further. It's none if they start out that close.
+pub fn settling_time(course: Course) -> F64? {
+  if is_near(Yields { a: 0.0, b: 0.0 }, course.settled) { return none }
+  course.time_when(yields => is_near(yields, course.settled))
+}
+
+fn is_near(one: Yields, other: Yields) -> Bool {
+  Substance.all.all(substance => one.fraction(substance).is_near(other.fraction(substance), 0.01))
 }

@@ -1,0 +1,43 @@
+// The headline, and the two cards that explain it.
+import icons { Icon }
+import ./bench
+import ./landscape { Product, Substance }
+import ./story
+import ./verdict
+
+pub view Headline() {
+  <h2 class="headline" aria-live="polite">{story.headline(bench.setup)}</h2>
+}
+
+pub view Results() {
+  live ending = verdict.ending(bench.setup)
+
+  <div class="results">
+    <Result id="early" product={verdict.early_leader(bench.setup.landscape)}>
+      <h3><Icon name={icons.zap}/>"Leads early" <small>"the kinetic product"</small></h3>
+      <p>{story.why_it_leads(bench.setup)}</p>
+    </Result>
+    <Result id="late" product={@ending.winner}>
+      <h3>
+        <Icon name={icons.trophy}/>"Wins at equilibrium" <small>"the thermodynamic product"</small>
+      </h3>
+      <p>{story.why_it_wins(bench.setup)}</p>
+      <ul aria-label="The equilibrium mixture">
+        for substance in Substance.all {
+          <li class="of-{substance.name}">
+            "{substance.letter} {@ending.mixture.percent(substance)}"
+          </li>
+        }
+      </ul>
+    </Result>
+  </div>
+}
+
+view Result(id: HtmlName, product: Product?, children: view()) {
+  live substance = product?.substance else :reactant
+
+  <section id={id} class="panel of-{@substance.name}">
+    <div class="medal" class.tie={product is none}>{product?.letter else "Tie"}</div>
+    <div class="words">children()</div>
+  </section>
+}

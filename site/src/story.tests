@@ -1,0 +1,32 @@
+import ./helpers { extreme_setups, setup_of }
+
+test "the headline has words for every outcome" {
+  expect headline(setup_of((-30, 80, 0, 65, -20))) == "B forms first, but A wins in the end."
+  expect headline(setup_of((-30, 65, 0, 80, -20))) == "A forms first, and wins in the end too."
+  expect headline(setup_of((-20, 65, 0, 80, -20))) == "A forms first, but it ends in a tie."
+  expect headline(setup_of((-20, 70, 0, 70, -30))) == "They start level, but B wins in the end."
+  expect headline(setup_of((-20, 70, 0, 70, -20))) == "It's a dead heat from start to finish."
+}
+
+test "a leader that never builds up isn't said to reach anything" {
+  expect why_it_leads(setup_of((30, 50, 0, 80, -30)))
+    == "The climb to A is 30 kJ/mol lower, so it forms 1.8 × 10⁵ times as fast as B. "
+      + "But it falls back too readily to build up, and B overtakes it after 93 µs."
+}
+
+test "a winner that's uphill of the reactant isn't called favorable" {
+  expect why_it_wins(setup_of((30, 50, 0, 80, 25)))
+    == "Valley B is 5 kJ/mol deeper, so there's 7.5 times as much B as A, whatever the hills. "
+      + "But valley R is deeper still, so neither product is favorable."
+}
+
+test "a very long wait is put in perspective" {
+  expect why_it_wins(setup_of((-40, 65, 0, 100, -40), celsius: -80))
+    .ends_with("takes 1.1 × 10¹⁸ years, which is longer than the universe has existed.")
+}
+
+test "every extreme can be explained" {
+  for setup in extreme_setups() {
+    expect why_it_leads(setup).ends_with(".") and why_it_wins(setup).ends_with(".")
+  }
+}
