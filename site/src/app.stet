@@ -2,6 +2,7 @@
 import site
 import ./bench
 import ./chart { Chart }
+import ./coach { Coach }
 import ./diagram { Diagram }
 import ./flask { Flask, Transport }
 import ./playback
@@ -23,6 +24,7 @@ view Page() {
     <div class="workspace">
       <section class="panel" aria-label="The landscape">
         <Diagram/>
+        <Coach/>
         <Thermostat/>
       </section>
       <section class="panel" aria-label="The race">

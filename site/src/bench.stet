@@ -1,4 +1,5 @@
 // The setup that's on show, and the ways to change it.
+import ./adjustment { Adjustment, Control }
 import ./kinetics { Celsius, Course, Setup }
 import ./landscape { Handle, Hill, Landscape, Valleys }
 import ./timeline { Timeline }
@@ -12,16 +13,6 @@ pub live timeline = Timeline.covering([@course, @uncatalyzed])
 fn first_setup() -> Setup {
   landscape = Landscape.of(Valleys { a: -20, reactant: 0, b: -30 }, Hill.plain(65), Hill.plain(80))
   Setup { landscape: landscape else panic("a hill is below a valley"), celsius: 25 }
-}
-
-pub type Control = handle(Handle) | temperature
-
-// One drag, or one run of key presses on the same control.
-pub data Adjustment {
-  control: Control,
-  before: Setup,
-  // Whether the handle is being pulled further than it can go.
-  is_stopped: Bool = false,
 }
 
 // The latest adjustment. It stays after it's over, until something else happens.
@@ -54,8 +45,8 @@ pub fn pull(handle: Handle, wanted: Int) {
   // Going by the setup from before lets a catalyst that was squeezed out on the way come back.
   before = resume(:handle(handle))
   @setup = Setup { ..before, landscape: before.landscape.moved(handle, wanted) }
-  is_stopped = @setup.landscape.height(handle) != wanted
-  @adjustment = Adjustment { control: :handle(handle), before, is_stopped }
+  overshoot = wanted - @setup.landscape.height(handle)
+  @adjustment = Adjustment { control: :handle(handle), before, overshoot }
 }
 
 // The energy is that of the place where the pointer is.

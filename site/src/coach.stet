@@ -1,0 +1,19 @@
+// A line under the diagram, which says what the latest change did.
+import icons { Icon }
+import ./bench
+
+pub view Coach() {
+  live is_stopped = (bench.adjustment?.overshoot else 0) != 0
+
+  <div class="coach" class.stopped={@is_stopped}>
+    <Icon name={if @is_stopped { icons.hand } else { icons.lightbulb }}/>
+    <p role="status">
+      if bench.adjustment is some(adjustment) {
+        {adjustment.describe(bench.setup)}
+      } else {
+        <b>"Drag a hill, a valley or a catalyst up or down. "</b>
+        "Every molecule starts as R, and has a hill to cross to become A or B."
+      }
+    </p>
+  </div>
+}

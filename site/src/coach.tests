@@ -1,0 +1,54 @@
+import test_tabs { BrowserTab, css, open_tab }
+import ./page_helpers { press_times }
+
+with test_tabs
+
+fn says(tab: BrowserTab) -> Text { tab.texts(css(".coach p")).join("") }
+
+test "a run of key presses on a hill is described as one change" {
+  tab = open_tab("/")
+  expect says(tab).starts_with("Drag a hill, a valley or a catalyst up or down.")
+  press_times(tab, "Hill A", "up", 5)
+  expect says(tab)
+    == "The way over hill A is 5 kJ/mol higher, so forward and backward are both 7.5 times slower. "
+      + "The equilibrium hasn't moved."
+  tab.press_in("Catalyst B", "pagedown")
+  expect says(tab).starts_with(
+    "The way over hill B is 10 kJ/mol lower, so forward and backward are both 56 times faster."
+  )
+}
+
+test "a product's valley changes its way back, and its share" {
+  tab = open_tab("/")
+  tab.press_in("Valley A", "pagedown")
+  expect says(tab)
+    == "Valley A is 10 kJ/mol lower. A forms no faster or slower, but going back is 56 times slower. "
+      + "Its share at equilibrium went from 1.7% to 50.0%."
+  tab.press_in("Valley A", "pageup")
+  expect says(tab).starts_with("This valley is a product.")
+}
+
+test "the reactant's valley and the temperature change both products' rates" {
+  tab = open_tab("/")
+  tab.press_in("Valley R", "pageup")
+  expect says(tab)
+    .starts_with("Valley R is 10 kJ/mol higher, so both products form 56 times faster.")
+  tab.type("Temperature", "-5")
+  expect says(tab).starts_with("It's 30 °C colder. Every step is slower")
+  tab.type("Temperature", "65")
+  expect says(tab).starts_with("It's 40 °C warmer. Every step is faster")
+}
+
+test "a handle that can go no further says why" {
+  tab = open_tab("/")
+  tab.press_in("Catalyst A", "up")
+  expect says(tab) == "A catalyst can lower a hill, but it can't raise one."
+  press_times(tab, "Hill B", "pageup", 3)
+  expect says(tab) == "That's as far as this diagram goes."
+  press_times(tab, "Catalyst A", "pagedown", 7)
+  expect says(tab).starts_with("A hill can't drop below a valley beside it")
+  tab.press_in("Hill A", "down")
+  expect says(tab).starts_with("Molecules take the catalyst's way over, which hasn't moved")
+  tab.press_in("Valley R", "up")
+  expect says(tab).starts_with("A valley can't rise above the way over a hill")
+}
