@@ -6,6 +6,7 @@ import ./coach { Coach }
 import ./diagram { Diagram }
 import ./flask { Flask, Transport }
 import ./playback
+import ./rates { Rates }
 import ./results { Headline, Results }
 import ./thermostat { Thermostat }
 
@@ -35,5 +36,6 @@ view Page() {
       </section>
     </div>
     <Results/>
+    <Rates/>
   </main>
 }

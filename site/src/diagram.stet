@@ -3,8 +3,9 @@ import ./bench
 import ./figures { signed }
 import ./handles { Column, Knob }
 import ./kinetics { coldest, hottest }
-import ./landscape { Handle }
+import ./landscape { Handle, Product }
 import ./molecules { Molecules }
+import ./rates { Arrows }
 import ./terrain
 
 // From left to right, which is also the order of the Tab key.
@@ -21,6 +22,7 @@ pub view Diagram() {
     <div class="heat" style.opacity={@warmth * @warmth}></div>
     <div class="frost" style.opacity={(1.0 - @warmth).powi(4)}></div>
     <Scenery/>
+    for product in Product.all { <Arrows product={product}/> }
     <Molecules/>
     for energy in marked_energies {
       <span class="mark" aria-hidden="true" style.top="{terrain.y_of(energy)}%">

@@ -1,0 +1,39 @@
+.arrows {
+  position: absolute;
+  bottom: 0.45rem;
+  display: grid;
+  padding: 0.15rem 0.55rem;
+  border-radius: 8px;
+  background: color-mix(in srgb, var(--card) 78%, transparent);
+  font-size: 0.8rem;
+  font-weight: 600;
+  line-height: 1.3;
+  text-align: center;
+  white-space: nowrap;
+  translate: -50% 0;
+}
+
+.arrows span { color: var(--tone) }
+
+.details {
+  display: grid;
+  grid-template-columns: repeat(auto-fit, minmax(min(26rem, 100%), 1fr));
+  gap: 1.5rem 3rem;
+  margin-top: 1rem;
+  padding-inline: clamp(0.2rem, 1.5vw, 1rem);
+}
+
+section { display: grid; grid-template-columns: minmax(0, 1fr); align-content: start; gap: 0.6rem }
+h2 { font-size: 1.25rem }
+p { margin: 0 }
+
+.formula {
+  display: block;
+  margin-top: 0.2rem;
+  font: italic 1.2rem var(--font-heading);
+  text-align: center;
+}
+
+@media (width < 34rem) {
+  .arrows { padding-inline: 0.3rem; font-size: 0.65rem }
+}
