@@ -52,27 +52,39 @@ fn billionths(fraction: F64) -> Billionths {
   (fraction * F64(billion)).round().to_int_clamped(0, billion)
 }
 
-// Rounds each product by itself, and gives the reactant what's left. Handing out remainders, as is
-// usual, could show one of two equal products as the larger.
+// Rounds every share down, and hands out what's left over to the largest remainders.
 fn divide(a: Billionths, b: Billionths, whole: Whole) -> Shares {
   claim result.a + result.reactant + result.b == whole
+
+  // Rounding never puts the smaller product ahead, or splits a tie.
   claim if a >= b { result.a >= result.b }
   claim if b >= a { result.b >= result.a }
 
-  // Each product is within half a unit of its true share.
-  claim if a + b <= billion { 2 * (result.a * billion - a * whole).abs() <= billion }
-  claim if a + b <= billion { 2 * (result.b * billion - b * whole).abs() <= billion }
+  // Each product is less than a unit from its true share.
+  claim if a + b <= billion { (result.a * billion - a * whole).abs() < billion }
+  claim if a + b <= billion { (result.b * billion - b * whole).abs() < billion }
 
   total = max(a + b, billion)
-  (share_a, share_b) = (nearest(a * whole, total), nearest(b * whole, total))
+  (floor_a, rest_a) = split(a * whole, total)
+  (floor_r, rest_r) = split((total - a - b) * whole, total)
+  (floor_b, rest_b) = split(b * whole, total)
+  spare = whole - floor_a - floor_r - floor_b
+
+  // Products with equal remainders are rounded up together or not at all.
+  is_a_up = one_if(rest_b >= rest_a) + one_if(rest_r > rest_a) < spare
+  is_b_up = one_if(rest_a >= rest_b) + one_if(rest_r > rest_b) < spare
+  (share_a, share_b) = (floor_a + one_if(is_a_up), floor_b + one_if(is_b_up))
   Shares { a: share_a, reactant: whole - share_a - share_b, b: share_b }
 }
 
-// A half is rounded down, so that two shares can't overfill the whole between them.
-fn nearest(dividend: Int, divisor: Int) -> Int {
-  proved require 0 <= dividend <= 1000 * billion and 0 < divisor <= 2 * billion
+fn split(dividend: Int, divisor: Int) -> (Int, Int) {
+  proved require dividend >= 0 and divisor > 0
 
-  (2 * dividend + divisor - 1) / (2 * divisor)
+  (dividend / divisor, dividend % divisor)
+}
+
+fn one_if(condition: Bool) -> Int {
+  if condition { 1 } else { 0 }
 }
 
 // What's in the flask, in tenths of a percent.

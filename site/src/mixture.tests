@@ -14,6 +14,10 @@ test "two halves of a tenth don't overfill the flask" {
   expect shown(0.4995, 0.5005) == ["49.9%", "0.1%", "50.0%"]
 }
 
+test "a trace of reactant isn't rounded up to cover for the products" {
+  expect shown(0.99639, 0.00330) == ["99.7%", "0.0%", "0.3%"]
+}
+
 test "floats that have gone astray still give a mixture" {
   expect shown(-0.001, 1.001) == ["0.0%", "0.0%", "100.0%"]
   expect shown(1.0, 1.0) == ["50.0%", "0.0%", "50.0%"]

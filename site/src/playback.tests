@@ -35,7 +35,7 @@ test "the slider stops the run, and shows the amounts that were worked out by ha
   wait(1s)
   expect flask(tab) == "After 16 ms: 33.2% 66.7% 0.1%"
   tab.type("Time", "150")
-  expect flask(tab) == "After 8.8 hours: 55.3% 0.1% 44.6%"
+  expect flask(tab) == "After 8.8 hours: 55.4% 0.0% 44.6%"
   tab.type("Time", "0")
   expect flask(tab) == "At the start: 0.0% 100.0% 0.0%"
 }
