@@ -18,13 +18,12 @@
 .details {
   display: grid;
   grid-template-columns: repeat(auto-fit, minmax(min(26rem, 100%), 1fr));
-  gap: 1.5rem 3rem;
-  margin-top: 1rem;
-  padding-inline: clamp(0.2rem, 1.5vw, 1rem);
+  gap: 0.9rem;
 }
 
-section { display: grid; grid-template-columns: minmax(0, 1fr); align-content: start; gap: 0.6rem }
-h2 { font-size: 1.25rem }
+.panel { --background: var(--card); gap: 0.6rem; padding: 1rem }
+h2 { font-size: 1.05rem }
+sub, sup { font-size: 0.7em }
 p { margin: 0 }
 
 .formula {

@@ -44,7 +44,7 @@ pub view Rates() {
   live table = data_table.table(rows(bench.setup), row => row.step, @columns)
 
   <div class="details">
-    <section>
+    <section class="panel">
       <h2>"From heights to rates"</h2>
       <data_table.Table table={@table} label="The rate of each step" cards={false}>
         view cell(row, field) {
@@ -65,7 +65,7 @@ pub view Rates() {
 }
 
 view Method() {
-  <section>
+  <section class="panel">
     <h2>"Fast isn't the same as favorable"</h2>
     <p>
       <b>"How fast "</b>

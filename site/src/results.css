@@ -10,7 +10,7 @@
   gap: 0.9rem;
 }
 
-section { flex-direction: row; gap: 0.9rem; padding: 0.8rem 1rem }
+.panel { flex-direction: row; gap: 0.9rem; padding: 0.8rem 1rem }
 
 .medal {
   flex: none;
