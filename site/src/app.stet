@@ -5,6 +5,7 @@ import ./chart { Chart }
 import ./coach { Coach }
 import ./diagram { Diagram }
 import ./flask { Flask, Transport }
+import ./lessons { Lessons }
 import ./playback
 import ./rates { Rates }
 import ./results { Headline, Results }
@@ -22,6 +23,7 @@ view Page() {
         <p>"Hills decide how fast. Valleys decide how far."</p>
       </hgroup>
     </header>
+    <Lessons/>
     <div class="workspace">
       <section class="panel" aria-label="The landscape">
         <Diagram/>

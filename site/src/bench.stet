@@ -1,19 +1,17 @@
 // The setup that's on show, and the ways to change it.
 import ./adjustment { Adjustment, Control }
+import ./examples { Example }
 import ./kinetics { Celsius, Course, Setup }
-import ./landscape { Handle, Hill, Landscape, Valleys }
+import ./landscape { Handle }
 import ./timeline { Timeline }
 
-pub var setup = first_setup()
+// The example that the setup began as.
+pub var origin = Example.race
+pub var setup = Example.race.setup()
 
 pub live course = Course(@setup)
 pub live uncatalyzed = Course(Setup { ..@setup, landscape: @setup.landscape.without_catalysts() })
 pub live timeline = Timeline.covering([@course, @uncatalyzed])
-
-fn first_setup() -> Setup {
-  landscape = Landscape.of(Valleys { a: -20, reactant: 0, b: -30 }, Hill.plain(65), Hill.plain(80))
-  Setup { landscape: landscape else panic("a hill is below a valley"), celsius: 25 }
-}
 
 // The latest adjustment. It stays after it's over, until something else happens.
 pub var adjustment: Adjustment? = none
@@ -24,6 +22,13 @@ data Grip { pointer: Int, handle: Handle, offset: F64 }
 var grip: Grip? = none
 
 pub live held: Handle? = @grip?.handle
+
+pub fn load(example: Example) {
+  @grip = none
+  @adjustment = none
+  @origin = example
+  @setup = example.setup()
+}
 
 pub fn begin(control: Control) {
   @grip = none
@@ -44,7 +49,7 @@ pub fn set_temperature(celsius: Celsius) {
 pub fn pull(handle: Handle, wanted: Int) {
   // Going by the setup from before lets a catalyst that was squeezed out on the way come back.
   before = resume(:handle(handle))
-  @setup = Setup { ..before, landscape: before.landscape.moved(handle, wanted) }
+  @setup = before.moved(handle, wanted)
   overshoot = wanted - @setup.landscape.height(handle)
   @adjustment = Adjustment { control: :handle(handle), before, overshoot }
 }

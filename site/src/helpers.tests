@@ -1,13 +1,6 @@
 // Setups for the tests to share.
-import ./kinetics { Celsius, Setup }
+import ./kinetics { Setup }
 import ./landscape { Energy, Hill, Landscape, Valleys }
-
-// The heights are given from left to right, as they're drawn.
-pub fn setup_of(heights: (Energy, Energy, Energy, Energy, Energy), celsius: Celsius = 25) -> Setup {
-  (a, hill_a, reactant, hill_b, b) = heights
-  landscape = Landscape.of(Valleys { a, reactant, b }, Hill.plain(hill_a), Hill.plain(hill_b))
-  Setup { landscape: landscape else panic("a hill is below a valley"), celsius }
-}
 
 // Every combination of the lowest, the highest and two close heights, at the extremes of heat.
 pub fn extreme_setups() -> List<Setup> {

@@ -1,6 +1,6 @@
 // Turns heights into rates, and rates into amounts over time, for A ⇌ R ⇌ B. Every step is first
 // order, and the flask starts as pure R.
-import ./landscape { Landscape, Product, Substance, Valleys }
+import ./landscape { Energy, Handle, Hill, Landscape, Product, Substance, Valleys }
 import ./mixture { Yields }
 
 pub const coldest = -80
@@ -10,6 +10,17 @@ pub type Celsius = Int where coldest <= it <= hottest
 
 // All that someone can choose.
 pub data Setup { landscape: Landscape, celsius: Celsius }
+
+// For setups that are written in the source. The heights go from left to right, as they're drawn.
+pub fn setup_of(heights: (Energy, Energy, Energy, Energy, Energy), celsius: Celsius = 25) -> Setup {
+  (a, hill_a, reactant, hill_b, b) = heights
+  landscape = Landscape.of(Valleys { a, reactant, b }, Hill.plain(hill_a), Hill.plain(hill_b))
+  Setup { landscape: landscape else panic("a hill is below a valley"), celsius }
+}
+
+pub fn Setup.moved(self, handle: Handle, wanted: Int) -> Setup {
+  Setup { ..self, landscape: @landscape.moved(handle, wanted) }
+}
 
 // The gas constant is in kJ/(mol·K), and Boltzmann's constant over Planck's is in 1/(s·K).
 const gas_constant = 8.314462618e-3

@@ -1,4 +1,4 @@
-import ./helpers { extreme_setups, setup_of }
+import ./helpers { extreme_setups }
 import ./mixture { Mixture }
 
 fn is_close(found: F64, wanted: F64) -> Bool { (found / wanted - 1.0).abs() < 1e-3 }

@@ -8,8 +8,11 @@ const playing_ms = 9000.0
 
 // This is a time and not a place on the axis, so "after an hour" stays so when the axis grows.
 pub var instant = Instant.start
-pub var is_playing = false
 
+// Where the run will stop, while it's playing.
+var destination: Instant? = none
+
+pub live is_playing = @destination is not none
 pub live position = bench.timeline.locate(@instant)
 pub live yields = @instant.yields(bench.course)
 pub live mixture = Mixture(@yields)
@@ -17,35 +20,37 @@ pub live mixture = Mixture(@yields)
 pub fn prefers_stillness() -> Bool { Window.matches_media("(prefers-reduced-motion: reduce)") }
 
 pub fn stop_at(instant: Instant) {
-  @is_playing = false
+  @destination = none
   @instant = instant
 }
 
 pub fn seek(position: F64) { stop_at(bench.timeline.instant_at(position)) }
 
 pub fn toggle() {
-  if not @is_playing and @position >= 1.0 { @instant = :start }
-  @is_playing = not @is_playing
+  if @is_playing { return stop_at(@instant) }
+  if @position >= 1.0 { @instant = :start }
+  @destination = :equilibrium
 }
 
 // Plays a new setup's run without being asked, unless this device is set to reduce motion.
-pub fn introduce() {
-  if prefers_stillness() { return stop_at(:equilibrium) }
+pub fn introduce(until: Instant = :equilibrium) {
+  if prefers_stillness() { return stop_at(until) }
   @instant = :start
-  @is_playing = true
+  @destination = until
 }
 
 task play {
   run while @is_playing
 
   var last_frame = await Window.next_frame()
-  while @instant != :equilibrium {
+  loop {
     now = await Window.next_frame()
+    until = @destination else return
 
     // A hidden tab gets no frames, so a long gap counts as a short one.
-    @instant = bench.timeline.instant_at(@position + min(now - last_frame, 250.0) / playing_ms)
+    next = @position + min(now - last_frame, 250.0) / playing_ms
+    if next >= bench.timeline.locate(until) { return stop_at(until) }
+    @instant = bench.timeline.instant_at(next)
     last_frame = now
   }
-
-  @is_playing = false
 }

@@ -1,4 +1,5 @@
-import ./helpers { extreme_setups, setup_of }
+import ./helpers { extreme_setups }
+import ./kinetics { setup_of }
 
 test "the headline has words for every outcome" {
   expect headline(setup_of((-30, 80, 0, 65, -20))) == "B forms first, but A wins in the end."

@@ -1,4 +1,4 @@
-import ./helpers { setup_of }
+import ./kinetics { setup_of }
 import ./landscape
 
 expect y_of(100) == 12.0 and y_of(0) == 62.0 and y_of(-50) == 87.0

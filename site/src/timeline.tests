@@ -1,5 +1,4 @@
-import ./helpers { setup_of }
-import ./kinetics { Setup }
+import ./kinetics { Setup, setup_of }
 
 fn labels(setup: Setup) -> Text {
   Timeline.covering([Course(setup)]).ticks().map(tick => tick.label).join(", ")

@@ -34,16 +34,14 @@ pub fn ending(setup: Setup) -> Ending {
 }
 
 pub proof fn hills_never_change_the_ending(setup: Setup, product: Product, height: Int) {
-  claim ending(Setup { ..setup, landscape: setup.landscape.moved(:hill(product), height) })
-    == ending(setup)
-  claim ending(Setup { ..setup, landscape: setup.landscape.moved(:catalyst(product), height) })
-    == ending(setup)
+  claim ending(setup.moved(:hill(product), height)) == ending(setup)
+  claim ending(setup.moved(:catalyst(product), height)) == ending(setup)
 }
 
 // What a catalyst mustn't seem to do is favor one direction. It takes as much off the way back as
 // off the way forward.
 pub proof fn catalysts_work_both_ways(setup: Setup, product: Product, height: Int) {
-  spec after = Setup { ..setup, landscape: setup.landscape.moved(:catalyst(product), height) }
+  spec after = setup.moved(:catalyst(product), height)
   spec forward = Step { product, direction: :forward }
   spec backward = Step { product, direction: :backward }
   claim setup.barrier(forward) - after.barrier(forward)

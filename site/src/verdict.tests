@@ -1,4 +1,5 @@
-import ./helpers { extreme_setups, setup_of }
+import ./helpers { extreme_setups }
+import ./kinetics { setup_of }
 
 test "the lower hill leads, and the deeper valley overtakes it" {
   setup = setup_of((-20, 65, 0, 80, -30))

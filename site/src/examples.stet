@@ -1,0 +1,37 @@
+// Ready-made landscapes, each with a point to make.
+import ./kinetics { Setup, setup_of }
+import ./timeline { Instant }
+
+pub table Example | title: Str {
+  race            | "Fast or favorable?"
+  sweep           | "Winner takes all"
+  uphill          | "Fast but uphill"
+  stuck           | "Favorable but stuck"
+  shortcut        | "A shortcut"
+  butadiene       | "Butadiene + HBr"
+}
+
+pub table moral(example: Example) -> Str {
+  :race      => "A has the lower hill, and B has the deeper valley. Which one you get depends on how long you wait."
+  :sweep     => "A has the lower hill and the deeper valley. Here fast and favorable agree, but only by coincidence."
+  :uphill    => "A forms within microseconds, but its valley is above R's, so there's never much of it."
+  :stuck     => "Both products are downhill, yet R lasts for centuries, as paper does in air. Try heat, or a catalyst."
+  :shortcut  => "A catalyst gets B there in milliseconds and not in days. The final mixture is just the same."
+  :butadiene => "A is the 1,2 adduct and B the 1,4, with heights fitted to the textbook yields. Warm it to 40 °C and see."
+}
+
+pub fn Example.setup(self) -> Setup {
+  match self {
+    :race => setup_of((-20, 65, 0, 80, -30))
+    :sweep => setup_of((-35, 62, 0, 68, -15))
+    :uphill => setup_of((5, 45, 0, 85, -25))
+    :stuck => setup_of((-42, 98, -35, 100, -50))
+    :shortcut => Example.race.setup().moved(:catalyst(:b), 55)
+    :butadiene => setup_of((-45, 45, 0, 47, -50), celsius: -80)
+  }
+}
+
+// Where the run pauses when the example is opened.
+pub fn Example.pause(self) -> Instant {
+  if self == :butadiene { :after(3600.0) } else { :equilibrium }
+}
