@@ -7,6 +7,13 @@ main {
   padding: 0.9rem clamp(0.6rem, 2vw, 1.75rem) 3rem;
 }
 
+header {
+  display: flex;
+  justify-content: space-between;
+  align-items: start;
+  gap: 0.5rem;
+}
+
 hgroup {
   display: flex;
   flex-wrap: wrap;

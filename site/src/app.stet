@@ -1,6 +1,6 @@
 // Reaction Energy Hills: the frame of the page.
 import site
-import ./bench
+import widgets/tooltips
 import ./chart { Chart }
 import ./coach { Coach }
 import ./diagram { Diagram }
@@ -10,18 +10,20 @@ import ./playback
 import ./rates { Rates }
 import ./results { Headline, Results }
 import ./thermostat { Thermostat }
+import ./toolbar { Toolbar }
 
 const config = site.Config { base: "./" }
 
 task open { playback.introduce() }
 
 view Page() {
-  <main on.keydown.escape={bench.cancel_drag()}>
+  <main on.keydown={toolbar.press_key(event)}>
     <header>
       <hgroup>
         <h1>"Reaction Energy Hills"</h1>
         <p>"Hills decide how fast. Valleys decide how far."</p>
       </hgroup>
+      <Toolbar/>
     </header>
     <Lessons/>
     <div class="workspace">
@@ -39,5 +41,6 @@ view Page() {
     </div>
     <Results/>
     <Rates/>
+    <tooltips.Tooltips/>
   </main>
 }

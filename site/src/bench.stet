@@ -1,13 +1,18 @@
 // The setup that's on show, and the ways to change it.
+import extra/undo { History }
 import ./adjustment { Adjustment, Control }
 import ./examples { Example }
 import ./kinetics { Celsius, Course, Setup }
 import ./landscape { Handle }
 import ./timeline { Timeline }
 
-// The example that the setup began as.
-pub var origin = Example.race
-pub var setup = Example.race.setup()
+// A setup, and the example that it began as.
+data Scene { origin: Example, setup: Setup }
+
+var scene = Scene { origin: :race, setup: Example.race.setup() }
+
+pub live origin = @scene.origin
+pub live setup = @scene.setup
 
 pub live course = Course(@setup)
 pub live uncatalyzed = Course(Setup { ..@setup, landscape: @setup.landscape.without_catalysts() })
@@ -23,15 +28,41 @@ var grip: Grip? = none
 
 pub live held: Handle? = @grip?.handle
 
-pub fn load(example: Example) {
+// The latest adjustment only joins the history once something else happens, as it may yet go on.
+var history = History<Scene>.new()
+
+live has_adjusted = @adjustment is some(latest) and latest.before != @setup
+
+pub live can_undo = @has_adjusted or @history.can_undo()
+pub live can_redo = not @has_adjusted and @history.can_redo()
+
+fn finish_adjustment() {
+  if @adjustment is some(latest) and @has_adjusted {
+    @history.record(Scene { ..@scene, setup: latest.before })
+  }
+
   @grip = none
   @adjustment = none
-  @origin = example
-  @setup = example.setup()
+}
+
+pub fn undo() {
+  finish_adjustment()
+  @history.undo(edit @scene)
+}
+
+pub fn redo() {
+  finish_adjustment()
+  @history.redo(edit @scene)
+}
+
+pub fn load(example: Example) {
+  finish_adjustment()
+  next = Scene { origin: example, setup: example.setup() }
+  if next != @scene { @history.record(replace(edit @scene, next)) }
 }
 
 pub fn begin(control: Control) {
-  @grip = none
+  finish_adjustment()
   @adjustment = Adjustment { control, before: @setup }
 }
 
@@ -43,13 +74,13 @@ fn resume(control: Control) -> Setup {
 
 pub fn set_temperature(celsius: Celsius) {
   _ = resume(:temperature)
-  @setup.celsius = celsius
+  @scene.setup.celsius = celsius
 }
 
 pub fn pull(handle: Handle, wanted: Int) {
   // Going by the setup from before lets a catalyst that was squeezed out on the way come back.
   before = resume(:handle(handle))
-  @setup = before.moved(handle, wanted)
+  @scene.setup = before.moved(handle, wanted)
   overshoot = wanted - @setup.landscape.height(handle)
   @adjustment = Adjustment { control: :handle(handle), before, overshoot }
 }
@@ -74,7 +105,7 @@ pub fn let_go(pointer: Int) {
 // Puts back whatever is being dragged.
 pub fn cancel_drag() {
   if @grip is none { return }
-  @setup = @adjustment?.before else @setup
+  @scene.setup = @adjustment?.before else @setup
   @grip = none
   @adjustment = none
 }

@@ -91,6 +91,18 @@ test "Escape puts back what's being dragged" {
   expect heights(tab) == "−20 65 0 80 −30"
 }
 
+test "Undo during a drag ends it, and each drag is a step of its own" {
+  tab = open_tab("/")
+  hold_hill_a(tab)
+  point(tab, 0.32, 70.0)
+  tab.pointer_up()
+  tab.pointer_down()
+  point(tab, 0.32, 40.0)
+  tab.press("ctrl+z")
+  point(tab, 0.32, 20.0)
+  expect heights(tab) == "−20 60 0 80 −30"
+}
+
 test "a touch that's interrupted changes nothing" {
   tab = open_tab("/")
   x = tab.bounding_box(css("#stage")).width * 0.32

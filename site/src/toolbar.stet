@@ -1,0 +1,47 @@
+// Undo and Redo, as buttons and as keys.
+import icons { Icon }
+import widgets/shortcuts { Command }
+import ./bench
+
+type Action = undo | redo | cancel_drag
+
+const commands: List<Command<Action>> = [
+  Command { id: :undo, label: "Undo", keys: "mod+z" },
+  Command { id: :redo, label: "Redo", keys: "mod+shift+z" },
+  Command { id: :redo, label: "Redo", keys: "mod+y" },
+  Command { id: :cancel_drag, label: "Cancel the drag", keys: "escape" },
+]
+
+var listener = shortcuts.Listener()
+
+pub fn press_key(event: KeyEvent) {
+  chosen = @listener.press(event, commands) else return
+  match chosen {
+    :undo => bench.undo()
+    :redo => bench.redo()
+    :cancel_drag => bench.cancel_drag()
+  }
+}
+
+pub view Toolbar() {
+  <div class="row" style.gap="0.2rem">
+    <button
+      class="ghost icon"
+      aria-label="Undo"
+      data-tip="Undo"
+      disabled={not bench.can_undo}
+      on.click={bench.undo()}
+    >
+      <Icon name={icons.undo_2}/>
+    </button>
+    <button
+      class="ghost icon"
+      aria-label="Redo"
+      data-tip="Redo"
+      disabled={not bench.can_redo}
+      on.click={bench.redo()}
+    >
+      <Icon name={icons.redo_2}/>
+    </button>
+  </div>
+}
