@@ -1,6 +1,8 @@
 // Reaction Energy Hills: the frame of the page.
 import site
+import widgets/toasts
 import widgets/tooltips
+import ./address
 import ./chart { Chart }
 import ./coach { Coach }
 import ./diagram { Diagram }
@@ -14,7 +16,10 @@ import ./toolbar { Toolbar }
 
 const config = site.Config { base: "./" }
 
-task open { playback.introduce() }
+task open {
+  address.open_linked_setup()
+  playback.introduce()
+}
 
 view Page() {
   <main on.keydown={toolbar.press_key(event)}>
@@ -41,6 +46,7 @@ view Page() {
     </div>
     <Results/>
     <Rates/>
+    <toasts.ToastList/>
     <tooltips.Tooltips/>
   </main>
 }

@@ -6,10 +6,12 @@ import ./kinetics { Celsius, Course, Setup }
 import ./landscape { Handle }
 import ./timeline { Timeline }
 
-// A setup, and the example that it began as.
-data Scene { origin: Example, setup: Setup }
+// What a setup began as.
+pub type Origin = example(Example) | link
 
-var scene = Scene { origin: :race, setup: Example.race.setup() }
+data Scene { origin: Origin, setup: Setup }
+
+var scene = Scene { origin: :example(:race), setup: Example.race.setup() }
 
 pub live origin = @scene.origin
 pub live setup = @scene.setup
@@ -55,9 +57,15 @@ pub fn redo() {
   @history.redo(edit @scene)
 }
 
-pub fn load(example: Example) {
+// For a setup that the page is opened with, which leaves nothing to undo.
+pub fn start_from(setup: Setup) {
+  example = Example.all.first_where(example => example.setup() == setup)
+  @scene = Scene { origin: example.map(found => Origin.example(found)) else :link, setup }
+}
+
+pub fn load(origin: Origin, setup: Setup) {
   finish_adjustment()
-  next = Scene { origin: example, setup: example.setup() }
+  next = Scene { origin, setup }
   if next != @scene { @history.record(replace(edit @scene, next)) }
 }
 

@@ -4,7 +4,7 @@ import ./examples { Example, moral }
 import ./playback
 
 fn open_example(example: Example) {
-  bench.load(example)
+  bench.load(:example(example), example.setup())
   playback.introduce(until: example.pause())
 }
 
@@ -17,7 +17,11 @@ pub view Lessons() {
     }
   </nav>
   <p class="moral">
-    if bench.setup != bench.origin.setup() { <span class="muted">"Before your changes: "</span> }
-    {moral(bench.origin)}
+    if bench.origin is :example(example) {
+      if bench.setup != example.setup() { <span class="muted">"Before your changes: "</span> }
+      {moral(example)}
+    } else {
+      "This landscape came from a link. Change it as you like, or choose an example."
+    }
   </p>
 }

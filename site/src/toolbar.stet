@@ -1,6 +1,7 @@
-// Undo and Redo, as buttons and as keys.
+// The buttons in the header, and the keys that work anywhere on the page.
 import icons { Icon }
 import widgets/shortcuts { Command }
+import ./address
 import ./bench
 
 type Action = undo | redo | cancel_drag
@@ -42,6 +43,10 @@ pub view Toolbar() {
       on.click={bench.redo()}
     >
       <Icon name={icons.redo_2}/>
+    </button>
+    <button class="ghost" aria-label="Copy link" on.click={address.copy_link()}>
+      <Icon name={icons.link}/>
+      <span class="wide-only">"Copy link"</span>
     </button>
   </div>
 }

@@ -1,0 +1,36 @@
+// Keeps the setup in the address, so that it outlasts a reload and can be shared.
+import browser
+import router
+import widgets/toasts
+import ./bench
+import ./examples { Example }
+import ./link
+
+pub fn open_linked_setup() {
+  text = router.query("hills") else return
+  if link.read(text) is some(setup) {
+    bench.start_from(setup)
+  } else {
+    toasts.show("That link doesn't hold a landscape, so here's the first example.", kind: :warning)
+  }
+}
+
+task follow_setup {
+  restart on bench.setup
+
+  // Browsers limit how often the address can change, so wait for a drag to rest.
+  await sleep(300ms)
+  is_untouched = router.query("hills") is none and bench.setup == Example.race.setup()
+  if not is_untouched { router.replace("?hills={link.write(bench.setup)}") }
+}
+
+pub action copy_link() {
+  skip if running
+
+  place = window.location
+  if await Clipboard.write("{place.origin}{place.pathname}?hills={link.write(bench.setup)}") {
+    toasts.show("Copied a link to this landscape.", kind: :success)
+  } else {
+    toasts.show("This browser wouldn't copy the link. It's in the address bar too.", kind: :warning)
+  }
+}

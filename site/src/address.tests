@@ -1,0 +1,35 @@
+import test_tabs { css, open_tab, wait }
+import ./page_helpers { heights }
+
+with test_tabs
+
+test "a landscape outlasts a reload" {
+  tab = open_tab("/")
+  tab.press_in("Catalyst B", "pagedown")
+  tab.press_in("Valley A", "up")
+  tab.type("Temperature", "-5")
+  wait(1s)
+  tab.reload()
+  expect heights(tab) == "−19 65 0 80 −30" and tab.value("Temperature") == "-5"
+  expect tab.texts(css(".catalyst")) == ["catalyst", "70"]
+  expect tab.has_text(css(".moral"), "This landscape came from a link.") and tab.is_disabled("Undo")
+}
+
+test "a link to an example opens as that example" {
+  tab = open_tab("/?hills=-20_65_65_0_80_55_-30_25")
+  expect tab.texts(css("[aria-pressed=true]")) == ["A shortcut"]
+}
+
+test "the copied link has even the very latest change" {
+  tab = open_tab("/")
+  tab.press_in("Hill A", "up")
+  tab.click("Copy link")
+  expect (tab.copied() else "").ends_with("/?hills=-20_66_66_0_80_80_-30_25")
+  expect tab.is_visible("Copied a link to this landscape.")
+}
+
+test "a link with a sunken hill is refused, and the page says so" {
+  tab = open_tab("/?hills=-20_-10_-10_0_80_80_-30_25")
+  expect heights(tab) == "−20 65 0 80 −30"
+  expect tab.is_visible("That link doesn't hold a landscape, so here's the first example.")
+}
