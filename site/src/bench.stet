@@ -1,13 +1,14 @@
 // The setup that's on show, and the ways to change it.
 import extra/undo { History }
 import ./adjustment { Adjustment, Control }
+import ./challenges { Challenge }
 import ./examples { Example }
 import ./kinetics { Celsius, Course, Setup }
 import ./landscape { Handle }
 import ./timeline { Timeline }
 
 // What a setup began as.
-pub type Origin = example(Example) | link
+pub type Origin = example(Example) | link | challenge(Challenge)
 
 data Scene { origin: Origin, setup: Setup }
 
@@ -15,6 +16,11 @@ var scene = Scene { origin: :example(:race), setup: Example.race.setup() }
 
 pub live origin = @scene.origin
 pub live setup = @scene.setup
+pub live challenge: Challenge? = if @origin is :challenge(open) { open } else { none }
+
+pub fn allows(control: Control) -> Bool {
+  challenges.allows(@challenge?.tools else :everything, control)
+}
 
 pub live course = Course(@setup)
 pub live uncatalyzed = Course(Setup { ..@setup, landscape: @setup.landscape.without_catalysts() })
@@ -63,8 +69,14 @@ pub fn start_from(setup: Setup) {
   @scene = Scene { origin: example.map(found => Origin.example(found)) else :link, setup }
 }
 
+// The latest scene that wasn't a challenge, as it was when it was left.
+var explored = @scene
+
+pub fn leave_challenges() { load(@explored.origin, @explored.setup) }
+
 pub fn load(origin: Origin, setup: Setup) {
   finish_adjustment()
+  if @challenge is none { @explored = @scene }
   next = Scene { origin, setup }
   if next != @scene { @history.record(replace(edit @scene, next)) }
 }
@@ -81,11 +93,14 @@ fn resume(control: Control) -> Setup {
 }
 
 pub fn set_temperature(celsius: Celsius) {
+  if not allows(:temperature) { return }
   _ = resume(:temperature)
   @scene.setup.celsius = celsius
 }
 
 pub fn pull(handle: Handle, wanted: Int) {
+  if not allows(:handle(handle)) { return }
+
   // Going by the setup from before lets a catalyst that was squeezed out on the way come back.
   before = resume(:handle(handle))
   @scene.setup = before.moved(handle, wanted)
@@ -93,8 +108,9 @@ pub fn pull(handle: Handle, wanted: Int) {
   @adjustment = Adjustment { control: :handle(handle), before, overshoot }
 }
 
-// The energy is that of the place where the pointer is.
+// The energy says how high the pointer is. Only its changes matter, so it may have any zero.
 pub fn grab(handle: Handle, pointer: Int, energy: F64) {
+  if not allows(:handle(handle)) { return }
   begin(:handle(handle))
   @grip = Grip { pointer, handle, offset: energy - F64(@setup.landscape.height(handle)) }
 }

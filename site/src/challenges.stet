@@ -93,7 +93,7 @@ pub table brief(challenge: Challenge) -> Str {
 // What's said to someone who thinks that it can't be done.
 pub table answer_to_doubt(challenge: Challenge) -> Str {
   :upset      => "It can. Which valley is deeper?"
-  :rematch    => "Right. A lower hill speeds up the way back as much as the way forward, so no hill can change the winner."
+  :rematch    => "A lower hill speeds up the way back as much as the way forward, so no hill can change the winner."
   :sprint     => "It can. B needs a much lower way over than A has."
   :freeze     => "It can. Too warm, and A finds its way back out. Too cold, and it never forms."
   :compromise => "It can. Too cold, and A stays trapped. Too hot, and the equilibrium has less B."

@@ -10,6 +10,8 @@ pub view Coach() {
     <p role="status">
       if bench.adjustment is some(adjustment) {
         {adjustment.describe(bench.setup)}
+      } else if bench.challenge is not none {
+        "Whatever this challenge doesn't allow is locked."
       } else {
         <b>"Drag a hill, a valley or a catalyst up or down. "</b>
         "Every molecule starts as R, and has a hill to cross to become A or B."

@@ -75,6 +75,15 @@
   font-size: 0.85rem;
 }
 
+.column.locked { display: none }
+
+.handle.locked {
+  box-shadow: none;
+  opacity: 0.7;
+  cursor: not-allowed;
+  touch-action: auto;
+}
+
 @media (width < 34rem) {
   .handle { gap: 0.15em; padding-inline: 0.5em 0.25em; font-size: 0.8rem }
   .catalyst { padding-inline: 0.25em 0.4em; font-size: 0.65rem }

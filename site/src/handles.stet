@@ -23,9 +23,11 @@ fn id_of(handle: Handle) -> HtmlName {
   }
 }
 
+// This goes by the pointer's place in the window, so a drag isn't upset if the words above the
+// diagram change and push it down.
 fn energy_under(event: PointerEvent) -> F64 {
   stage = page.rect("#stage") else panic("handles are only drawn on the stage")
-  terrain.energy_at(100.0 * (event.client_y - stage.y) / stage.height)
+  terrain.energy_at(100.0 * event.client_y / stage.height)
 }
 
 fn press_key(handle: Handle, event: KeyEvent) {
@@ -49,6 +51,7 @@ fn press_key(handle: Handle, event: KeyEvent) {
 // Something that moves a handle when it's dragged.
 view Pullable(handle: Handle, children: view(), ...div) {
   <div
+    class.locked={not bench.allows(:handle(handle))}
     class.held={bench.held == handle}
     style.left="{terrain.x_of(handle)}%"
     on.pointerdown={
@@ -83,6 +86,7 @@ view Slider(handle: Handle, children: view(), ...div) {
     role="slider"
     tabindex="0"
     aria-label={name(handle)}
+    aria-disabled={not bench.allows(:handle(handle))}
     aria-orientation="vertical"
     aria-valuemin={@reach.0}
     aria-valuemax={@reach.1}
@@ -97,18 +101,21 @@ view Slider(handle: Handle, children: view(), ...div) {
 
 pub view Knob(handle: Handle) {
   live height = signed(bench.setup.landscape.height(handle))
+  live is_free = bench.allows(:handle(handle))
+  live grip = if @is_free { icons.chevrons_up_down } else { icons.lock }
 
   match handle {
     :valley(substance) => <Slider handle={handle} class="valley of-{substance.name}">
       <b>{substance.letter}</b>
       <span>{@height}</span>
-      <Icon name={icons.chevrons_up_down}/>
+      <Icon name={@grip}/>
     </Slider>
     :hill(product) => <Slider handle={handle} class="hill of-{product.name}">
       <span>{@height}</span>
-      <Icon name={icons.chevrons_up_down}/>
+      <Icon name={@grip}/>
     </Slider>
     :catalyst(product) => {
+      if not @is_free { return }
       lowering = bench.setup.landscape.hill(product).lowering()
       <Slider handle={handle} class="catalyst" class.in-use={lowering > 0}>
         <Icon name={icons.sparkles}/>

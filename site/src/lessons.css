@@ -1,3 +1,14 @@
+.lessons {
+  display: grid;
+  grid-template-columns: auto minmax(0, 1fr);
+  align-items: center;
+  gap: 0.45rem 1.2rem;
+}
+
+/* The panel's choices sit beside the tabs, and its words go below both. */
+.lesson { display: contents }
+.moral, .brief { grid-column: 1 / -1 }
+
 .choices {
   display: flex;
   gap: 0.4rem;
@@ -16,3 +27,8 @@
 }
 
 .moral { margin: 0 }
+
+@media (width < 44rem) {
+  .lessons { grid-template-columns: minmax(0, 1fr) }
+  .moral { min-height: 3lh }
+}

@@ -1,7 +1,26 @@
-// The strip above the diagram, from which an example is chosen.
+// The strip above the diagram, from which an example or a challenge is chosen.
+import icons { Icon }
+import widgets/tabs
 import ./bench
+import ./challenges { Challenge }
 import ./examples { Example, moral }
 import ./playback
+import ./quest { Quest }
+
+table Mode   | title: Str {
+  explore    | "Explore"
+  challenges | "Challenges"
+}
+
+live mode = if bench.challenge is none { Mode.explore } else { Mode.challenges }
+
+fn switch_to(wanted: Mode) {
+  if wanted == @mode { return }
+  match wanted {
+    :explore => bench.leave_challenges()
+    :challenges => quest.open(quest.first_unsolved() else :upset)
+  }
+}
 
 fn open_example(example: Example) {
   bench.load(:example(example), example.setup())
@@ -9,13 +28,34 @@ fn open_example(example: Example) {
 }
 
 pub view Lessons() {
-  <nav class="choices" aria-label="Examples">
+  <div class="lessons">
+    <tabs.Tabs
+      id="modes"
+      aria-label="Mode"
+      items={Mode.all}
+      selected={@mode}
+      on.select={switch_to(value)}
+    >
+      view label(tab) { {tab.title} }
+    </tabs.Tabs>
+    <tabs.Panel id="modes" class="lesson">
+      if bench.challenge is some(challenge) {
+        <Challenges current={challenge}/>
+      } else {
+        <Examples/>
+      }
+    </tabs.Panel>
+  </div>
+}
+
+view Examples() {
+  <div class="choices">
     for example in Example.all {
       <button aria-pressed={bench.setup == example.setup()} on.click={open_example(example)}>
         {example.title}
       </button>
     }
-  </nav>
+  </div>
   <p class="moral">
     if bench.origin is :example(example) {
       if bench.setup != example.setup() { <span class="muted">"Before your changes: "</span> }
@@ -24,4 +64,19 @@ pub view Lessons() {
       "This landscape came from a link. Change it as you like, or choose an example."
     }
   </p>
+}
+
+view Challenges(current: Challenge) {
+  <div class="choices">
+    for challenge in Challenge.all {
+      <button aria-pressed={challenge == current} on.click={quest.open(challenge)}>
+        if quest.is_solved(challenge) {
+          <Icon name={icons.check}/>
+          <span class="sr-only">"Solved: "</span>
+        }
+        {challenge.title}
+      </button>
+    }
+  </div>
+  <div class="brief"><Quest challenge={current} key={current}/></div>
 }

@@ -29,3 +29,5 @@ small { color: var(--muted-foreground) }
   .thermostat { justify-content: space-between }
   input { order: 1; flex-basis: 100% }
 }
+
+input:disabled { opacity: 0.4; cursor: not-allowed }

@@ -12,11 +12,12 @@ pub view Thermostat() {
     <input
       id="temperature"
       type="range"
+      disabled={not bench.allows(:temperature)}
       min={coldest}
       max={hottest}
       value={@celsius}
       aria-valuetext="{signed(@celsius)} °C"
-      on.pointerdown={bench.begin(:temperature)}
+      on.pointerdown={if bench.allows(:temperature) { bench.begin(:temperature) }}
       on.input={bench.set_temperature(value.clamp(coldest, hottest))}
     />
     <span class="reading">

@@ -1,0 +1,67 @@
+// The challenge that's open, and the record of those that have been solved.
+import icons { Icon }
+import storage
+import ./bench
+import ./challenges { Challenge, answer_to_doubt, brief, lesson }
+import ./playback
+
+live solved_names = storage.slot("solved-challenges", List<Text>())
+
+pub fn is_solved(challenge: Challenge) -> Bool { @solved_names.value.has(challenge.name) }
+
+fn record_solved(challenge: Challenge) {
+  name: Text = challenge.name
+  @solved_names.change(names => if not names.has(name) { names.push(copy name) })
+}
+
+pub fn first_unsolved() -> Challenge? {
+  Challenge.all.first_where(challenge => not is_solved(challenge))
+}
+
+pub fn open(challenge: Challenge) {
+  bench.load(:challenge(challenge), challenge.start())
+  playback.stop_at(challenge.goal().instant())
+}
+
+pub view Quest(challenge: Challenge) {
+  var has_doubted = false
+
+  live is_done = if challenge.is_possible() {
+    challenge.goal().is_met(bench.setup)
+  } else {
+    @has_doubted
+  }
+
+  task record {
+    run while @is_done
+
+    record_solved(challenge)
+  }
+
+  <div class="quest" class.done={@is_done}>
+    <Icon name={if @is_done { icons.party_popper } else { icons.target }}/>
+    <div role="status">
+      <p class="brief">
+        <b>"{brief(challenge)} "</b>
+        <span class="standing">{challenge.goal().standing(bench.setup)}</span>
+      </p>
+      <p class="reply">
+        if @is_done {
+          <b>"Solved! "</b>
+          {lesson(challenge)}
+        } else if @has_doubted {
+          {answer_to_doubt(challenge)}
+        } else {
+          <span class="muted">"Watch out: one of these challenges is impossible."</span>
+        }
+      </p>
+    </div>
+    if not @is_done {
+      <button on.click={@has_doubted = true}>"It can't be done"</button>
+    } else if first_unsolved() is some(next) {
+      <button class="primary" on.click={open(next)}>"Next challenge"</button>
+    } else {
+      <span class="badge success">"All {Challenge.all.size} solved"</span>
+    }
+  </div>
+}

@@ -1,0 +1,83 @@
+import test_tabs { BrowserTab, css, open_tab }
+import ./page_helpers { flask, heights, press_times }
+
+with test_tabs
+
+fn open_challenge(title: Str) -> BrowserTab {
+  tab = open_tab("/")
+  tab.click("Challenges")
+  tab.click(title)
+  tab
+}
+
+fn reply(tab: BrowserTab) -> Text { tab.texts(css(".reply")).join("") }
+
+test "a solved challenge leads to the next, and is remembered" {
+  tab = open_challenge("An upset")
+  tab.press_in("Valley A", "pagedown")
+  expect reply(tab).starts_with("Watch out")
+  tab.press_in("Valley A", "down")
+  expect reply(tab) == "Solved! The deeper valley wins, however the hills stand."
+  tab.click("Next challenge")
+  expect heights(tab) == "−20 65 0 80 −30" and reply(tab).starts_with("Watch out")
+  tab.reload()
+  tab.click("Challenges")
+  expect tab.is_visible("Solved: An upset")
+  expect tab.texts(css("[aria-pressed=true]")) == ["The rematch"]
+}
+
+test "the controls that a challenge forbids do nothing" {
+  tab = open_challenge("The rematch")
+  tab.press_in("Valley A", "home")
+  tab.drag("Valley A", "Hill A")
+  tab.press_in("Hill A", "pagedown")
+  expect heights(tab) == "−20 55 0 80 −30" and tab.is_disabled("Temperature")
+}
+
+test "saying that it can't be done only solves the one that can't" {
+  tab = open_challenge("The rematch")
+  tab.click("It can't be done")
+  expect reply(tab).starts_with("Solved! A lower hill")
+  tab.click("A sprint")
+  expect reply(tab).starts_with("Watch out")
+  tab.click("It can't be done")
+  expect reply(tab) == "It can. B needs a much lower way over than A has."
+  expect tab.is_visible("Solved: The rematch") and not tab.is_visible("Solved: A sprint")
+}
+
+test "a challenge about a yield shows the moment at which it's judged" {
+  tab = open_challenge("A sprint")
+  press_times(tab, "Catalyst B", "pagedown", 2)
+  press_times(tab, "Catalyst B", "down", 6)
+  expect tab.texts(css(".standing")) == ["There's 98.8% B after 1.0 seconds."]
+  expect flask(tab) == "After 1.0 seconds: 1.2% 0.0% 98.8%" and reply(tab).starts_with("Watch out")
+  tab.press_in("Catalyst B", "down")
+  expect reply(tab).starts_with("Solved!")
+}
+
+test "leaving the challenges brings back the landscape from before them" {
+  tab = open_tab("/")
+  tab.press_in("Hill B", "end")
+  tab.click("Challenges")
+  tab.click("Freeze the race")
+  tab.click("Explore")
+  expect heights(tab) == "−20 65 0 100 −30" and tab.value("Temperature") == "25"
+}
+
+test "Undo can't carry a landscape into a challenge" {
+  tab = open_tab("/")
+  tab.click("Winner takes all")
+  tab.click("Challenges")
+  tab.click("Undo")
+  expect tab.texts(css("[aria-pressed=true]")) == ["Winner takes all"]
+  tab.click("Redo")
+  expect reply(tab).starts_with("Watch out") and not tab.is_visible("Solved: An upset")
+}
+
+test "solving the last one ends the set" {
+  tab = open_tab("/")
+  tab.store(:local, "solved-challenges", `["upset","rematch","sprint","compromise","swap"]`)
+  tab.click("Challenges")
+  tab.type("Temperature", "0")
+  expect tab.is_visible("All 6 solved")
+}
