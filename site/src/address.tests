@@ -12,7 +12,7 @@ test "a landscape outlasts a reload" {
   tab.reload()
   expect heights(tab) == "−19 65 0 80 −30" and tab.value("Temperature") == "-5"
   expect tab.texts(css(".catalyst")) == ["catalyst", "70"]
-  expect tab.has_text(css(".moral"), "This landscape came from a link.") and tab.is_disabled("Undo")
+  expect tab.has_text(css(".moral"), "This is a custom landscape.") and tab.is_disabled("Undo")
 }
 
 test "a link to an example opens as that example" {

@@ -13,7 +13,7 @@ pub table Example | title: Str {
 
 pub table moral(example: Example) -> Str {
   :race      => "A has the lower hill, and B has the deeper valley. Which one you get depends on how long you wait."
-  :sweep     => "A has the lower hill and the deeper valley. Here fast and favorable agree, but only by coincidence."
+  :sweep     => "A has the lower hill and the deeper valley. Fast and favorable often agree like this, but they needn't."
   :uphill    => "A forms within microseconds, but its valley is above R's, so there's never much of it."
   :stuck     => "Both products are downhill, yet R lasts for centuries, as paper does in air. Try heat, or a catalyst."
   :shortcut  => "A catalyst gets B there in milliseconds and not in days. The final mixture is just the same."

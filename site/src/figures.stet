@@ -36,25 +36,26 @@ pub fn superscript(number: Int) -> Text {
 
 pub const year = 31_557_600.0
 
-table Unit       | seconds: F64 | label: Str {
-  attosecond     | 1e-18        | "as"
-  femtosecond    | 1e-15        | "fs"
-  picosecond     | 1e-12        | "ps"
-  nanosecond     | 1e-9         | "ns"
-  microsecond    | 1e-6         | "µs"
-  millisecond    | 1e-3         | "ms"
-  second         | 1.0          | "seconds"
-  minute         | 60.0         | "minutes"
-  hour           | 3600.0       | "hours"
-  day            | 86_400.0     | "days"
-  years          | year         | "years"
-  thousand_years | year * 1e3   | "thousand years"
-  million_years  | year * 1e6   | "million years"
-  billion_years  | year * 1e9   | "billion years"
+table Unit       | seconds: F64 | singular: Str    | plural: Str {
+  attosecond     | 1e-18        | "as"             | "as"
+  femtosecond    | 1e-15        | "fs"             | "fs"
+  picosecond     | 1e-12        | "ps"             | "ps"
+  nanosecond     | 1e-9         | "ns"             | "ns"
+  microsecond    | 1e-6         | "µs"             | "µs"
+  millisecond    | 1e-3         | "ms"             | "ms"
+  second         | 1.0          | "second"         | "seconds"
+  minute         | 60.0         | "minute"         | "minutes"
+  hour           | 3600.0       | "hour"           | "hours"
+  day            | 86_400.0     | "day"            | "days"
+  years          | year         | "year"           | "years"
+  thousand_years | year * 1e3   | "thousand years" | "thousand years"
+  million_years  | year * 1e6   | "million years"  | "million years"
+  billion_years  | year * 1e9   | "billion years"  | "billion years"
 }
 
 pub fn duration(seconds: F64) -> Text {
   if rounded(seconds / year).power >= 12 { return "{two_figures(seconds / year)} years" }
   unit = Unit.all.last_where(unit => rounded(seconds / unit.seconds).power >= 0) else :attosecond
-  "{two_figures(seconds / unit.seconds)} {unit.label}"
+  count = two_figures(seconds / unit.seconds)
+  if count == "1.0" { "1 {unit.singular}" } else { "{count} {unit.plural}" }
 }

@@ -19,7 +19,7 @@ test "rounding up carries into the next power of ten" {
 test "a duration takes the largest unit that it fills" {
   expect duration(2.5e-13) == "250 fs"
   expect duration(0.0272) == "27 ms"
-  expect duration(0.9999) == "1.0 seconds"
+  expect duration(0.9999) == "1 second"
   expect duration(59.0) == "59 seconds"
   expect duration(37_139.0) == "10 hours"
   expect duration(year * 13.8e9) == "14 billion years"

@@ -61,7 +61,7 @@ view Examples() {
       if bench.setup != example.setup() { <span class="muted">"Before your changes: "</span> }
       {moral(example)}
     } else {
-      "This landscape came from a link. Change it as you like, or choose an example."
+      "This is a custom landscape. Change it as you like, or choose an example."
     }
   </p>
 }

@@ -9,9 +9,9 @@ test "an example sets the heights and the temperature, and plays up to its point
   tab.click("Butadiene + HBr")
   expect heights(tab) == "−45 45 0 47 −50" and tab.value("Temperature") == "-80"
   wait(10s)
-  expect flask(tab) == "After 1.0 hours: 77.6% 0.0% 22.4%"
+  expect flask(tab) == "After 1 hour: 77.6% 0.0% 22.4%"
   tab.type("Temperature", "40")
-  expect flask(tab) == "After 1.0 hours: 12.8% 0.0% 87.2%"
+  expect flask(tab) == "After 1 hour: 12.8% 0.0% 87.2%"
   tab.click("Play")
   wait(10s)
   expect flask(tab).starts_with("At equilibrium")

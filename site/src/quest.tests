@@ -49,8 +49,8 @@ test "a challenge about a yield shows the moment at which it's judged" {
   tab = open_challenge("A sprint")
   press_times(tab, "Catalyst B", "pagedown", 2)
   press_times(tab, "Catalyst B", "down", 6)
-  expect tab.texts(css(".standing")) == ["There's 98.8% B after 1.0 seconds."]
-  expect flask(tab) == "After 1.0 seconds: 1.2% 0.0% 98.8%" and reply(tab).starts_with("Watch out")
+  expect tab.texts(css(".standing")) == ["There's 98.8% B after 1 second."]
+  expect flask(tab) == "After 1 second: 1.2% 0.0% 98.8%" and reply(tab).starts_with("Watch out")
   tab.press_in("Catalyst B", "down")
   expect reply(tab).starts_with("Solved!")
 }
