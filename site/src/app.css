@@ -21,7 +21,7 @@ hgroup {
   gap: 0 1rem;
 }
 
-h1 { font-size: clamp(1.45rem, 3vw, 1.9rem) }
+h1 { font-size: clamp(1.35rem, 3vw, 1.9rem) }
 
 hgroup p { margin: 0; color: var(--muted-foreground) }
 
@@ -32,4 +32,11 @@ hgroup p { margin: 0; color: var(--muted-foreground) }
 
 @media (width >= 60rem) {
   .workspace { grid-template-columns: minmax(0, 7fr) minmax(0, 5fr) }
+}
+
+/* On a phone the tagline gets a line of its own, under the title and the buttons. */
+@media (width < 34rem) {
+  header { display: grid; grid-template-columns: 1fr auto; align-items: center; gap: 0 }
+  hgroup { display: contents }
+  hgroup p { grid-area: 2 / 1 / auto / -1 }
 }

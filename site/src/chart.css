@@ -95,3 +95,7 @@ figcaption {
   color: var(--muted-foreground);
   font-size: 0.75rem;
 }
+
+@media (width < 34rem) {
+  .tick { font-size: 0.62rem }
+}

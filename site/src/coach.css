@@ -1,6 +1,7 @@
 /* There's always room for the longest message, so that the page doesn't jump during a drag. */
 .coach {
   display: grid;
+  flex: 1;
   grid-template-columns: auto 1fr;
   align-items: center;
   gap: 0.6rem;

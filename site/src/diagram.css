@@ -1,7 +1,7 @@
 #stage {
+  --bedrock: light-dark(#9dbd9c, #1f3329);
   position: relative;
-  height: clamp(21rem, 100dvh - 25rem, 32rem);
-  overflow: clip;
+  height: clamp(23rem, 100dvh - 25rem, 32rem);
   background: linear-gradient(light-dark(#cfe6f7, #101d33), light-dark(#fdf6e6, #263149) 75%);
   user-select: none;
 }
@@ -21,7 +21,7 @@ path { vector-effect: non-scaling-stroke }
 
 .summit { stop-color: light-dark(#e4ecc9, #5b7560) }
 .meadow { stop-color: light-dark(#bdd6ab, #35513f) }
-.bedrock { stop-color: light-dark(#9dbd9c, #1f3329) }
+.bedrock { stop-color: var(--bedrock) }
 
 .skyline {
   fill: none;
@@ -56,3 +56,12 @@ path { vector-effect: non-scaling-stroke }
 }
 
 .axis-name { top: 0.35rem; font-weight: 600 }
+
+@media (width < 60rem) {
+  #stage { height: clamp(22rem, 50vw, 25rem) }
+}
+
+/* The rates move to a band of bedrock under the picture, where the valleys can't cover them. */
+@media (width < 44rem) {
+  #stage { margin-bottom: 2.3rem; box-shadow: 0 2.3rem var(--bedrock) }
+}

@@ -22,7 +22,7 @@ pub fn two_figures(number: F64) -> Text {
     -3..=-1 => "0.{"0".repeat(-power - 1)}{digits}"
     0 => mantissa
     1..=4 => (digits * 10.pow(power - 1)).with_commas()
-    else => "{mantissa} × 10{superscript(power)}"
+    else => "{mantissa}×10{superscript(power)}"
   }
 }
 

@@ -86,5 +86,7 @@
 
 @media (width < 34rem) {
   .handle { gap: 0.15em; padding-inline: 0.5em 0.25em; font-size: 0.8rem }
+  .valley { gap: 0.3em; padding-inline: 0.5em }
+  .valley :global(svg) { display: none }
   .catalyst { padding-inline: 0.25em 0.4em; font-size: 0.65rem }
 }

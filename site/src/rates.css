@@ -21,7 +21,8 @@
   gap: 0.9rem;
 }
 
-.panel { --background: var(--card); gap: 0.6rem; padding: 1rem }
+.panel :global(:is(table, thead, tr, th, td)) { background: var(--card) }
+.panel { gap: 0.6rem; padding: 1rem }
 h2 { font-size: 1.05rem }
 sub, sup { font-size: 0.7em }
 p { margin: 0 }
@@ -33,6 +34,7 @@ p { margin: 0 }
   text-align: center;
 }
 
-@media (width < 34rem) {
-  .arrows { padding-inline: 0.3rem; font-size: 0.65rem }
+@media (width < 44rem) {
+  .arrows { inset-block: calc(100% - 0.2rem) auto; font-size: 0.72rem }
+  .panel :global(:is(th, td)) { padding-inline: 0.2rem; font-size: 0.78rem; white-space: normal }
 }

@@ -11,7 +11,7 @@ test "the headline has words for every outcome" {
 
 test "a leader that never builds up isn't said to reach anything" {
   expect why_it_leads(setup_of((30, 50, 0, 80, -30)))
-    == "The climb to A is 30 kJ/mol lower, so it forms 1.8 × 10⁵ times as fast as B. "
+    == "The climb to A is 30 kJ/mol lower, so it forms 1.8×10⁵ times as fast as B. "
       + "But it falls back too readily to build up, and B overtakes it after 93 µs."
 }
 
@@ -23,7 +23,7 @@ test "a winner that's uphill of the reactant isn't called favorable" {
 
 test "a very long wait is put in perspective" {
   expect why_it_wins(setup_of((-40, 65, 0, 100, -40), celsius: -80))
-    .ends_with("takes 1.1 × 10¹⁸ years, which is longer than the universe has existed.")
+    .ends_with("takes 1.1×10¹⁸ years, which is longer than the universe has existed.")
 }
 
 test "every extreme can be explained" {

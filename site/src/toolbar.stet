@@ -25,7 +25,7 @@ pub fn press_key(event: KeyEvent) {
 }
 
 pub view Toolbar() {
-  <div class="row" style.gap="0.2rem">
+  <div class="tools">
     <button
       class="ghost icon"
       aria-label="Undo"

@@ -1,0 +1,1 @@
+.tools { display: flex; flex: none; gap: 0.1rem }
