@@ -1,17 +1,22 @@
 // The challenge that's open, and the record of those that have been solved.
 import icons { Icon }
+import json { Json }
 import storage
 import ./bench
 import ./challenges { Challenge, answer_to_doubt, brief, lesson }
 import ./playback
 
-live solved_names = storage.slot("solved-challenges", List<Text>())
+// Challenges are saved by name, so that one can be retired without losing the rest.
+data Progress { solved: List<Text> = [] }
+Progress is Json
 
-pub fn is_solved(challenge: Challenge) -> Bool { @solved_names.value.has(challenge.name) }
+live progress = storage.slot("reaction-energy-hills", Progress {})
+
+pub fn is_solved(challenge: Challenge) -> Bool { @progress.value.solved.has(challenge.name) }
 
 fn record_solved(challenge: Challenge) {
   name: Text = challenge.name
-  @solved_names.change(names => if not names.has(name) { names.push(copy name) })
+  @progress.change(it => if not it.solved.has(name) { it.solved.push(copy name) })
 }
 
 pub fn first_unsolved() -> Challenge? {

@@ -76,8 +76,21 @@ test "Undo can't carry a landscape into a challenge" {
 
 test "solving the last one ends the set" {
   tab = open_tab("/")
-  tab.store(:local, "solved-challenges", `["upset","rematch","sprint","compromise","swap"]`)
+  tab.store(
+    :local,
+    "reaction-energy-hills",
+    `{"solved":["upset","rematch","sprint","compromise","swap"]}`,
+  )
   tab.click("Challenges")
   tab.type("Temperature", "0")
   expect tab.is_visible("All 6 solved")
+}
+
+test "two tabs that solve different challenges keep each other's progress" {
+  (first, second) = (open_challenge("An upset"), open_challenge("The rematch"))
+  first.press_in("Valley A", "home")
+  second.click("It can't be done")
+  for tab in [first, second] {
+    expect tab.is_visible("Solved: An upset") and tab.is_visible("Solved: The rematch")
+  }
 }
