@@ -1,9 +1,10 @@
 // The chart's time axis, which is logarithmic, and the curves that are drawn along it.
 import ./figures { duration, superscript, year }
-import ./kinetics { Course }
+import ./kinetics { Course, Setup }
 import ./landscape { Substance }
-import ./mixture { Yields }
+import ./mixture { Mixture, Yields }
 import ./terrain { Point }
+import ./verdict { ending }
 
 // The first and last times on the axis, in seconds.
 pub data Timeline { first: F64, last: F64 }
@@ -36,6 +37,11 @@ pub fn Instant.yields(self, course: Course) -> Yields {
     :after(seconds) => course.yields_at(seconds)
     :equilibrium => course.settled
   }
+}
+
+// So the flask at the end of the axis doesn't depend on the hills either.
+pub proof fn the_flask_ends_as_the_verdict_says(setup: Setup) {
+  claim Mixture(Instant.equilibrium.yields(Course(setup))) == ending(setup).mixture
 }
 
 pub fn Instant.label(self) -> Text {

@@ -1,4 +1,4 @@
-import ./kinetics { Setup, setup_of }
+import ./kinetics { setup_of }
 
 fn labels(setup: Setup) -> Text {
   Timeline.covering([Course(setup)]).ticks().map(tick => tick.label).join(", ")

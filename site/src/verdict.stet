@@ -25,7 +25,7 @@ fn lower(a: Int, b: Int) -> Product? {
   if a < b { Product.a } else { Product.b }
 }
 
-// How the race ends. All that the page says about equilibrium comes from here.
+// How the race ends.
 pub data Ending { winner: Product?, mixture: Mixture }
 
 pub fn ending(setup: Setup) -> Ending {
