@@ -46,3 +46,14 @@ test "heat evens out the equilibrium" {
   expect tab.texts(css(".reading > *")) == ["200 °C", "473 K"]
   expect plotted(tab, ".of-b .curve", 100).is_near(92.66, 0.02)
 }
+
+test "the axis is long enough for the dashed lines to settle too" {
+  tab = open_tab("/?hills=-20_65_20_0_80_20_-30_-80")
+  expect plotted(tab, ".of-b .uncatalyzed", 100).is_near(99.80, 0.02)
+}
+
+test "the scale's lines are at their percentages" {
+  tab = open_tab("/")
+  (plot, line) = (tab.bounding_box(css(".plot")), tab.bounding_box(css(".level", text: "75%")))
+  expect (line.y - plot.y).is_near(plot.height / 4.0, 2.0)
+}

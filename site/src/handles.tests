@@ -119,7 +119,17 @@ test "a second finger takes over from the first" {
   tab.finger_down(css("#stage"), width * 0.32, pixels_down(tab, 75.0))
   tab.finger_down(css("#stage"), width * 0.68, pixels_down(tab, 90.0), finger: 2)
   tab.finger_move(css("#stage"), width * 0.32, pixels_down(tab, 20.0))
+  expect heights(tab) == "−20 65 0 80 −30"
   tab.finger_up()
   tab.finger_move(css("#stage"), width * 0.68, pixels_down(tab, 60.0), finger: 2)
   expect heights(tab) == "−20 65 0 50 −30"
+}
+
+test "the scale's marks are at their energies" {
+  tab = open_tab("/")
+  stage = tab.bounding_box(css("#stage"))
+  for (label, energy) in [("100", 100.0), ("−25", -25.0)] {
+    mark = tab.bounding_box(css(".mark", text: label))
+    expect (mark.y + mark.height / 2.0 - stage.y).is_near(pixels_down(tab, energy), 1.0)
+  }
 }

@@ -26,3 +26,23 @@ test "with reduced motion, the dots don't hop" {
   wait(100ms)
   expect heaps(tab) == [33, 67, 0]
 }
+
+test "each heap sits on its valley's floor, and moves with it" {
+  tab = open_tab("/")
+  tab.press_in("Valley B", "pageup")
+  stage = tab.bounding_box(css("#stage"))
+  for (name, across, down) in [("a", 0.14, 0.72), ("reactant", 0.5, 0.62), ("b", 0.86, 0.72)] {
+    box = tab.bounding_box(css(".heap.of-{name}"))
+    expect (box.x + box.width / 2.0 - stage.x).is_near(across * stage.width, 2.0)
+    expect (box.y + box.height - stage.y).is_near(down * stage.height, 2.0)
+  }
+}
+
+test "a dot keeps its color until it reaches the pass" {
+  tab = open_tab("/")
+  tab.type("Time", "100")
+  wait(200ms)
+  expect tab.count(css(".hopper.of-reactant")) > 0 and tab.count(css(".hopper.of-a")) == 0
+  wait(200ms)
+  expect tab.count(css(".hopper.of-a")) > 0
+}
