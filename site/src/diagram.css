@@ -65,3 +65,7 @@ path { vector-effect: non-scaling-stroke }
 @media (width < 44rem) {
   #stage { margin-bottom: 2.3rem; box-shadow: 0 2.3rem var(--bedrock) }
 }
+
+@media (width < 34rem) {
+  .axis-name { max-width: 4.5rem; line-height: 1.1 }
+}
