@@ -31,7 +31,7 @@ Where the brief is silent:
 These are proved, for every input:
 
 - **A hill is never below either valley beside it,** with or without its catalyst. No code can make a landscape that breaks this, even from an edited link (landscape.stet).
-- **A mixture's three amounts are never negative, and total exactly 100%,** counted in tenths of a percent, whatever the floats behind them. Rounding to tenths never puts the smaller product ahead or splits a tie (mixture.stet). Printing them is only tested.
+- **A mixture's three amounts are never negative, and total exactly 100%,** counted in tenths of a percent, whatever the floats behind them. Once the floats are in whole billionths, rounding never puts the smaller product ahead or splits a tie (mixture.stet). That conversion, and printing the amounts, are only tested.
 - **Moving a hill or a catalyst never changes the equilibrium mixture or its winner** (verdict.stet). The flask at the end of the time axis holds that same mixture (timeline.stet).
 - The product that's named as the early leader has the lower way over, and the winner has the deeper valley. A catalyst takes as much off the climb back as off the climb forward (verdict.stet).
 - Pulling one handle moves no other, apart from a hill's own catalyst (landscape.stet).
