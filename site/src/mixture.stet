@@ -60,9 +60,20 @@ fn divide(a: Billionths, b: Billionths, whole: Whole) -> Shares {
   claim if a >= b { result.a >= result.b }
   claim if b >= a { result.b >= result.a }
 
-  // Each product is less than a unit from its true share.
-  claim if a + b <= billion { (result.a * billion - a * whole).abs() < billion }
-  claim if a + b <= billion { (result.b * billion - b * whole).abs() < billion }
+  // Products that overfill the flask are scaled down to fit it.
+  spec flask = max(a + b, billion)
+  spec error_a = (result.a * flask - a * whole).abs()
+  spec error_r = (result.reactant * flask - (flask - a - b) * whole).abs()
+  spec error_b = (result.b * flask - b * whole).abs()
+
+  // Each amount is within two thirds of a unit of its true share. No rounding can do better, as
+  // three thirds show.
+  claim 3 * error_a <= 2 * flask and 3 * error_b <= 2 * flask
+  claim if a != b { 3 * error_r <= 2 * flask }
+
+  // Tied products go to the nearest unit, and the reactant takes up the error of both. So it's a
+  // whole unit out only if they're exactly halfway.
+  claim if a == b { 2 * error_a <= flask and error_r == 2 * error_a }
 
   total = max(a + b, billion)
   (floor_a, rest_a) = split(a * whole, total)
@@ -70,9 +81,18 @@ fn divide(a: Billionths, b: Billionths, whole: Whole) -> Shares {
   (floor_b, rest_b) = split(b * whole, total)
   spare = whole - floor_a - floor_r - floor_b
 
-  // Products with equal remainders are rounded up together or not at all.
-  is_a_up = one_if(rest_b >= rest_a) + one_if(rest_r > rest_a) < spare
-  is_b_up = one_if(rest_a >= rest_b) + one_if(rest_r > rest_b) < spare
+  // Tied products are rounded up together, if there's a unit for each. Otherwise, of two equal
+  // remainders, the larger product's comes first.
+  (is_a_up, is_b_up) = if a == b {
+    (spare == 2, spare == 2)
+  } else {
+    is_a_first = rest_a > rest_b or (rest_a == rest_b and a > b)
+    (
+      one_if(not is_a_first) + one_if(rest_r > rest_a) < spare,
+      one_if(is_a_first) + one_if(rest_r > rest_b) < spare,
+    )
+  }
+
   (share_a, share_b) = (floor_a + one_if(is_a_up), floor_b + one_if(is_b_up))
   Shares { a: share_a, reactant: whole - share_a - share_b, b: share_b }
 }

@@ -11,7 +11,14 @@ test "thirds add up to a hundred, and the products stay equal" {
 }
 
 test "two halves of a tenth don't overfill the flask" {
-  expect shown(0.4995, 0.5005) == ["49.9%", "0.1%", "50.0%"]
+  expect shown(0.4995, 0.5005) == ["49.9%", "0.0%", "50.1%"]
+  expect shown(0.5005, 0.4995) == ["50.1%", "0.0%", "49.9%"]
+}
+
+test "tied products don't push the reactant more than a tenth out" {
+  expect shown(0.00157, 0.00157) == ["0.2%", "99.6%", "0.2%"]
+  expect shown(0.00149, 0.00149) == ["0.1%", "99.8%", "0.1%"]
+  expect shown(0.0015, 0.0015) == ["0.1%", "99.8%", "0.1%"]
 }
 
 test "a trace of reactant isn't rounded up to cover for the products" {

@@ -39,3 +39,10 @@ test "a valley changes the winner, but not the early leader" {
   expect medals(tab) == ["A", "A"]
   expect tab.texts(css("#late li")) == ["A 60.0%", "R 0.0%", "B 40.0%"]
 }
+
+// The true amounts are A 0.157%, R 99.686% and B 0.157%.
+test "a tie is shown as a tie, with every amount within a tenth" {
+  tab = open_tab("/?hills=9_90_90_-7_41_41_9_25")
+  expect medals(tab) == ["B", "Tie"]
+  expect tab.texts(css("#late li")) == ["A 0.2%", "R 99.6%", "B 0.2%"]
+}
