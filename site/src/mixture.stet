@@ -25,6 +25,11 @@ pub fn Yields.fraction(self, substance: Substance) -> F64 {
   exact.clamp(0.0, 1.0)
 }
 
+// Whether these are amounts that a flask could hold, allowing for a float's error.
+pub fn Yields.are_possible(self) -> Bool {
+  -1e-9 <= @a <= 1.0 + 1e-9 and -1e-9 <= @b <= 1.0 + 1e-9 and @a + @b <= 1.0 + 1e-9
+}
+
 pub type Whole = Int where 1 <= it <= 1000
 
 // A whole, such as a hundred dots, shared among the three substances.
@@ -35,7 +40,53 @@ pub type Shares { pub readonly a: Int, pub readonly reactant: Int, pub readonly 
 pub fn Shares.new(yields: Yields, whole: Whole) -> Shares {
   claim result.a + result.reactant + result.b == whole
 
-  divide(billionths(yields.a), billionths(yields.b), whole)
+  // The product that there's less of is never shown ahead, and a tie is shown as one.
+  claim if yields.are_possible() and yields.a >= yields.b { result.a >= result.b }
+  claim if yields.are_possible() and yields.b >= yields.a { result.b >= result.a }
+
+  // These are the bounds of `divide`, with room for what's lost on the way to billionths.
+  claim if yields.are_possible() {
+    miss(result.a, yields.a, whole) <= 0.667
+      and miss(result.b, yields.b, whole) <= 0.667
+      and miss(result.reactant, 1.0 - yields.a - yields.b, whole) <= 1.001
+  }
+
+  (a, b) = (billionths(yields.a), billionths(yields.b))
+  shares = divide(a, b, whole)
+  proof {
+    if yields.are_possible() {
+      billionths_keep_order(yields.a, yields.b)
+      billionths_keep_order(yields.b, yields.a)
+      the_rest_in_billionths(a, b, yields.a, yields.b)
+      miss_in_billionths(shares.a, a, yields.a, whole)
+      miss_in_billionths(shares.b, b, yields.b, whole)
+      miss_in_billionths(shares.reactant, billion - a - b, 1.0 - yields.a - yields.b, whole)
+    }
+  }
+
+  shares
+}
+
+// How many units a share is from a fraction of the whole.
+spec fn miss(share: Int, fraction: F64, whole: Whole) -> F64 {
+  (F64(share) - fraction * F64(whole)).abs()
+}
+
+proof fn the_rest_in_billionths(a: Billionths, b: Billionths, x: F64, y: F64) {
+  require -1e-9 <= x <= 1.0 + 1e-9, -1e-9 <= y <= 1.0 + 1e-9, x + y <= 1.0 + 1e-9
+  require (F64(a) - x * 1e9).abs() <= 2.0, (F64(b) - y * 1e9).abs() <= 2.0
+
+  claim a + b <= billion + 10 and -1.0 <= 1.0 - x - y <= 2.0
+  claim (F64(billion - a - b) - (1.0 - x - y) * 1e9).abs() <= 10.0
+}
+
+proof fn miss_in_billionths(share: Int, count: Int, fraction: F64, whole: Whole) {
+  require 0 <= share <= 1000, -10 <= count <= 2 * billion, -1.0 <= fraction <= 2.0
+  require (F64(count) - fraction * 1e9).abs() <= 10.0
+
+  spec error = (share * billion - count * whole).abs()
+  claim if error <= 666_700_000 { miss(share, fraction, whole) <= 0.667 }
+  claim if error <= 1_000_100_000 { miss(share, fraction, whole) <= 1.001 }
 }
 
 pub fn Shares.of(self, substance: Substance) -> Int {
@@ -49,7 +100,25 @@ pub fn Shares.of(self, substance: Substance) -> Int {
 type Billionths = Int where 0 <= it <= billion
 
 fn billionths(fraction: F64) -> Billionths {
+  claim if -1e-9 <= fraction <= 1.0 + 1e-9 { (F64(result) - fraction * 1e9).abs() <= 2.0 }
+
   (fraction * F64(billion)).round().to_int_clamped(0, billion)
+}
+
+proof fn billionths_keep_order(x: F64, y: F64) {
+  require -1.0 <= x <= 2.0, -1.0 <= y <= 2.0
+
+  claim if x >= y { billionths(x) >= billionths(y) }
+
+  if x >= y { rounding_keeps_order(x * 1e9, y * 1e9) }
+}
+
+proof fn rounding_keeps_order(x: F64, y: F64) {
+  require -2e9 <= y <= x <= 3e9
+
+  claim x.round().to_int_clamped(0, billion) >= y.round().to_int_clamped(0, billion)
+
+  if x == y { prove x.round() == y.round() } else { prove x.round() >= y.round() }
 }
 
 // Rounds every share down, and hands out what's left over to the largest remainders.
