@@ -90,6 +90,8 @@ proof fn miss_in_billionths(share: Int, count: Int, fraction: F64, whole: Whole)
 }
 
 pub fn Shares.of(self, substance: Substance) -> Int {
+  claim result == [@a, @reactant, @b][Int(substance)]
+
   match substance {
     :a => @a
     :reactant => @reactant
@@ -180,9 +182,32 @@ fn one_if(condition: Bool) -> Int {
 pub type Mixture { pub readonly tenths: Shares }
   claim @tenths.a + @tenths.reactant + @tenths.b == tenths_in_all
 
-pub fn Mixture.new(yields: Yields) -> Mixture { Mixture { tenths: Shares(yields, tenths_in_all) } }
+pub fn Mixture.new(yields: Yields) -> Mixture {
+  claim result.tenths == Shares(yields, 1000)
+
+  Mixture { tenths: Shares(yields, tenths_in_all) }
+}
 
 pub fn Mixture.percent(self, substance: Substance) -> Text {
+  claim read_tenths(result) == @tenths.of(substance)
+
   tenths = @tenths.of(substance)
   "{tenths / 10}.{tenths % 10}%"
+}
+
+// A percentage as someone reads it, in tenths. It has to be digits, a point, one digit and "%", so
+// it's none if there's a minus sign.
+spec fn read_tenths(figure: Str) -> Int? {
+  (units, some(decimal)) = (try figure.strip_suffix("%")).cut('.') else return none
+  if decimal.size != 1 { return none }
+  10 * (try units.parse_digits(10)) + (try decimal.parse_digits(10))
+}
+
+// The views print a figure for each of `Substance.all`.
+pub proof fn the_printed_amounts_total_100(mixture: Mixture) {
+  claim every substance in Substance.all {
+    read_tenths(mixture.percent(substance)) is some(tenths) and tenths >= 0
+  }
+
+  claim Substance.all.sum(substance => read_tenths(mixture.percent(substance)) else 0) == 1000
 }
