@@ -29,6 +29,9 @@ pub table Challenge | title: Str        | tools: Tools {
   swap              | "Trade places"    | :everything
 }
 
+// Outside a challenge, nothing is locked.
+pub fn tools_in(open: Challenge?) -> Tools { open?.tools else :everything }
+
 pub fn Challenge.start(self) -> Setup {
   race = Example.race.setup()
   if self == :freeze { Setup { ..race, celsius: 120 } } else { race }

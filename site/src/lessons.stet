@@ -23,7 +23,7 @@ fn switch_to(wanted: Mode) {
 }
 
 fn open_example(example: Example) {
-  bench.load(:example(example), example.setup())
+  bench.open_example(example)
   playback.introduce(until: example.pause())
 }
 

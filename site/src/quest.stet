@@ -24,7 +24,7 @@ pub fn first_unsolved() -> Challenge? {
 }
 
 pub fn open(challenge: Challenge) {
-  bench.load(:challenge(challenge), challenge.start())
+  bench.open_challenge(challenge)
   playback.stop_at(challenge.goal().instant())
 }
 

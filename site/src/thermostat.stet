@@ -17,7 +17,7 @@ pub view Thermostat() {
       max={hottest}
       value={@celsius}
       aria-valuetext="{signed(@celsius)} °C"
-      on.pointerdown={if bench.allows(:temperature) { bench.begin(:temperature) }}
+      on.pointerdown={bench.begin(:temperature)}
       on.input={bench.set_temperature(value.clamp(coldest, hottest))}
     />
     <span class="reading">
