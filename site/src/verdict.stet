@@ -38,6 +38,13 @@ pub proof fn hills_never_change_the_ending(setup: Setup, product: Product, heigh
   claim ending(setup.moved(:catalyst(product), height)) == ending(setup)
 }
 
+// Nor does it matter how the hills came to differ.
+pub proof fn only_valleys_and_heat_decide_the_ending(one: Setup, other: Setup) {
+  require one.landscape.valleys == other.landscape.valleys, one.celsius == other.celsius
+
+  claim ending(one) == ending(other)
+}
+
 // What a catalyst mustn't seem to do is favor one direction. It takes as much off the way back as
 // off the way forward.
 pub proof fn catalysts_work_both_ways(setup: Setup, product: Product, height: Int) {

@@ -6,6 +6,7 @@ import ./challenges { Challenge }
 import ./examples { Example }
 import ./kinetics { Celsius, Setup }
 import ./landscape { Handle }
+import ./verdict { ending }
 
 // What a setup began as.
 pub type Origin = example(Example) | link | challenge(Challenge)
@@ -33,6 +34,47 @@ pub type Workbench {
   // The latest scene that wasn't a challenge, as it was when it was left.
   explored: Scene,
 }
+  // The setup that an adjustment saved is never out of date, so going back to it can't undo what
+  // another control did.
+  claim if @adjustment is some(latest) {
+    differ_only_in(latest.control, latest.before, @scene.setup)
+  }
+  claim if @grip is some(hold) { @adjustment?.control == Control.handle(hold.handle) }
+  claim @history.max_steps > 0
+
+  // Only these change what's on show, and each has claims that say how.
+  claim every pub method except [
+    pull,
+    drag,
+    set_temperature,
+    cancel_drag,
+    lose,
+    undo,
+    redo,
+    open_example,
+    open_challenge,
+    leave_challenges,
+  ] { @scene == old @scene }
+
+// Whether two setups are the same, but for one control. A hill's catalyst counts as part of it.
+spec fn differ_only_in(control: Control, one: Setup, other: Setup) -> Bool {
+  (x, y) = (one.landscape, other.landscape)
+  match control {
+    :temperature => x == y
+    :handle(handle) => one.celsius == other.celsius
+      and (x.valleys.a == y.valleys.a or handle == :valley(:a))
+      and (x.valleys.reactant == y.valleys.reactant or handle == :valley(:reactant))
+      and (x.valleys.b == y.valleys.b or handle == :valley(:b))
+      and (x.hill_a.peak == y.hill_a.peak or handle == :hill(:a))
+      and (x.hill_b.peak == y.hill_b.peak or handle == :hill(:b))
+      and (x.hill_a.pass == y.hill_a.pass or handle is :hill(:a) | :catalyst(:a))
+      and (x.hill_b.pass == y.hill_b.pass or handle is :hill(:b) | :catalyst(:b))
+  }
+}
+
+spec fn is_on_a_hill(handle: Handle?) -> Bool { handle is some(:hill(_) | :catalyst(_)) }
+
+spec fn end_alike(one: Scene, other: Scene) -> Bool { ending(one.setup) == ending(other.setup) }
 
 // For a setup that the page is opened with, which leaves nothing to undo.
 pub fn Workbench.new(setup: Setup) -> Workbench {
@@ -61,24 +103,43 @@ fn Workbench.finish_adjustment(edit self) {
 }
 
 pub fn Workbench.undo(edit self) {
+  claim if old @has_adjusted() and old @adjustment is some(latest) {
+    @scene == Scene { ..old @scene, setup: latest.before }
+      and if latest.control is :handle(handle) and is_on_a_hill(handle) {
+        end_alike(old @scene, @scene)
+      }
+  }
+
+  claim if not old @can_undo() { @scene == old @scene }
+
   @finish_adjustment()
   @history.undo(edit @scene)
 }
 
 pub fn Workbench.redo(edit self) {
+  claim if not old @can_redo() { @scene == old @scene }
+
   @finish_adjustment()
   @history.redo(edit @scene)
 }
 
 pub fn Workbench.open_example(edit self, example: Example) {
+  claim @scene.setup == example.setup() and @scene.challenge() is none
+
   @load(Scene { origin: :example(example), setup: example.setup() })
 }
 
 pub fn Workbench.open_challenge(edit self, challenge: Challenge) {
+  claim @scene.setup == challenge.start() and @scene.challenge() == challenge
+
   @load(Scene { origin: :challenge(challenge), setup: challenge.start() })
 }
 
-pub fn Workbench.leave_challenges(edit self) { @load(copy @explored) }
+pub fn Workbench.leave_challenges(edit self) {
+  claim @scene == old @explored
+
+  @load(copy @explored)
+}
 
 fn Workbench.load(edit self, take next: Scene) {
   @finish_adjustment()
@@ -99,12 +160,24 @@ fn Workbench.resume(edit self, control: Control) -> Setup {
 }
 
 pub fn Workbench.set_temperature(edit self, celsius: Celsius) {
+  claim differ_only_in(:temperature, old @scene.setup, @scene.setup)
+  claim if old @scene.allows(:temperature) { @scene.setup.celsius == celsius }
+
   if not @scene.allows(:temperature) { return }
   _ = @resume(:temperature)
   @scene.setup.celsius = celsius
 }
 
 pub fn Workbench.pull(edit self, handle: Handle, wanted: Int) {
+  claim if is_on_a_hill(handle) { end_alike(old @scene, @scene) }
+  claim differ_only_in(:handle(handle), old @scene.setup, @scene.setup)
+
+  // The handle goes where it's wanted, or to its limit.
+  spec reach = old @scene.setup.landscape.reach(handle)
+  claim if old @scene.allows(:handle(handle)) {
+    @scene.setup.landscape.height(handle) == wanted.clamp(reach.0, reach.1)
+  }
+
   if not @scene.allows(:handle(handle)) { return }
 
   // Going by the setup from before lets a catalyst that was squeezed out on the way come back.
@@ -116,12 +189,21 @@ pub fn Workbench.pull(edit self, handle: Handle, wanted: Int) {
 
 // The energy says how high the pointer is. Only its changes matter, so it may have any zero.
 pub fn Workbench.grab(edit self, handle: Handle, pointer: Int, energy: F64) {
+  claim if @scene.allows(:handle(handle)) { @held() == handle }
+
   if not @scene.allows(:handle(handle)) { return }
   @begin(:handle(handle))
   @grip = Grip { pointer, handle, offset: energy - F64(@scene.setup.landscape.height(handle)) }
 }
 
 pub fn Workbench.drag(edit self, pointer: Int, energy: F64) {
+  claim if is_on_a_hill(old @held()) { end_alike(old @scene, @scene) }
+  claim if old @held() is some(handle) {
+    differ_only_in(:handle(handle), old @scene.setup, @scene.setup)
+  } else {
+    @scene == old @scene
+  }
+
   hold = @grip else return
   if hold.pointer == pointer {
     @pull(hold.handle, (energy - hold.offset).round().to_int_clamped())
@@ -134,6 +216,13 @@ pub fn Workbench.let_go(edit self, pointer: Int) {
 
 // Puts back whatever is being dragged.
 pub fn Workbench.cancel_drag(edit self) {
+  claim if is_on_a_hill(old @held()) { end_alike(old @scene, @scene) }
+  claim if old @held() is none {
+    @scene == old @scene
+  } else {
+    @scene.setup == old @adjustment?.before
+  }
+
   if @grip is none { return }
   @scene.setup = @adjustment?.before else @scene.setup
   @grip = none
@@ -141,5 +230,48 @@ pub fn Workbench.cancel_drag(edit self) {
 }
 
 pub fn Workbench.lose(edit self, pointer: Int) {
+  claim if is_on_a_hill(old @held()) { end_alike(old @scene, @scene) }
+  claim if old @held() is none { @scene == old @scene }
+
   if @grip?.pointer == pointer { @cancel_drag() }
+}
+
+// So Undo and Redo of a hill's move leave the ending alone too.
+pub proof fn undo_and_redo_retrace_a_pull(start: Workbench, handle: Handle, wanted: Int) {
+  require start.adjustment?.control != Control.handle(handle)
+
+  claim after_pull(start, handle, wanted) is some(pulled)
+    and after_undo(pulled) is some(undone)
+    and after_redo(undone) is some(redone)
+    and if pulled.scene != start.scene {
+      undone.scene == start.scene and redone.scene == pulled.scene
+    }
+}
+
+// This holds at any depth in the history.
+pub proof fn undo_and_redo_cancel_out(start: Workbench) {
+  claim if start.can_undo() {
+    after_undo(start) is some(undone) and after_redo(undone)?.scene == start.scene
+  }
+
+  claim if start.can_redo() {
+    after_redo(start) is some(redone) and after_undo(redone)?.scene == start.scene
+  }
+}
+
+// A claim can't call a method that edits, so it calls these. Their results are optional only
+// because the prover doesn't assume that a call returns.
+fn after_pull(take bench: Workbench, handle: Handle, wanted: Int) -> Workbench? {
+  bench.pull(handle, wanted)
+  bench
+}
+
+fn after_undo(take bench: Workbench) -> Workbench? {
+  bench.undo()
+  bench
+}
+
+fn after_redo(take bench: Workbench) -> Workbench? {
+  bench.redo()
+  bench
 }
