@@ -21,12 +21,13 @@ pub table moral(example: Example) -> Str {
 }
 
 pub fn Example.setup(self) -> Setup {
+  race = setup_of((-20, 65, 0, 80, -30))
   match self {
-    :race => setup_of((-20, 65, 0, 80, -30))
+    :race => race
     :sweep => setup_of((-35, 62, 0, 68, -15))
     :uphill => setup_of((5, 45, 0, 85, -25))
     :stuck => setup_of((-42, 98, -35, 100, -50))
-    :shortcut => Example.race.setup().moved(:catalyst(:b), 55)
+    :shortcut => race.moved(:catalyst(:b), 55)
     :butadiene => setup_of((-45, 45, 0, 47, -50), celsius: -80)
   }
 }

@@ -2,22 +2,49 @@
 // with no vars, so that its rules can be proved.
 import extra/undo { History }
 import ./adjustment { Adjustment, Control }
-import ./challenges { Challenge }
+import ./challenges { Challenge, Tools }
 import ./examples { Example }
 import ./kinetics { Celsius, Setup }
-import ./landscape { Handle }
+import ./landscape { Handle, Product }
 import ./verdict { ending }
+
+must only panic explicitly
 
 // What a setup began as.
 pub type Origin = example(Example) | link | challenge(Challenge)
 
-pub data Scene { origin: Origin, setup: Setup }
+pub type Scene { pub readonly origin: Origin, pub readonly setup: Setup }
+  // Whatever a challenge locks is as it was at the start. The history is made of scenes, so Undo
+  // and Redo can't get round that.
+  claim if @origin is :challenge(open) { differ_only_by(open.tools, open.start(), @setup) }
+
+spec fn differ_only_by(tools: Tools, one: Setup, other: Setup) -> Bool {
+  (x, y) = (one.landscape, other.landscape)
+  is_as_warm = one.celsius == other.celsius
+  match tools {
+    :valleys => is_as_warm and x.hill_a == y.hill_a and x.hill_b == y.hill_b
+    :hills => is_as_warm and x.valleys == y.valleys
+    :catalysts => is_as_warm
+      and x.valleys == y.valleys
+      and x.hill_a.peak == y.hill_a.peak
+      and x.hill_b.peak == y.hill_b.peak
+    :temperature => x == y
+    :everything => true
+  }
+}
+
+// The page tells students that this one can't be done, so no scene may prove it wrong.
+pub proof fn the_rematch_is_never_won(scene: Scene) {
+  claim if scene.challenge() == Challenge.rematch { ending(scene.setup).winner == Product.b }
+}
 
 pub fn Scene.challenge(self) -> Challenge? {
   if @origin is :challenge(open) { open } else { none }
 }
 
 pub fn Scene.allows(self, control: Control) -> Bool {
+  claim if @origin is not :challenge(_) { result }
+
   challenges.allows(challenges.tools_in(@challenge()), control)
 }
 
@@ -40,6 +67,8 @@ pub type Workbench {
     differ_only_in(latest.control, latest.before, @scene.setup)
   }
   claim if @grip is some(hold) { @adjustment?.control == Control.handle(hold.handle) }
+  claim if @adjustment is some(latest) { @scene.allows(latest.control) }
+  claim @explored.challenge() is none
   claim @history.max_steps > 0
 
   // Only these change what's on show, and each has claims that say how.
@@ -136,7 +165,7 @@ pub fn Workbench.open_challenge(edit self, challenge: Challenge) {
 }
 
 pub fn Workbench.leave_challenges(edit self) {
-  claim @scene == old @explored
+  claim @scene == old @explored and @scene.challenge() is none
 
   @load(copy @explored)
 }
@@ -183,7 +212,7 @@ pub fn Workbench.pull(edit self, handle: Handle, wanted: Int) {
   // Going by the setup from before lets a catalyst that was squeezed out on the way come back.
   before = @resume(:handle(handle))
   @scene.setup = before.moved(handle, wanted)
-  overshoot = wanted - @scene.setup.landscape.height(handle)
+  overshoot = wanted.saturating_sub(@scene.setup.landscape.height(handle))
   @adjustment = Adjustment { control: :handle(handle), before, overshoot }
 }
 
