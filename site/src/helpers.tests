@@ -1,6 +1,57 @@
 // Setups for the tests to share.
-import ./kinetics { Setup }
+import random
+import ./kinetics { Celsius, Setup }
 import ./landscape { Energy, Hill, Landscape, Valleys }
+
+// Heights that needn't keep the rules. Tests generate these and not Setups, because
+// `stet test --js` can't compile a test that generates a type with claims.
+pub data Sketch { valleys: Valleys, hill_a: Hill, hill_b: Hill, celsius: Celsius }
+
+// A sketch that keeps the rules is left as it is, so every setup can come up.
+pub fn Sketch.setup(self) -> Setup {
+  hill_a = raised(@hill_a, max(@valleys.a, @valleys.reactant))
+  hill_b = raised(@hill_b, max(@valleys.b, @valleys.reactant))
+  landscape = Landscape.of(@valleys, hill_a, hill_b) else panic("its hills were raised")
+  Setup { landscape, celsius: @celsius }
+}
+
+// A height that's out of range wraps around. Clamping would make most hills level with a valley.
+fn raised(hill: Hill, foot: Int) -> Hill {
+  pass = foot + (hill.pass - foot).floor_mod(101 - foot)
+  Hill { peak: pass + (hill.peak - pass).floor_mod(101 - pass), pass }
+}
+
+test "a sketch of a setup gives that setup" (sketch: Sketch) {
+  if Landscape.of(sketch.valleys, sketch.hill_a, sketch.hill_b) is some(landscape) {
+    expect sketch.setup() == Setup { landscape, celsius: sketch.celsius }
+  }
+}
+
+// Generated numbers lean toward zero and the ends of their ranges. These are spread evenly, except
+// that about a fifth have tied valleys, and a fifth tied passes.
+pub fn scattered_setups(count: Int) -> List<Setup> {
+  var rng = random.new(1), setups = List<Setup>()
+  for _ in 0..count {
+    var heights = List<Energy>()
+    for _ in 0..7 { heights.push(rng.below(151) - 50) }
+    if rng.below(5) == 0 { heights[2] = heights[0] }
+    var sketch = Sketch {
+      valleys: Valleys { a: heights[0], reactant: heights[1], b: heights[2] },
+      hill_a: Hill { peak: heights[3], pass: heights[4] },
+      hill_b: Hill { peak: heights[5], pass: heights[6] },
+      celsius: rng.below(281) - 80,
+    }
+
+    if rng.below(5) == 0 {
+      sketch.hill_a = raised(sketch.hill_a, heights[..3].max() else 0)
+      sketch.hill_b = sketch.hill_a
+    }
+
+    setups.push(sketch.setup())
+  }
+
+  setups
+}
 
 // Every combination of the lowest, the highest and two close heights, at the extremes of heat.
 pub fn extreme_setups() -> List<Setup> {

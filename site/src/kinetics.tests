@@ -1,4 +1,4 @@
-import ./helpers { extreme_setups }
+import ./helpers { Sketch, extreme_setups, scattered_setups }
 import ./mixture { Mixture }
 
 fn is_close(found: F64, wanted: F64) -> Bool { (found / wanted - 1.0).abs() < 1e-3 }
@@ -57,10 +57,12 @@ fn check_against_model(setup: Setup) {
   }
 }
 
-test "the amounts follow the rate equations" (setup: Setup) { check_against_model(setup) }
+test "the amounts follow the rate equations" (sketch: Sketch) {
+  check_against_model(sketch.setup())
+}
 
-test "the amounts follow the rate equations at the extremes" {
-  for setup in extreme_setups() { check_against_model(setup) }
+test "the amounts follow the rate equations at the extremes and in between" {
+  for setup in extreme_setups() + scattered_setups(2000) { check_against_model(setup) }
 }
 
 fn check_ends(setup: Setup) {
@@ -70,10 +72,12 @@ fn check_ends(setup: Setup) {
     == Mixture(equilibrium(setup.landscape.valleys, setup.celsius))
 }
 
-test "a run starts as pure reactant and ends at equilibrium" (setup: Setup) { check_ends(setup) }
+test "a run starts as pure reactant and ends at equilibrium" (sketch: Sketch) {
+  check_ends(sketch.setup())
+}
 
-test "so does a run at the extremes" {
-  for setup in extreme_setups() { check_ends(setup) }
+test "so does a run at the extremes and in between" {
+  for setup in extreme_setups() + scattered_setups(2000) { check_ends(setup) }
 }
 
 test "half of the reactant has gone after one half-life" {

@@ -1,8 +1,11 @@
 import ./examples { Example }
+import ./helpers { Sketch }
 
 expect write(Example.shortcut.setup()) == "-20_65_65_0_80_55_-30_25"
 
-test "a setup reads back as it was written" (setup: Setup) { expect read(write(setup)) == setup }
+test "a setup reads back as it was written" (sketch: Sketch) {
+  expect read(write(sketch.setup())) == sketch.setup()
+}
 
 test "a link that's broken, or that breaks a rule, is refused" {
   expect read("") is none

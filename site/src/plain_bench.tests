@@ -113,7 +113,9 @@ pub fn PlainBench.perform(edit self, gesture: Gesture) {
     }
     :grab(handle, finger) => @start(handle, finger)
     :touch_thermostat => @start(none, none)
-    :drag(finger, rise) => if @run is some(run) and run.finger == finger and run.handle is some(handle) {
+    :drag(finger, rise) => if @run is some(run)
+        and run.finger == finger
+        and run.handle is some(handle) {
       first = run.before.now()
       @versions = run.before.followed_by(first.pulled(handle, first.height(handle) + rise))
     }

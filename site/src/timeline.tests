@@ -1,3 +1,4 @@
+import ./helpers { Sketch }
 import ./kinetics { setup_of }
 
 fn labels(setup: Setup) -> Text {
@@ -18,8 +19,8 @@ test "each power of ten takes the same room" {
   expect timeline.position_of(1e-9) == 0.0 and timeline.position_of(1e9) == 1.0
 }
 
-test "the curves stay in their box, and add up to its height" (setup: Setup) {
-  course = Course(setup)
+test "the curves stay in their box, and add up to its height" (sketch: Sketch) {
+  course = Course(sketch.setup())
   var totals = List.filled(samples + 1, 0.0)
   for substance in Substance.all {
     for i, point in Timeline.covering([course]).curve(course, substance).words().list() {

@@ -1,4 +1,4 @@
-import ./helpers { extreme_setups }
+import ./helpers { Sketch, extreme_setups, scattered_setups }
 import ./kinetics { setup_of }
 
 test "the lower hill leads, and the deeper valley overtakes it" {
@@ -47,8 +47,8 @@ fn check_against_curves(setup: Setup) {
   expect before.of(by) < before.of(by.rival()) and after.of(by) > after.of(by.rival())
 }
 
-test "the verdict agrees with the curves" (setup: Setup) { check_against_curves(setup) }
+test "the verdict agrees with the curves" (sketch: Sketch) { check_against_curves(sketch.setup()) }
 
-test "the verdict agrees with the curves at the extremes" {
-  for setup in extreme_setups() { check_against_curves(setup) }
+test "the verdict agrees with the curves at the extremes and in between" {
+  for setup in extreme_setups() + scattered_setups(2000) { check_against_curves(setup) }
 }
