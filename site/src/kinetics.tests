@@ -1,5 +1,6 @@
 import ./helpers { Sketch, extreme_setups, scattered_setups }
 import ./mixture { Mixture }
+import ./plain_chemistry { Amounts, plain_equilibrium, plain_run }
 
 fn is_close(found: F64, wanted: F64) -> Bool { (found / wanted - 1.0).abs() < 1e-3 }
 
@@ -16,44 +17,20 @@ test "the equilibrium matches Boltzmann's weights, worked by hand" {
   expect is_close(yields.a, 0.09297) and is_close(yields.b, 0.6987)
 }
 
-// The chance of being in each valley after some time, for a molecule that starts in each.
-type Chances = [[F64; 3]; 3]
-
-// Two of the same span of time, one after the other.
-fn doubled(chances: Chances) -> Chances {
-  var next = [[0.0; 3]; 3]
-  for from in 0..3 {
-    for to in 0..3 {
-      for via in 0..3 { next[from][to] += chances[from][via] * chances[via][to] }
-    }
-
-    // Without this, the rounding errors would double each time too.
-    total = next[from][0] + next[from][1] + next[from][2]
-    for to in 0..3 { next[from][to] /= total }
-  }
-
-  next
+fn agree(yields: Yields, amounts: Amounts) -> Bool {
+  Substance.all.all(substance => yields.fraction(substance).is_near(amounts[Int(substance)], 1e-7))
+    and yields.a.is_near(amounts[0], 1e-7)
+    and yields.b.is_near(amounts[2], 1e-7)
 }
 
-// A plain model that shares no algebra with Course. It takes one tiny step of the rate equations,
-// and doubles that until the flask has settled.
+// The proofs about how closely amounts are rounded take it that the yields `are_possible`.
 fn check_against_model(setup: Setup) {
-  var seconds = 1e-22
-  var chances = [[1.0, 0.0, 0.0], [0.0, 1.0, 0.0], [0.0, 0.0, 1.0]]
-  for product in Product.all {
-    for direction in Direction.all {
-      step = Step { product, direction }
-      chances[Int(step.from())][Int(step.to())] += setup.rate(step) * seconds
-      chances[Int(step.from())][Int(step.from())] -= setup.rate(step) * seconds
-    }
-  }
-
   course = Course(setup)
-  while seconds < 4.0 * course.fully_settled() {
+  expect agree(course.settled, plain_equilibrium(setup)) and course.settled.are_possible()
+  expect course.fully_settled() < 1e32
+  for (seconds, amounts) in plain_run(setup) {
     yields = course.yields_at(seconds)
-    expect yields.a.is_near(chances[1][0], 1e-7) and yields.b.is_near(chances[1][2], 1e-7)
-    chances = doubled(chances)
-    seconds *= 2.0
+    expect agree(yields, amounts) and yields.are_possible()
   }
 }
 
@@ -83,4 +60,14 @@ test "so does a run at the extremes and in between" {
 test "half of the reactant has gone after one half-life" {
   course = Course(setup_of((-50, 65, 0, 100, -50)))
   expect is_close(course.time_when(yields => yields.a >= 0.5), 0.6931 / 25.45)
+}
+
+// The winner is named from the heights, and its share comes from these factors. This tries every
+// difference between two valleys, at every temperature.
+test "a deeper valley always has more weight" {
+  for celsius in coldest..=hottest {
+    for climb in -150..150 {
+      expect boltzmann(climb, celsius) > boltzmann(climb + 1, celsius)
+    }
+  }
 }

@@ -1,4 +1,4 @@
-import ./helpers { extreme_setups }
+import ./helpers { extreme_setups, scattered_setups }
 import ./kinetics { setup_of }
 
 test "the headline has words for every outcome" {
@@ -26,8 +26,8 @@ test "a very long wait is put in perspective" {
     .ends_with("takes 1.1×10¹⁸ years, which is longer than the universe has existed.")
 }
 
-test "every extreme can be explained" {
-  for setup in extreme_setups() {
+test "every extreme can be explained, and so can what's in between" {
+  for setup in extreme_setups() + scattered_setups(2000) {
     expect why_it_leads(setup).ends_with(".") and why_it_wins(setup).ends_with(".")
   }
 }

@@ -1,5 +1,6 @@
 import ./helpers { Sketch, extreme_setups, scattered_setups }
 import ./kinetics { setup_of }
+import ./plain_chemistry { plain_equilibrium, plain_run }
 
 test "the lower hill leads, and the deeper valley overtakes it" {
   setup = setup_of((-20, 65, 0, 80, -30))
@@ -51,4 +52,29 @@ test "the verdict agrees with the curves" (sketch: Sketch) { check_against_curve
 
 test "the verdict agrees with the curves at the extremes and in between" {
   for setup in extreme_setups() + scattered_setups(2000) { check_against_curves(setup) }
+}
+
+fn check_figures(setup: Setup) {
+  (course, run, settled) = (Course(setup), plain_run(setup), plain_equilibrium(setup))
+  for substance in Substance.all {
+    shown = F64(ending(setup).mixture.tenths.of(substance))
+    expect shown.is_near(1000.0 * settled[Int(substance)], 1.0)
+  }
+
+  // The high point is found by sampling, so it's allowed a tenth for that, and one for rounding.
+  for product in Product.all {
+    peak = F64(high_point(course, product).tenths.of(product.substance))
+    expect run.all(((_, amounts)) => 1000.0 * amounts[Int(product.substance)] <= peak + 2.0)
+  }
+
+  wait = settling_time(course) else 0.0
+  for (seconds, amounts) in run {
+    distance = max((amounts[0] - settled[0]).abs(), (amounts[1] - settled[1]).abs())
+    farthest = max(distance, (amounts[2] - settled[2]).abs())
+    if seconds >= wait { expect farthest <= 0.01 + 1e-7 } else { expect farthest > 0.01 - 1e-7 }
+  }
+}
+
+test "the ending, the high points and the wait for equilibrium agree with a plain model" {
+  for setup in extreme_setups() + scattered_setups(2000) { check_figures(setup) }
 }
