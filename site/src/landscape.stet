@@ -56,9 +56,19 @@ pub type Landscape {
 
 // Returns none if a hill would be below a valley beside it, or a catalyst would raise a hill.
 pub fn Landscape.of(valleys: Valleys, hill_a: Hill, hill_b: Hill) -> Landscape? {
+  claim (result is not none)
+    == (fits(valleys.a, hill_a, valleys.reactant) and fits(valleys.b, hill_b, valleys.reactant))
+  claim if result is some(made) {
+    made.valleys == valleys and made.hill_a == hill_a and made.hill_b == hill_b
+  }
+
   if not (valleys.foot(:a) <= hill_a.pass <= hill_a.peak) { return none }
   if not (valleys.foot(:b) <= hill_b.pass <= hill_b.peak) { return none }
   Landscape { valleys, hill_a, hill_b }
+}
+
+spec fn fits(left: Int, hill: Hill, right: Int) -> Bool {
+  left <= hill.pass and right <= hill.pass and hill.pass <= hill.peak
 }
 
 pub fn Landscape.hill(self, product: Product) -> Hill {
@@ -84,6 +94,15 @@ pub fn Landscape.height(self, handle: Handle) -> Energy {
   }
 }
 
+// The handles show these heights, and the ground is drawn through them.
+pub proof fn no_hill_is_shown_below_a_valley(landscape: Landscape) {
+  spec a = landscape.height(:valley(:a))
+  spec r = landscape.height(:valley(:reactant))
+  spec b = landscape.height(:valley(:b))
+  claim landscape.height(:hill(:a)) >= landscape.height(:catalyst(:a)) >= max(a, r)
+  claim landscape.height(:hill(:b)) >= landscape.height(:catalyst(:b)) >= max(b, r)
+}
+
 // The lowest and the highest that a handle can go.
 pub fn Landscape.reach(self, handle: Handle) -> (Energy, Energy) {
   claim result.0 <= @height(handle) <= result.1
@@ -95,6 +114,25 @@ pub fn Landscape.reach(self, handle: Handle) -> (Energy, Energy) {
     :hill(product) => (@valleys.foot(product), highest_energy)
     :catalyst(product) => (@valleys.foot(product), @hill(product).peak)
   }
+}
+
+// A handle is never stopped short. If any landscape has it at some height, with the others where
+// they are now, then it can go there.
+pub proof fn a_handle_reaches_every_legal_height(now: Landscape, goal: Landscape, handle: Handle) {
+  require differ_only_at(handle, now, goal)
+
+  claim now.moved(handle, goal.height(handle)).height(handle) == goal.height(handle)
+}
+
+// Whether two landscapes are the same, but for one handle. A hill's catalyst counts as part of it.
+pub spec fn differ_only_at(handle: Handle, one: Landscape, other: Landscape) -> Bool {
+  (one.valleys.a == other.valleys.a or handle == :valley(:a))
+    and (one.valleys.reactant == other.valleys.reactant or handle == :valley(:reactant))
+    and (one.valleys.b == other.valleys.b or handle == :valley(:b))
+    and (one.hill_a.peak == other.hill_a.peak or handle == :hill(:a))
+    and (one.hill_b.peak == other.hill_b.peak or handle == :hill(:b))
+    and (one.hill_a.pass == other.hill_a.pass or handle is :hill(:a) | :catalyst(:a))
+    and (one.hill_b.pass == other.hill_b.pass or handle is :hill(:b) | :catalyst(:b))
 }
 
 // Moves a handle as near to the wanted height as it can go.

@@ -31,3 +31,5 @@ pub fn read(text: Str) -> Setup? {
 }
 
 fn energy(text: Str) -> Energy? { Energy.of(try text.to_int()) }
+
+pub proof fn a_link_reads_back(setup: Setup) { claim read(write(setup)) == setup }

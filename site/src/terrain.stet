@@ -1,7 +1,7 @@
 // Where the landscape is drawn. Positions are percentages of the picture's width and height, from
 // its top left corner, so that the picture can take any shape.
 import ./kinetics { Step }
-import ./landscape { Handle, Landscape, Product, Substance, highest_energy, lowest_energy }
+import ./landscape { Energy, Handle, Landscape, Product, Substance, highest_energy, lowest_energy }
 
 pub data Point { x: F64, y: F64 }
 
@@ -13,6 +13,11 @@ const percent_per_energy = 75.0 / F64(highest_energy - lowest_energy)
 
 pub fn y_of(energy: Int) -> F64 {
   top_margin + F64(highest_energy - energy) * percent_per_energy
+}
+
+// The picture's y grows downward.
+pub proof fn higher_is_drawn_higher(low: Energy, high: Energy) {
+  claim if low < high { y_of(high) < y_of(low) }
 }
 
 pub fn energy_at(y: F64) -> F64 { F64(highest_energy) - (y - top_margin) / percent_per_energy }

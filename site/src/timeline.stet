@@ -40,8 +40,9 @@ pub fn Instant.yields(self, course: Course) -> Yields {
 }
 
 // So the flask at the end of the axis doesn't depend on the hills either.
-pub proof fn the_flask_ends_as_the_verdict_says(setup: Setup) {
+pub proof fn the_flask_ends_as_the_verdict_says(setup: Setup, timeline: Timeline) {
   claim Mixture(Instant.equilibrium.yields(Course(setup))) == ending(setup).mixture
+  claim timeline.instant_at(1.0) is :equilibrium
 }
 
 pub fn Instant.label(self) -> Text {

@@ -5,7 +5,7 @@ import ./adjustment { Adjustment, Control }
 import ./challenges { Challenge, Tools }
 import ./examples { Example }
 import ./kinetics { Celsius, Setup }
-import ./landscape { Handle, Product }
+import ./landscape { Handle, Product, differ_only_at }
 import ./verdict { ending }
 
 must only panic explicitly
@@ -85,20 +85,10 @@ pub type Workbench {
     leave_challenges,
   ] { @scene == old @scene }
 
-// Whether two setups are the same, but for one control. A hill's catalyst counts as part of it.
+// Whether two setups are the same, but for one control.
 spec fn differ_only_in(control: Control, one: Setup, other: Setup) -> Bool {
-  (x, y) = (one.landscape, other.landscape)
-  match control {
-    :temperature => x == y
-    :handle(handle) => one.celsius == other.celsius
-      and (x.valleys.a == y.valleys.a or handle == :valley(:a))
-      and (x.valleys.reactant == y.valleys.reactant or handle == :valley(:reactant))
-      and (x.valleys.b == y.valleys.b or handle == :valley(:b))
-      and (x.hill_a.peak == y.hill_a.peak or handle == :hill(:a))
-      and (x.hill_b.peak == y.hill_b.peak or handle == :hill(:b))
-      and (x.hill_a.pass == y.hill_a.pass or handle is :hill(:a) | :catalyst(:a))
-      and (x.hill_b.pass == y.hill_b.pass or handle is :hill(:b) | :catalyst(:b))
-  }
+  :handle(handle) = control else return one.landscape == other.landscape
+  one.celsius == other.celsius and differ_only_at(handle, one.landscape, other.landscape)
 }
 
 spec fn is_on_a_hill(handle: Handle?) -> Bool { handle is some(:hill(_) | :catalyst(_)) }
