@@ -1,0 +1,136 @@
+// The brief's three rules, read back from the running page. No claim says what a view draws, or
+// which method a handler calls, so these tests cover that.
+import test_tabs { BrowserTab, css, open_tab }
+import ./helpers { scattered_setups }
+import ./link
+import ./plain_bench { Gesture, PlainBench, Version, handles, session, version_of }
+import ./plain_chemistry { Amounts, plain_equilibrium }
+
+with test_tabs
+
+const labels: List<Text> = [
+  "Valley A", "Hill A", "Catalyst A", "Valley R", "Hill B", "Catalyst B", "Valley B",
+]
+
+fn label_of(handle: Handle) -> Text { labels[handles.find(handle) else panic("it's listed")] }
+
+fn check_heights(tab: BrowserTab, version: Version) {
+  [a, peak_a, pass_a, r, peak_b, pass_b, b] = version.heights
+  figures = tab.texts(css(".handle:not(.catalyst) span")).map(text => text.replace("−", "-"))
+  expect figures == [a, peak_a, r, peak_b, b].map(height => "{height}")
+
+  // These are the ends of the ground's lines and curves. The scale is 0 at 62%, and 100 at 12%.
+  points = (tab.attribute(css(".skyline"), "d") else "").words().filter(word => word.has(','))
+  drawn = [1, 4, 7, 8, 11, 14].map(i => (points[i].cut(',').1 else "").to_float())
+  expect drawn == [a, pass_a, r, r, pass_b, b].map(height => some(62.0 - F64(height) / 2.0))
+}
+
+// The three figures, in tenths of a percent. A minus sign fails the test.
+fn tenths_at(tab: BrowserTab, selector: Str) -> List<Int> {
+  tab.texts(css(selector)).map(text => {
+    figure = (text.words().list().last() else "").strip_suffix("%") else panic("no percentage")
+    figure.replace(".", "").parse_digits(10) else panic("not an amount")
+  })
+}
+
+fn check_amounts(tenths: [Int], amounts: Amounts) {
+  expect tenths.size == 3 and tenths.sum() == 1000
+  for i, amount in amounts { expect F64(tenths[i]).is_near(1000.0 * amount, 1.0) }
+}
+
+// The flask has to be at the end of the time axis.
+fn check_ending(tab: BrowserTab, setup: Setup) {
+  tenths = tenths_at(tab, "#late li")
+  check_amounts(tenths, plain_equilibrium(setup))
+  expect tenths_at(tab, ".flask dd") == tenths
+
+  (a, b) = (setup.landscape.valleys.a, setup.landscape.valleys.b)
+  headline = tab.texts(css(".headline")).join("")
+  if a == b {
+    expect tab.texts(css("#late .medal")) == ["Tie"] and tenths[0] == tenths[2]
+    expect headline.ends_with("ends in a tie.") or headline.starts_with("It's a dead heat")
+  } else {
+    winner = if a < b { "A" } else { "B" }
+    expect tab.texts(css("#late .medal")) == [winner]
+    expect headline.contains("{winner} wins")
+      or headline.starts_with("{winner} forms first, and wins")
+  }
+}
+
+test "all sorts of landscapes are shown as they are, and no hill changes how they end" {
+  set_time_limit(300s)
+  tab = open_tab("/")
+  for i, setup in scattered_setups(24) {
+    tab.visit("/?hills={link.write(setup)}")
+    check_heights(tab, version_of(setup, none, none))
+    for time in [40, 80, 120, 160] {
+      tab.type("Time", "{time + i}")
+      tenths = tenths_at(tab, ".flask dd")
+      expect tenths.size == 3 and tenths.sum() == 1000
+    }
+
+    tab.type("Time", "200")
+    check_ending(tab, setup)
+    before = tab.texts(css("#late li, #late .medal, .flask dd"))
+    for (label, key) in [("Catalyst A", "home"), ("Hill B", "home"), ("Hill A", "end")] {
+      tab.press_in(label, key)
+      expect tab.texts(css("#late li, #late .medal, .flask dd")) == before
+    }
+  }
+}
+
+fn setup_in(version: Version) -> Setup {
+  link.read("{version.heights.map(height => "{height}").join("_")}_{version.celsius}")
+    else panic("the model keeps the rules")
+}
+
+test "the page agrees with a plain model among drags, keys, heat, Escape, Undo and Redo" {
+  set_time_limit(300s)
+  tab = open_tab("/")
+  tab.type("Time", "200")
+  var model = PlainBench(), is_down = false
+  var mouse = (0.0, 0.0)
+  for gesture in session(1, 250) {
+    match gesture {
+      :key(handle, rise) => tab.press_in(label_of(handle), match rise {
+        1 => "up"
+        -1 => "down"
+        10 => "pageup"
+        else => "pagedown"
+      })
+      :grab(handle, :first) => {
+        if is_down {
+          tab.pointer_up()
+          model.perform(:let_go(:first))
+        }
+
+        (stage, knob) = (tab.bounding_box(css("#stage")), tab.bounding_box(label_of(handle)))
+        mouse = (knob.x + knob.width / 2.0 - stage.x, knob.y + knob.height / 2.0 - stage.y)
+        tab.point_at(css("#stage"), mouse.0, mouse.1)
+        tab.pointer_down()
+        is_down = true
+      }
+      :drag(:first, rise) if is_down => {
+        pixels = tab.bounding_box(css("#stage")).height * F64(rise) / 200.0
+        tab.point_at(css("#stage"), mouse.0, mouse.1 - pixels)
+      }
+      :let_go(:first) if is_down => {
+        tab.pointer_up()
+        is_down = false
+      }
+      :heat(celsius) if celsius != model.now().celsius => tab.type("Temperature", "{celsius}")
+      :escape => tab.press("escape")
+      :undo => tab.press("ctrl+z")
+      :redo => tab.press("ctrl+y")
+
+      // One mouse can't make the rest in the middle of a drag. Other tests have them.
+      else => continue
+    }
+
+    model.perform(gesture)
+    check_heights(tab, model.now())
+    check_ending(tab, setup_in(model.now()))
+    expect tab.value("Temperature") == "{model.now().celsius}"
+    expect tab.is_enabled("Undo") == model.can_undo() and tab.is_enabled("Redo") == model.can_redo()
+  }
+}
