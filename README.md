@@ -6,7 +6,7 @@ It's written in Stet, whose pages are experimental, and it has only been tried i
 
     stet run --watch    # serves it at http://127.0.0.1:8080, with Node 22.15 or later
     stet prove          # proves the claims
-    stet test           # runs the tests, some of them in Chromium
+    stet test           # runs the tests, some of them in Chromium; --scripts repeats the rest as JavaScript
     stet release        # writes the site to site/dist
 
 ## Using it
@@ -25,25 +25,46 @@ Where the brief is silent:
 - A handle stops at its limit, and doesn't push its neighbor along. A hill may be level with a valley.
 - A catalyst follows its hill, and lowers it by less if it would otherwise go below a valley.
 - The early leader is the product with the lower climb, and the winner is the one with the deeper valley. Either can be a tie. If R is deeper than both, the page still names the winner, and says that neither product is favorable.
+- Amounts are shown to a tenth of a percent, and rounded so that they total 100%. Tied products are always shown equal, and the reactant takes up the error of both, which is at most a tenth.
 
 ## The rules, and how they're checked
 
-These are proved, for every input:
+Each rule says what's proved of it, for every input, and where the proof stops. No proof says what a view draws, or which of the workbench's methods a handler calls. Those are tested, by reading the page back.
 
-- **A hill is never below either valley beside it,** with or without its catalyst. No code can make a landscape that breaks this, even from an edited link (landscape.stet).
-- **A mixture's three amounts are never negative, and total exactly 100%,** counted in tenths of a percent, whatever the floats behind them. Once the floats are in whole billionths, rounding never puts the smaller product ahead or splits a tie (mixture.stet). That conversion, and printing the amounts, are only tested.
-- **Moving a hill or a catalyst never changes the equilibrium mixture or its winner** (verdict.stet). The flask at the end of the time axis holds that same mixture (timeline.stet).
+**A hill is never below either valley beside it.**
+
+- Proved: no code can make a landscape that breaks this, with or without a catalyst, even from an edited link. Every landscape that keeps the rule is accepted, and a handle can reach every height that keeps it (landscape.stet). A higher energy has a higher place in the picture (terrain.stet).
+- Only tested: that the handles and the ground are drawn at those places.
+
+**The displayed amounts are never negative, and total exactly 100%.**
+
+- Proved: the three printed figures, read as text, have no minus sign and add up to 100.0%, whatever the floats behind them (mixture.stet).
+- Proved, if the floats are amounts that a flask could hold: the smaller product is never shown ahead, and a tie is shown as a tie. Each product is within 0.07 of a percentage point of its float, and the reactant within 0.1001.
+- Only tested: that the floats are such amounts, and are the right ones, and that the views show those three figures. The chart's curves aren't rounded this way, and are tested to add up to its height within 0.016%.
+
+**Changing only a hill never changes the equilibrium mixture or its winner.**
+
+- Proved: two setups with the same valleys and temperature have the same mixture and winner (verdict.stet). The flask at the end of the time axis holds that mixture (timeline.stet).
+- Proved of the page's own state, whatever was done before: moving a hill or a catalyst by key or by dragging keeps them, and so does canceling that drag. Undo straight after a change brings back exactly the setup from before it. At any depth in the history, Redo reverses an Undo, and Undo a Redo (workbench.stet). This relies on what Stet's undo library claims of itself.
+- Only tested: that several Undos in a row go back through the right setups, and that the headline and the medal name that winner.
+
+These are proved too:
+
 - The product that's named as the early leader has the lower way over, and the winner has the deeper valley. A catalyst takes as much off the climb back as off the climb forward (verdict.stet).
-- Pulling one handle moves no other, apart from a hill's own catalyst (landscape.stet).
-- No dot is made or lost (swarm.stet).
-- While A isn't winning, no move that the impossible challenge allows can make it win (challenges.stet).
+- Pulling one handle moves no other, apart from a hill's own catalyst, and leaves the temperature alone. Setting the temperature moves no handle (workbench.stet).
+- In a challenge, whatever is locked stays as it began, even through Undo and Redo. So B always wins in the impossible one (workbench.stet).
+- A link reads back as it was written (link.stet).
+- No dot is made or lost (swarm.stet). With reduced motion the dots are set out afresh, and that there are a hundred is then checked at run time.
 
 These are only tested:
 
 - The rates and the equilibrium's formula, against figures that were worked out separately.
-- The amounts over time, against a plain model that steps the rate equations, on generated landscapes and at the extremes. The same landscapes check that the curves end at the equilibrium, and agree with the named leader, the winner and the time of overtaking.
-- That a handle can go all the way to its limit, that a link reads back as it was written, and that the other five challenges can be solved.
-- All that the page draws, says and does. Page tests read back the figures, curves, heaps and explanations, and try dragging, touch, keys, interrupted gestures, Undo, locks and a phone's layout.
+- The amounts over time, the equilibrium, the high points and the wait for equilibrium, against a plain model that has its own rates and steps the rate equations (plain_chemistry.tests). That's done on generated landscapes, on evenly spread ones, and at the extremes. The same landscapes check that the curves end at the equilibrium, and agree with the named leader, the winner and the time of overtaking.
+- Long sessions of drags, keys, heat, Escape, Undo, Redo, examples and challenges, against a plain list of versions (plain_bench.tests).
+- That the other five challenges can be solved.
+- All that the page draws, says and does. Page tests read back the figures, curves, heaps and explanations, and try dragging, touch, keys, interrupted gestures, Undo, locks and a phone's layout. Two of them hold the page to the plain models, over 24 landscapes and one long session (bench.tests).
+
+The page runs as JavaScript, so site/test/as_javascript.sh runs every test that has no page again as JavaScript, in Node. That can't compile a test that generates a `Setup`, so generate a `Sketch` instead (helpers.tests).
 
 ## The code
 
@@ -54,7 +75,7 @@ It's all in site/src, where each file's tests and styles are beside it.
 | Chemistry | landscape, kinetics, mixture, verdict |
 | Words | figures, story, adjustment, examples, challenges, link |
 | Geometry | terrain, timeline, swarm |
-| State | bench, playback, address |
+| State | workbench, bench, playback, address |
 | Views | app, toolbar, lessons, quest, diagram, handles, molecules, coach, thermostat, chart, flask, results, rates |
 
 The page uses Stet's look, icons, tabs, toasts, tooltips, shortcuts, data table and undo. It leaves extra/gestures, which is for panning and zooming a whole picture, and widgets/range_slider, which has two thumbs where these sliders need one.
