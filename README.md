@@ -45,8 +45,8 @@ Each rule says what's proved of it, for every input, and where the proof stops. 
 **Changing only a hill never changes the equilibrium mixture or its winner.**
 
 - Proved: two setups with the same valleys and temperature have the same mixture and winner (verdict.stet). The flask at the end of the time axis holds that mixture (timeline.stet).
-- Proved of the page's own state, whatever was done before: moving a hill or a catalyst by key or by dragging keeps them, and so does canceling that drag. Undo straight after a change brings back exactly the setup from before it. At any depth in the history, Redo reverses an Undo, and Undo a Redo (workbench.stet). This relies on what Stet's undo library claims of itself.
-- Only tested: that several Undos in a row go back through the right setups, and that the headline and the medal name that winner.
+- Proved of the page's own state, whatever was done before: moving a hill or a catalyst by key or by dragging keeps them. So does canceling that drag, or Undo straight after the move. At any depth in the history, Redo reverses an Undo, and Undo a Redo (workbench.stet). This relies on what Stet's undo library claims of itself.
+- Only tested: that Escape and each of several Undos go back to exactly the right setup, and that the headline and the medal name that winner.
 
 These are proved too:
 
