@@ -31,6 +31,13 @@ test "the band has one part when nobody is overtaken" {
   expect tab.texts(css(".leaders span")) == ["B ahead"]
 }
 
+test "with tied valleys, the band ends in a tie whichever hill is lower" {
+  tab = open_tab("/?hills=-20_65_65_0_80_80_-20_25")
+  expect tab.texts(css(".leaders span")) == ["A ahead", "Tie"]
+  tab.press_in("Hill A", "end")
+  expect tab.texts(css(".leaders span")) == ["B ahead", "Tie"]
+}
+
 test "a catalyst moves the curves, and leaves the old ones dashed, with the same end" {
   tab = open_tab("/")
   expect tab.count(css(".plot .uncatalyzed")) == 0
