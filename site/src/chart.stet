@@ -1,8 +1,7 @@
 // The chart of amounts over time.
 import ./bench
-import ./landscape { Product, Substance }
+import ./landscape { Substance }
 import ./playback
-import ./verdict
 
 const back_to_front: List<Substance> = [:reactant, :a, :b]
 
@@ -78,22 +77,14 @@ view Curves() {
 
 // A band over the chart, which says which product there's more of at each time.
 view Leaders() {
-  live landscape = bench.setup.landscape
-
   <div class="leaders">
-    if verdict.overtaking(bench.setup) is some(passing) {
-      split = 100.0 * bench.timeline.position_of(passing.seconds)
-      <Lead product={passing.by.rival()} width={split}/>
-      <Lead product={passing.by} width={100.0 - split}/>
-    } else if (verdict.winner(@landscape.valleys) else verdict.early_leader(@landscape))
-        is some(product) {
-      <Lead product={product} width={100.0}/>
-    } else {
-      <span class="of-reactant" style.width="100%">"A and B are level"</span>
+    for i, lead in bench.timeline.leads(bench.setup) key i {
+      width = (100.0 * lead.length).round_to(1)
+      if lead.product is some(product) {
+        <span class="of-{product.name}" style.width="{width}%">"{product.letter} ahead"</span>
+      } else {
+        <span class="of-reactant" style.width="{width}%">"A and B are level"</span>
+      }
     }
   </div>
-}
-
-view Lead(product: Product, width: F64) {
-  <span class="of-{product.name}" style.width="{width.round_to(1)}%">"{product.letter} ahead"</span>
 }

@@ -1,10 +1,10 @@
 // The chart's time axis, which is logarithmic, and the curves that are drawn along it.
 import ./figures { duration, superscript, year }
 import ./kinetics { Course, Setup }
-import ./landscape { Substance }
+import ./landscape { Product, Substance }
 import ./mixture { Mixture, Yields }
 import ./terrain { Point }
-import ./verdict { ending }
+import ./verdict { early_leader, ending, overtaking, winner }
 
 // The first and last times on the axis, in seconds.
 pub data Timeline { first: F64, last: F64 }
@@ -64,6 +64,32 @@ pub fn Timeline.locate(self, instant: Instant) -> F64 {
     :after(seconds) => @position_of(seconds)
     :equilibrium => 1.0
   }
+}
+
+// A stretch of the axis, and the product that there's more of in it, or none if they're level.
+pub data Lead { product: Product?, length: F64 }
+
+// Who's ahead along the axis, from its start to its end.
+pub fn Timeline.leads(self, setup: Setup) -> List<Lead> {
+  // The axis ends at equilibrium, so no hill has a say in who's ahead there.
+  claim result.last() is some(lead) and lead.product == ending(setup).winner
+  claim if early_leader(setup.landscape) is some(leader) { result.first()?.product == leader }
+
+  passing = overtaking(setup) else {
+    product = if winner(setup.landscape.valleys) is some(last) {
+      last
+    } else {
+      early_leader(setup.landscape)
+    }
+
+    return [Lead { product, length: 1.0 }]
+  }
+
+  split = @position_of(passing.seconds)
+  [
+    Lead { product: passing.by.rival(), length: split },
+    Lead { product: passing.by, length: 1.0 - split },
+  ]
 }
 
 pub data Tick { key label: Text, position: F64 }

@@ -1,5 +1,6 @@
-import ./helpers { Sketch }
+import ./helpers { Sketch, extreme_setups, scattered_setups }
 import ./kinetics { setup_of }
+import ./plain_chemistry { plain_run }
 
 fn labels(setup: Setup) -> Text {
   Timeline.covering([Course(setup)]).ticks().map(tick => tick.label).join(", ")
@@ -31,4 +32,25 @@ test "the curves stay in their box, and add up to its height" (sketch: Sketch) {
   }
 
   expect totals.all(total => total.is_near(100.0, 0.016))
+}
+
+// Products count as level once they're within a thousandth of each other's amount.
+fn check_leads(setup: Setup) {
+  timeline = Timeline.covering([Course(setup)])
+  leads = timeline.leads(setup)
+  expect leads.all(lead => lead.length > 0.01)
+  expect (leads[0].length + (leads.get(1)?.length else 0.0)).is_near(1.0, 1e-12)
+  for (seconds, [a, _, b]) in plain_run(setup) {
+    if seconds < timeline.first { continue }
+    lead = if timeline.position_of(seconds) <= leads[0].length { leads[0] } else { leads[1] }
+    match lead.product {
+      some(:a) => expect b < 0.9991 * a or (b < a and leads.last()?.product is not none)
+      some(:b) => expect a < 0.9991 * b or (a < b and leads.last()?.product is not none)
+      none => expect min(a, b) > 0.9989 * max(a, b)
+    }
+  }
+}
+
+test "the band says who's ahead in a plain model, at every time" {
+  for setup in extreme_setups() + scattered_setups(2000) { check_leads(setup) }
 }
