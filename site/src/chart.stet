@@ -77,13 +77,18 @@ view Curves() {
 
 // A band over the chart, which says which product there's more of at each time.
 view Leaders() {
+  live leads = bench.timeline.leads(bench.setup)
+
   <div class="leaders">
-    for i, lead in bench.timeline.leads(bench.setup) key i {
+    for i, lead in @leads key i {
       width = (100.0 * lead.length).round_to(1)
       if lead.product is some(product) {
         <span class="of-{product.name}" style.width="{width}%">"{product.letter} ahead"</span>
       } else {
-        <span class="of-reactant" style.width="{width}%">"A and B are level"</span>
+        <span class="of-reactant" style.width="{width}%">
+          // A short stretch would cut the longer label down to "A".
+          if @leads.size == 1 { "A and B are level" } else { "Tie" }
+        </span>
       }
     }
   </div>

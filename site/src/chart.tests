@@ -21,13 +21,15 @@ test "the time labels and the change of lead are in their places" {
   expect (tab.attribute(css(".leaders .of-a"), "style") else "").contains("width: 75.5%")
 }
 
-test "the band has one part when nobody is overtaken" {
+test "the band has one part when the race ends as it began" {
   tab = open_tab("/")
-  tab.press_in("Valley A", "pagedown")
+  press_times(tab, "Valley A", "pagedown", 2)
   expect tab.texts(css(".leaders span")) == ["A ahead"]
+  tab.press_in("Valley A", "pageup")
   press_times(tab, "Hill B", "down", 15)
   expect tab.texts(css(".leaders span")) == ["A and B are level"]
   tab.press_in("Valley B", "down")
+  tab.press_in("Hill B", "down")
   expect tab.texts(css(".leaders span")) == ["B ahead"]
 }
 
@@ -36,6 +38,11 @@ test "with tied valleys, the band ends in a tie whichever hill is lower" {
   expect tab.texts(css(".leaders span")) == ["A ahead", "Tie"]
   tab.press_in("Hill A", "end")
   expect tab.texts(css(".leaders span")) == ["B ahead", "Tie"]
+}
+
+test "with tied hills, the band starts with a tie" {
+  tab = open_tab("/?hills=-20_65_65_0_65_65_-30_25")
+  expect tab.texts(css(".leaders span")) == ["Tie", "B ahead"]
 }
 
 test "a catalyst moves the curves, and leaves the old ones dashed, with the same end" {

@@ -4,7 +4,7 @@ import ./kinetics { Course, Setup }
 import ./landscape { Product, Substance }
 import ./mixture { Mixture, Yields }
 import ./terrain { Point }
-import ./verdict { early_leader, ending, overtaking, winner }
+import ./verdict { early_leader, ending, turning_point, winner }
 
 // The first and last times on the axis, in seconds.
 pub data Timeline { first: F64, last: F64 }
@@ -73,23 +73,12 @@ pub data Lead { product: Product?, length: F64 }
 pub fn Timeline.leads(self, setup: Setup) -> List<Lead> {
   // The axis ends at equilibrium, so no hill has a say in who's ahead there.
   claim result.last() is some(lead) and lead.product == ending(setup).winner
-  claim if early_leader(setup.landscape) is some(leader) { result.first()?.product == leader }
+  claim result.first() is some(lead) and lead.product == early_leader(setup.landscape)
 
-  passing = overtaking(setup) else {
-    product = if winner(setup.landscape.valleys) is some(last) {
-      last
-    } else {
-      early_leader(setup.landscape)
-    }
-
-    return [Lead { product, length: 1.0 }]
-  }
-
-  split = @position_of(passing.seconds)
-  [
-    Lead { product: passing.by.rival(), length: split },
-    Lead { product: passing.by, length: 1.0 - split },
-  ]
+  (first, last) = (early_leader(setup.landscape), winner(setup.landscape.valleys))
+  seconds = turning_point(setup) else return [Lead { product: last, length: 1.0 }]
+  split = @position_of(seconds)
+  [Lead { product: first, length: split }, Lead { product: last, length: 1.0 - split }]
 }
 
 pub data Tick { key label: Text, position: F64 }

@@ -66,6 +66,20 @@ pub fn overtaking(setup: Setup) -> Overtaking? {
   Overtaking { by, seconds }
 }
 
+// When the race stops standing as it began, if it ever does. Products are only exactly level at
+// the very start or the very end, so within a thousandth of each other counts as level.
+pub fn turning_point(setup: Setup) -> F64? {
+  match (early_leader(setup.landscape), winner(setup.landscape.valleys)) {
+    (some(first), none) => Course(setup).time_when(yields => not is_well_ahead(yields, first))
+    (none, some(last)) => Course(setup).time_when(yields => is_well_ahead(yields, last))
+    else => overtaking(setup)?.seconds
+  }
+}
+
+fn is_well_ahead(yields: Yields, product: Product) -> Bool {
+  yields.of(product.rival()) < 0.999 * yields.of(product)
+}
+
 // The mixture when there's the most of a product that there will ever be.
 pub fn high_point(course: Course, product: Product) -> Mixture {
   samples = 400
