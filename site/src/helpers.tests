@@ -1,6 +1,6 @@
 // Setups for the tests to share.
 import random
-import ./kinetics { Celsius, Setup }
+import ./kinetics { Celsius, Setup, setup_of }
 import ./landscape { Energy, Hill, Landscape, Valleys }
 
 // Heights that needn't keep the rules. Tests generate these and not Setups, because
@@ -48,6 +48,18 @@ pub fn scattered_setups(count: Int) -> List<Setup> {
     }
 
     setups.push(sketch.setup())
+  }
+
+  setups
+}
+
+// Races whose hills are within a few kJ/mol of each other, which few scattered setups are.
+pub fn close_races(count: Int) -> List<Setup> {
+  var rng = random.new(2), setups = List<Setup>()
+  for _ in 0..count {
+    (a, b) = (rng.below(30) - 25, rng.below(30) - 25)
+    (hill_a, hill_b) = (60 + rng.below(6), 60 + rng.below(6))
+    setups.push(setup_of((a, hill_a, 0, hill_b, b), celsius: rng.below(281) - 80))
   }
 
   setups

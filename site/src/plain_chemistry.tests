@@ -60,9 +60,9 @@ fn doubled(chances: Chances) -> Chances {
 }
 
 // The flask at times that double, from before anything has happened until long after the slowest
-// reaction has settled.
-pub fn plain_run(setup: Setup) -> List<(F64, Amounts)> {
-  var seconds = 1e-22
+// reaction has settled. An offset from 0 to 1 moves every time that part of a doubling later.
+pub fn plain_run(setup: Setup, offset: F64 = 0.0) -> List<(F64, Amounts)> {
+  var seconds = 1e-22 * 2.0.pow(offset)
   var chances = tiny_step(setup, seconds), run = List<(F64, Amounts)>()
   while seconds < 1e33 {
     run.push((seconds, chances[1]))

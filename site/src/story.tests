@@ -1,5 +1,6 @@
-import ./helpers { extreme_setups, scattered_setups }
+import ./helpers { close_races, extreme_setups, scattered_setups }
 import ./kinetics { setup_of }
+import ./plain_chemistry { plain_run }
 
 test "the headline has words for every outcome" {
   expect headline(setup_of((-30, 80, 0, 65, -20))) == "B forms first, but A wins in the end."
@@ -37,3 +38,27 @@ test "every extreme can be explained, and so can what's in between" {
     expect why_it_leads(setup).ends_with(".") and why_it_wins(setup).ends_with(".")
   }
 }
+
+// The percentage that the leader is said to reach, which is 0 if it's said not to build up.
+fn said_to_reach(setup: Setup) -> F64 {
+  rest = why_it_leads(setup).cut_text("It reaches ").1 else return 0.0
+  rest.cut('%').0.to_float() else panic("that isn't a figure")
+}
+
+test "what a leader is said to reach is the most that a plain model gives it while it leads" {
+  for setup in scattered_setups(400) + close_races(400) {
+    rival = overtaking(setup)?.by else continue
+    (ours, theirs) = (Int(rival.rival().substance), Int(rival.substance))
+    run = List.filled_by(16, i => plain_run(setup, offset: F64(i) / 16.0)).flat_map(part => part)
+    moments = run.sorted_by(((seconds, _)) => seconds.ordered_bits()).map(((_, amounts)) => amounts)
+    passed =
+      moments.find_where(amounts => amounts[theirs] > amounts[ours]) else panic("it's passed")
+
+    // The lead is lost between two of the model's moments.
+    percents = moments.map(amounts => 100.0 * amounts[ours])
+    (least, most) = (highest(percents[..passed]), highest(percents[..passed + 1]))
+    expect least - 0.2 <= said_to_reach(setup) <= most + 0.2
+  }
+}
+
+fn highest(numbers: [F64]) -> F64 { numbers.max() else panic("there are none") }
