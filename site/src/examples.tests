@@ -7,7 +7,7 @@ fn after(setup: Setup, seconds: F64) -> Yields { Course(setup).yields_at(seconds
 
 test "A forms within microseconds uphill, and there's never much" {
   setup = Example.uphill.setup()
-  expect after(setup, 5e-6).a > 0.1 and high_point(Course(setup), :a).tenths.a < 120
+  expect after(setup, 5e-6).a > 0.1 and high_point(Course(setup), :a, year).tenths.a < 120
 }
 
 test "the stuck reactant lasts for centuries, and goes in the end" {

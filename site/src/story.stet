@@ -40,7 +40,7 @@ fn catalysts_part(setup: Setup) -> Text? {
 fn lead_lost(setup: Setup) -> Text? {
   passing = try overtaking(setup)
   leader = passing.by.rival()
-  peak = high_point(Course(setup), leader)
+  peak = high_point(Course(setup), leader, passing.seconds)
   overtakes = "{passing.by.letter} overtakes it after {duration(passing.seconds)}."
   if peak.tenths.of(leader.substance) == 0 {
     return "But it falls back too readily to build up, and {overtakes}"

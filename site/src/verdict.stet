@@ -80,11 +80,11 @@ fn is_well_ahead(yields: Yields, product: Product) -> Bool {
   yields.of(product.rival()) < 0.999 * yields.of(product)
 }
 
-// The mixture when there's the most of a product that there will ever be.
-pub fn high_point(course: Course, product: Product) -> Mixture {
+// The mixture when there's the most of a product in this many seconds from the start.
+pub fn high_point(course: Course, product: Product, seconds: F64) -> Mixture {
   samples = 400
-  growth = (course.fully_settled() / course.first_stirring()).pow(1.0 / F64(samples))
-  var best = course.settled
+  growth = (seconds / course.first_stirring()).pow(1.0 / F64(samples))
+  var best = course.yields_at(seconds)
   for i in 0..samples {
     yields = course.yields_at(course.first_stirring() * growth.powi(i))
     if yields.of(product) > best.of(product) { best = yields }

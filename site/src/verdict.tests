@@ -7,7 +7,7 @@ test "the lower hill leads, and the deeper valley overtakes it" {
   expect early_leader(setup.landscape) == Product.a
   expect ending(setup).winner == Product.b
   expect ending(setup).mixture.percent(:b) == "98.3%"
-  expect high_point(Course(setup), :a).percent(:a) == "99.7%"
+  expect high_point(Course(setup), :a, 1e9).percent(:a) == "99.7%"
 
   // By hand, A drains into B at 1.908e-5 a second, from 99.73% toward 1.74%.
   passing = overtaking(setup) else panic("B overtakes A")
@@ -63,7 +63,7 @@ fn check_figures(setup: Setup) {
 
   // The high point is found by sampling, so it's allowed a tenth for that, and one for rounding.
   for product in Product.all {
-    peak = F64(high_point(course, product).tenths.of(product.substance))
+    peak = F64(high_point(course, product, course.fully_settled()).tenths.of(product.substance))
     expect run.all(((_, amounts)) => 1000.0 * amounts[Int(product.substance)] <= peak + 2.0)
   }
 
