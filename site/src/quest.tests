@@ -64,6 +64,16 @@ test "leaving the challenges brings back the landscape from before them" {
   expect heights(tab) == "−20 65 0 100 −30" and tab.value("Temperature") == "25"
 }
 
+test "so does leaving a challenge that Undo went back into" {
+  tab = open_tab("/")
+  tab.press_in("Hill B", "end")
+  for step in ["Challenges", "Explore", "Winner takes all", "Fast but uphill"] { tab.click(step) }
+  for _ in 0..3 { tab.click("Undo") }
+  expect tab.texts(css("[aria-pressed=true]")) == ["An upset"]
+  tab.click("Explore")
+  expect heights(tab) == "−20 65 0 100 −30"
+}
+
 test "Undo can't carry a landscape into a challenge" {
   tab = open_tab("/")
   tab.click("Winner takes all")
