@@ -128,6 +128,8 @@ pub fn PlainBench.perform(edit self, gesture: Gesture) {
     :open_challenge(challenge) => @open(version_of(challenge.start(), none, challenge))
     :leave_challenges => @open(copy @explored)
   }
+
+  if @now().challenge is none { @explored = @now() }
 }
 
 fn PlainBench.start(edit self, handle: Handle?, finger: Finger?) {
@@ -151,7 +153,6 @@ fn PlainBench.travel(edit self, steps: Int) {
 
 fn PlainBench.open(edit self, next: Version) {
   @run = none
-  if @now().challenge is none { @explored = @now() }
   @versions = @versions.followed_by(next)
 }
 

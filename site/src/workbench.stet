@@ -71,6 +71,11 @@ pub type Workbench {
   claim @explored.challenge() is none
   claim @history.max_steps > 0
 
+  // However a challenge is entered, and whatever is done in it, the person's own scene is kept.
+  claim every pub method {
+    @scene.challenge() is none or @own_scene() == old @own_scene()
+  }
+
   // Only these change what's on show, and each has claims that say how.
   claim every pub method except [
     pull,
@@ -100,6 +105,11 @@ pub fn Workbench.new(setup: Setup) -> Workbench {
   example = Example.all.first_where(example => example.setup() == setup)
   scene = Scene { origin: example.map(found => Origin.example(found)) else :link, setup }
   Workbench { scene, history: History<Scene>.new(), explored: scene }
+}
+
+// What Explore shows, or would show if the challenge were left.
+pub fn Workbench.own_scene(self) -> Scene {
+  if @scene.challenge() is none { @scene } else { @explored }
 }
 
 pub fn Workbench.held(self) -> Handle? { @grip?.handle }
@@ -155,7 +165,7 @@ pub fn Workbench.open_challenge(edit self, challenge: Challenge) {
 }
 
 pub fn Workbench.leave_challenges(edit self) {
-  claim @scene == old @explored and @scene.challenge() is none
+  claim @scene == old @own_scene() and @scene.challenge() is none
 
   @load(copy @explored)
 }
