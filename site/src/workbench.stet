@@ -131,6 +131,11 @@ fn Workbench.finish_adjustment(edit self) {
   @adjustment = none
 }
 
+fn Workbench.prepare_to_leave_scene(edit self) {
+  @finish_adjustment()
+  @explored = @own_scene()
+}
+
 pub fn Workbench.undo(edit self) {
   claim if old @has_adjusted() and old @adjustment is some(latest) {
     @scene == Scene { ..old @scene, setup: latest.before }
@@ -141,14 +146,14 @@ pub fn Workbench.undo(edit self) {
 
   claim if not old @can_undo() { @scene == old @scene }
 
-  @finish_adjustment()
+  @prepare_to_leave_scene()
   @history.undo(edit @scene)
 }
 
 pub fn Workbench.redo(edit self) {
   claim if not old @can_redo() { @scene == old @scene }
 
-  @finish_adjustment()
+  @prepare_to_leave_scene()
   @history.redo(edit @scene)
 }
 
@@ -167,12 +172,11 @@ pub fn Workbench.open_challenge(edit self, challenge: Challenge) {
 pub fn Workbench.leave_challenges(edit self) {
   claim @scene == old @own_scene() and @scene.challenge() is none
 
-  @load(copy @explored)
+  @load(@own_scene())
 }
 
 fn Workbench.load(edit self, take next: Scene) {
-  @finish_adjustment()
-  if @scene.challenge() is none { @explored = @scene }
+  @prepare_to_leave_scene()
   if next != @scene { @history.record(replace(edit @scene, next)) }
 }
 
