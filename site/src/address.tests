@@ -15,6 +15,16 @@ test "a landscape outlasts a reload" {
   expect tab.has_text(css(".moral"), "This is a custom landscape.") and tab.is_disabled("Undo")
 }
 
+test "it outlasts a reload during a challenge too" {
+  tab = open_tab("/")
+  tab.press_in("Hill B", "end")
+  tab.click("Challenges")
+  wait(1s)
+  tab.reload()
+  tab.click("Explore")
+  expect heights(tab) == "−20 65 0 100 −30"
+}
+
 test "a link to an example opens as that example" {
   tab = open_tab("/?hills=-20_65_65_0_80_55_-30_25")
   expect tab.texts(css("[aria-pressed=true]")) == ["A shortcut"]
