@@ -1,6 +1,6 @@
 // The brief's three rules, read back from the running page. No claim says what a view draws, or
 // which method a handler calls, so these tests cover that.
-import test_tabs { BrowserTab, css, open_tab }
+import test_tabs { BrowserTab, css, open_tab, wait }
 import ./helpers { scattered_setups }
 import ./link
 import ./plain_bench { Gesture, PlainBench, Version, handles, session, version_of }
@@ -132,5 +132,34 @@ test "the page agrees with a plain model among drags, keys, heat, Escape, Undo a
     check_ending(tab, setup_in(model.now()))
     expect tab.value("Temperature") == "{model.now().celsius}"
     expect tab.is_enabled("Undo") == model.can_undo() and tab.is_enabled("Redo") == model.can_redo()
+  }
+}
+
+test "the address always holds one's own landscape, among examples, challenges, Undo and Redo" {
+  set_time_limit(300s)
+  tab = open_tab("/?hills=-20_65_65_0_80_80_-30_25")
+  tab.set_frame_rate(1)
+  var model = PlainBench()
+  for drawn in session(2, 200) {
+    // The Challenges tab opens the first that's unsolved, and this session solves none.
+    gesture = if drawn is :open_challenge(_) { Gesture.open_challenge(:upset) } else { drawn }
+    is_exploring = model.now().challenge is none
+    match gesture {
+      :key(:hill(product), 1) => tab.press_in(label_of(:hill(product)), "up")
+      :key(:valley(substance), -10) => tab.press_in(label_of(:valley(substance)), "pagedown")
+      :heat(celsius) if is_exploring and celsius != model.now().celsius =>
+        tab.type("Temperature", "{celsius}")
+      :undo => tab.press("ctrl+z")
+      :redo => tab.press("ctrl+y")
+      :open_example(example) if is_exploring => tab.click(example.title)
+      :open_challenge(_) if is_exploring => tab.click("Challenges")
+      :leave_challenges if not is_exploring => tab.click("Explore")
+      else => continue
+    }
+
+    model.perform(gesture)
+    wait(400ms)
+    check_heights(tab, model.now())
+    expect tab.address() == "/?hills={link.write(setup_in(model.own()))}"
   }
 }

@@ -100,6 +100,7 @@ pub fn PlainBench.new() -> PlainBench {
 }
 
 pub fn PlainBench.now(self) -> Version { @versions.now() }
+pub fn PlainBench.own(self) -> Version { @explored }
 pub fn PlainBench.can_undo(self) -> Bool { @versions.at > 0 }
 pub fn PlainBench.can_redo(self) -> Bool { @versions.at < @versions.all.size - 1 }
 
