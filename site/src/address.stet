@@ -1,4 +1,5 @@
-// Keeps the setup in the address, so that it outlasts a reload and can be shared.
+// Keeps the person's own setup in the address, so that it outlasts a reload and can be shared. It's
+// kept nowhere else, so a challenge's setup never takes its place.
 import browser
 import router
 import widgets/toasts
@@ -16,12 +17,12 @@ pub fn open_linked_setup() {
 }
 
 task follow_setup {
-  restart on bench.setup
+  restart on bench.own_setup
 
   // Browsers limit how often the address can change, so wait for a drag to rest.
   await sleep(300ms)
-  is_untouched = router.query("hills") is none and bench.setup == Example.race.setup()
-  if not is_untouched { router.replace("?hills={link.write(bench.setup)}") }
+  is_untouched = router.query("hills") is none and bench.own_setup == Example.race.setup()
+  if not is_untouched { router.replace("?hills={link.write(bench.own_setup)}") }
 }
 
 pub action copy_link() {
@@ -31,6 +32,7 @@ pub action copy_link() {
   if await Clipboard.write("{place.origin}{place.pathname}?hills={link.write(bench.setup)}") {
     toasts.show("Copied a link to this landscape.", kind: :success)
   } else {
-    toasts.show("This browser wouldn't copy the link. It's in the address bar too.", kind: :warning)
+    hint = if bench.challenge is none { " It's in the address bar too." } else { "" }
+    toasts.show("This browser wouldn't copy the link.{hint}", kind: :warning)
   }
 }

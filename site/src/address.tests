@@ -38,6 +38,14 @@ test "the copied link has even the very latest change" {
   expect tab.is_visible("Copied a link to this landscape.")
 }
 
+test "in a challenge, the copied link has the landscape that's on show" {
+  tab = open_tab("/")
+  tab.click("Challenges")
+  tab.press_in("Valley A", "up")
+  tab.click("Copy link")
+  expect (tab.copied() else "").ends_with("/?hills=-19_65_65_0_80_80_-30_25")
+}
+
 test "a link with a sunken hill is refused, and the page says so" {
   tab = open_tab("/?hills=-20_-10_-10_0_80_80_-30_25")
   expect heights(tab) == "−20 65 0 80 −30"

@@ -13,6 +13,7 @@ live scene = @state.scene
 
 pub live origin = @scene.origin
 pub live setup = @scene.setup
+pub live own_setup = @state.own_scene().setup
 pub live challenge: Challenge? = @scene.challenge()
 pub live adjustment: Adjustment? = @state.adjustment
 pub live held: Handle? = @state.held()
