@@ -1,5 +1,5 @@
 import test_tabs { css, open_tab, wait }
-import ./page_helpers { heights }
+import ./page_helpers { flask, heights }
 
 with test_tabs
 
@@ -28,6 +28,13 @@ test "it outlasts a reload during a challenge too" {
 test "a link to an example opens as that example" {
   tab = open_tab("/?hills=-20_65_65_0_80_55_-30_25")
   expect tab.texts(css("[aria-pressed=true]")) == ["A shortcut"]
+}
+
+test "a link to butadiene pauses after an hour, while there's more of A" {
+  tab = open_tab("/?hills=-45_45_45_0_47_47_-50_-80")
+  tab.set_frame_rate(5)
+  wait(10s)
+  expect flask(tab) == "After 1 hour: 77.6% 0.0% 22.4%"
 }
 
 test "the copied link has even the very latest change" {
