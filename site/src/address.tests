@@ -1,4 +1,4 @@
-import test_tabs { css, open_tab, wait }
+import test_tabs { css, open_blank_tab, open_tab, wait }
 import ./page_helpers { flask, heights }
 
 with test_tabs
@@ -28,6 +28,21 @@ test "it outlasts a reload during a challenge too" {
 test "a link to an example opens as that example" {
   tab = open_tab("/?hills=-20_65_65_0_80_55_-30_25")
   expect tab.texts(css("[aria-pressed=true]")) == ["A shortcut"]
+}
+
+test "every example shows the same from its address as from its button" {
+  set_time_limit(120s)
+  tab = open_blank_tab()
+  tab.set_reduced_motion(true)
+  tab.visit("/")
+  for example in Example.all {
+    tab.click(example.title)
+    wait(1s)
+    shown = tab.texts(css(".lessons, .workspace, .results"))
+    tab.reload()
+    wait(1s)
+    expect tab.texts(css(".lessons, .workspace, .results")) == shown
+  }
 }
 
 test "a link to butadiene pauses after an hour, while there's more of A" {
