@@ -24,7 +24,7 @@ fn switch_to(wanted: Mode) {
 
 fn open_example(example: Example) {
   bench.open_example(example)
-  playback.introduce(until: example.pause())
+  playback.introduce()
 }
 
 pub view Lessons() {

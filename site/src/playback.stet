@@ -33,7 +33,8 @@ pub fn toggle() {
 }
 
 // Plays a new setup's run without being asked, unless this device is set to reduce motion.
-pub fn introduce(until: Instant = :equilibrium) {
+pub fn introduce() {
+  until = if bench.origin is :example(example) { example.pause() } else { Instant.equilibrium }
   if prefers_stillness() { return stop_at(until) }
   @instant = :start
   @destination = until
