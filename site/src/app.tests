@@ -1,4 +1,4 @@
-import test_tabs { css, open_tab }
+import test_tabs { css, open_blank_tab, open_tab }
 
 with test_tabs
 
@@ -18,6 +18,31 @@ test "no handle covers another, even on a flat landscape on a phone" {
   boxes = tab.bounding_boxes(css(".handle"))
   expect boxes.size == 7
   for i, box in boxes { expect not boxes[..i].any(other => other.overlaps(box)) }
+}
+
+// A finger on a free handle drags it, so this is a challenge in which they're all locked.
+test "scrolling with a finger changes nothing, wherever it lands" {
+  set_time_limit(120s)
+  tab = open_blank_tab()
+  tab.add_touch_screen()
+  tab.set_reduced_motion(true)
+  tab.resize(390, 1800)
+  tab.visit("/")
+  tab.set_frame_rate(10)
+  tab.click("Challenges")
+  tab.click("Freeze the race")
+  height = tab.bounding_box(css(".workspace")).height.to_int() else panic("it has a height")
+  var changed_at = List<Int>()
+  for y in 10..height by 24 {
+    before = tab.texts(css("main"))
+    x = F64(70 + y % 200)
+    tab.finger_down(css(".workspace"), x, F64(y))
+    tab.finger_move(css(".workspace"), x, F64(y + 60))
+    tab.finger_up()
+    if tab.texts(css("main")) != before { changed_at.push(y) }
+  }
+
+  expect changed_at == []
 }
 
 test "clicking about at random breaks nothing" {
