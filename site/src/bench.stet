@@ -43,3 +43,4 @@ pub fn drag(pointer: Int, energy: F64) { @state.drag(pointer, energy) }
 pub fn let_go(pointer: Int) { @state.let_go(pointer) }
 pub fn cancel_drag() { @state.cancel_drag() }
 pub fn lose(pointer: Int) { @state.lose(pointer) }
+pub fn lose_thermostat() { @state.lose_thermostat() }

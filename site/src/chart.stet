@@ -14,12 +14,16 @@ pub view Chart() {
       role="img"
       aria-label="The amounts of A, R and B over time"
       on.pointerdown={
+        playback.begin_touch()
         @is_scrubbing = event.button == 0
         if @is_scrubbing { playback.seek(event.x / event.width) }
       }
       on.pointermove={if @is_scrubbing { playback.seek(event.x / event.width) }}
       on.pointerup={@is_scrubbing = false}
-      on.pointercancel={@is_scrubbing = false}
+      on.pointercancel={
+        @is_scrubbing = false
+        playback.lose_touch()
+      }
     >
       <Grid/>
       <Curves/>

@@ -23,6 +23,8 @@ pub view Transport() {
       min="0"
       max={slider_steps}
       value={@step}
+      on.pointerdown={playback.begin_touch()}
+      on.pointercancel={playback.lose_touch()}
       on.input={playback.seek(F64(value) / F64(slider_steps))}
     />
   </div>

@@ -16,6 +16,7 @@ pub type Gesture =
   | lose(Finger)
   | escape
   | touch_thermostat
+  | lose_thermostat
   | heat(Celsius)
   | undo
   | redo
@@ -114,6 +115,7 @@ pub fn PlainBench.perform(edit self, gesture: Gesture) {
     }
     :grab(handle, finger) => @start(handle, finger)
     :touch_thermostat => @start(none, none)
+    :lose_thermostat => if @run is some(run) and run.handle is none { @put_back() }
     :drag(finger, rise) => if @run is some(run)
         and run.finger == finger
         and run.handle is some(handle) {
@@ -171,7 +173,7 @@ pub fn session(seed: Int, length: Int) -> List<Gesture> {
       22 | 23 => :let_go(finger)
       24 => :lose(finger)
       25 | 26 => :escape
-      27 => :touch_thermostat
+      27 => if finger == :first { :touch_thermostat } else { :lose_thermostat }
       28 | 29 => :heat(rng.below(281) - 80)
       30..=33 => :undo
       34..=36 => :redo

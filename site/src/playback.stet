@@ -12,6 +12,9 @@ pub var instant = Instant.start
 // Where the run will stop, while it's playing.
 var destination: Instant? = none
 
+// The instant and the destination from before the latest touch on a control for time.
+var before_touch: (Instant, Instant?) = (:start, none)
+
 pub live is_playing = @destination is not none
 pub live position = bench.timeline.locate(@instant)
 pub live yields = @instant.yields(bench.course)
@@ -25,6 +28,14 @@ pub fn stop_at(instant: Instant) {
 }
 
 pub fn seek(position: F64) { stop_at(bench.timeline.instant_at(position)) }
+
+// The browser only says that a touch is a scroll once it has already moved the time.
+pub fn begin_touch() { @before_touch = (@instant, @destination) }
+
+pub fn lose_touch() {
+  @instant = @before_touch.0
+  @destination = @before_touch.1
+}
 
 pub fn toggle() {
   if @is_playing { return stop_at(@instant) }

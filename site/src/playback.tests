@@ -78,6 +78,23 @@ test "dragging across the chart moves the playhead and the bar" {
   expect tab.bounding_box(css(".bar .of-a")).width.is_near(bar * 0.997, 0.5)
 }
 
+test "a finger that scrolls from the chart lets the run play on, and one that slides along seeks" {
+  tab = open_blank_tab()
+  tab.add_touch_screen()
+  tab.resize(390, 800)
+  tab.visit("/")
+  tab.set_frame_rate(10)
+  tab.finger_down(css(".plot"), 200.0, 150.0)
+  tab.finger_move(css(".plot"), 200.0, 50.0)
+  tab.finger_up()
+  expect flask(tab).ends_with(": 0.0% 100.0% 0.0%") and tab.is_visible("Pause")
+
+  tab.finger_down(css(".plot"), 20.0, 100.0)
+  tab.finger_move(css(".plot"), tab.bounding_box(css(".plot")).width / 2.0, 104.0)
+  tab.finger_up()
+  expect flask(tab) == "After 10 seconds: 99.7% 0.0% 0.3%" and tab.is_visible("Play")
+}
+
 test "with reduced motion, nothing plays by itself" {
   tab = open_blank_tab()
   tab.set_reduced_motion(true)

@@ -18,6 +18,7 @@ pub view Thermostat() {
       value={@celsius}
       aria-valuetext="{signed(@celsius)} °C"
       on.pointerdown={bench.begin(:temperature)}
+      on.pointercancel={bench.lose_thermostat()}
       on.input={bench.set_temperature(value.clamp(coldest, hottest))}
     />
     <span class="reading">

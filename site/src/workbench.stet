@@ -83,6 +83,7 @@ pub type Workbench {
     set_temperature,
     cancel_drag,
     lose,
+    lose_thermostat,
     undo,
     redo,
     open_example,
@@ -256,10 +257,7 @@ pub fn Workbench.cancel_drag(edit self) {
     @scene.setup == old @adjustment?.before
   }
 
-  if @grip is none { return }
-  @scene.setup = @adjustment?.before else @scene.setup
-  @grip = none
-  @adjustment = none
+  if @grip is not none { @put_back() }
 }
 
 pub fn Workbench.lose(edit self, pointer: Int) {
@@ -267,6 +265,23 @@ pub fn Workbench.lose(edit self, pointer: Int) {
   claim if old @held() is none { @scene == old @scene }
 
   if @grip?.pointer == pointer { @cancel_drag() }
+}
+
+// Puts back the temperature from before the thermostat was touched.
+pub fn Workbench.lose_thermostat(edit self) {
+  claim if old @adjustment is some(latest) and latest.control == :temperature {
+    @scene == Scene { ..old @scene, setup: latest.before }
+  } else {
+    @scene == old @scene
+  }
+
+  if @adjustment?.control == Control.temperature { @put_back() }
+}
+
+fn Workbench.put_back(edit self) {
+  @scene.setup = @adjustment?.before else @scene.setup
+  @grip = none
+  @adjustment = none
 }
 
 // So Undo and Redo of a hill's move leave the ending alone too.

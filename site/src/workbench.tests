@@ -12,6 +12,7 @@ fn perform(edit bench: Workbench, gesture: Gesture) {
     :lose(finger) => bench.lose(Int(finger))
     :escape => bench.cancel_drag()
     :touch_thermostat => bench.begin(:temperature)
+    :lose_thermostat => bench.lose_thermostat()
     :heat(celsius) => bench.set_temperature(celsius)
     :undo => bench.undo()
     :redo => bench.redo()
