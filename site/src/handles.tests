@@ -113,6 +113,16 @@ test "a touch that's interrupted changes nothing" {
   expect heights(tab) == "−20 65 0 80 −30"
 }
 
+// This is all that Chromium sends if the button comes up where the page can't hear it.
+test "a drag is over once the browser takes the pointer away" {
+  tab = open_tab("/")
+  hold_hill_a(tab)
+  point(tab, 0.32, 65.0)
+  tab.fire_event("Hill A", "lostpointercapture")
+  point(tab, 0.32, 30.0)
+  expect heights(tab) == "−20 55 0 80 −30"
+}
+
 test "a second finger takes over from the first" {
   tab = open_tab("/")
   width = tab.bounding_box(css("#stage")).width
