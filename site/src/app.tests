@@ -45,6 +45,34 @@ test "scrolling with a finger changes nothing, wherever it lands" {
   expect changed_at == []
 }
 
+test "nothing that can be dragged follows the mouse after any end to its drag" {
+  set_time_limit(120s)
+  tab = open_blank_tab()
+  tab.set_reduced_motion(true)
+  tab.visit("/")
+  tab.set_frame_rate(10)
+  var stuck = List<Text>()
+  for target in [
+    "#valley-a",
+    "#hill-a",
+    "#catalyst-b",
+    ".column:nth-child(3 of .column)",
+    ".plot",
+  ] {
+    for ending in ["pointerup", "pointercancel", "lostpointercapture"] {
+      tab.point_at(css(target), 15.0, 10.0)
+      tab.pointer_down()
+      tab.fire_event(css(target), ending)
+      before = tab.texts(css(".workspace"))
+      tab.point_at(css(target), 25.0, 20.0)
+      if tab.texts(css(".workspace")) != before { stuck.push("{target} after {ending}") }
+      tab.pointer_up()
+    }
+  }
+
+  expect stuck == []
+}
+
 test "clicking about at random breaks nothing" {
   set_time_limit(120s)
   tab = open_tab("/")
