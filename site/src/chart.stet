@@ -20,6 +20,7 @@ pub view Chart() {
       }
       on.pointermove={if @is_scrubbing { playback.seek(event.x / event.width) }}
       on.pointerup={@is_scrubbing = false}
+      on.lostpointercapture={@is_scrubbing = false}
       on.pointercancel={
         @is_scrubbing = false
         playback.lose_touch()

@@ -61,6 +61,7 @@ view Pullable(handle: Handle, children: view(), ...div) {
     }
     on.pointermove={if bench.held is not none { bench.drag(event.id, energy_under(event)) }}
     on.pointerup={bench.let_go(event.id)}
+    on.lostpointercapture={bench.let_go(event.id)}
     on.pointercancel={bench.lose(event.id)}
     on.mousedown={event.prevent_default()}
     ...
