@@ -46,13 +46,15 @@ pub proof fn only_valleys_and_heat_decide_the_ending(one: Setup, other: Setup) {
 }
 
 // What a catalyst mustn't seem to do is favor one direction. It takes as much off the way back as
-// off the way forward.
+// off the way forward, and that's just as far as it was pulled down.
 pub proof fn catalysts_work_both_ways(setup: Setup, product: Product, height: Int) {
   spec after = setup.moved(:catalyst(product), height)
   spec forward = Step { product, direction: :forward }
   spec backward = Step { product, direction: :backward }
   claim setup.barrier(forward) - after.barrier(forward)
     == setup.barrier(backward) - after.barrier(backward)
+  claim setup.barrier(forward) - after.barrier(forward)
+    == setup.landscape.height(:catalyst(product)) - after.landscape.height(:catalyst(product))
 }
 
 // The moment when the winner passes the early leader. There's never more than one.

@@ -238,6 +238,9 @@ pub fn Workbench.drag(edit self, pointer: Int, energy: F64) {
     @scene == old @scene
   }
 
+  // Only the pointer that took hold moves the handle.
+  claim if old @grip?.pointer != pointer { @scene == old @scene }
+
   hold = @grip else return
   if hold.pointer == pointer {
     @pull(hold.handle, (energy - hold.offset).round().to_int_clamped())
@@ -262,7 +265,11 @@ pub fn Workbench.cancel_drag(edit self) {
 
 pub fn Workbench.lose(edit self, pointer: Int) {
   claim if is_on_a_hill(old @held()) { end_alike(old @scene, @scene) }
-  claim if old @held() is none { @scene == old @scene }
+  claim if old @grip?.pointer == pointer {
+    @scene.setup == old @adjustment?.before and @held() is none
+  } else {
+    @scene == old @scene
+  }
 
   if @grip?.pointer == pointer { @cancel_drag() }
 }

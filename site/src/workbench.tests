@@ -39,6 +39,10 @@ test "the workbench agrees with a plain list of versions" (gestures: List<Gestur
 
 test "it agrees through a long session too" (seed: u16) { check_against_model(session(seed, 300)) }
 
+test "leaving the challenges changes nothing if none is open" {
+  check_against_model([:open_example(:shortcut), :leave_challenges])
+}
+
 // The proofs cover one Undo or Redo at a time, and this goes to any depth.
 test "a session that leaves the valleys and the heat alone never changes the ending" (
   example: Example,
