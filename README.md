@@ -9,12 +9,19 @@ It's written in Stet, whose pages are experimental, and it has only been tried i
     stet test           # runs the tests, some of them in Chromium; --scripts repeats the rest as JavaScript
     stet release        # writes the site to site/dist
 
+## Questions for the owner
+
+- Should a reload keep the open challenge, and the attempt at it? Today it returns to Explore, with the person's own landscape. If the address held the attempt, sharing it would also hand over the solution.
+- Is it right to show tied products as equal, at the reactant's expense? It can then be almost a whole tenth of a percent out. The alternative keeps every figure within 0.07, but can show a tie as 33.4% and 33.3%.
+- Should Escape cancel a drag of the temperature too? Today only Undo takes that back.
+- Should the chosen time be part of the address and of Undo? Today it's in neither, so coming back to butadiene from a challenge doesn't return to its pause.
+
 ## Using it
 
-- **Drag** a hill, a valley or a catalyst up or down, and set the temperature. With a keyboard, Tab to a handle and use the arrows, Page Up, Page Down, Home and End. Escape cancels a drag, and Ctrl+Z undoes one.
+- **Drag** a hill, a valley or a catalyst up or down, and set the temperature. With a keyboard, Tab to a handle and use the arrows, Page Up, Page Down, Home and End. Escape cancels the drag of a handle, and Ctrl+Z undoes a change.
 - **Play** the run, or drag across the chart, to see the flask at any moment. A hundred dots follow it over the hills.
 - **Explore** has six examples. **Challenges** has six puzzles that lock some of the controls, and one of them is impossible. The browser remembers which you've solved.
-- The address holds the landscape, so it outlasts a reload and can be shared. It doesn't hold the open challenge.
+- The address holds your own landscape, from 0.3 seconds after each change, so it outlasts a reload and can be shared. It goes on holding that during a challenge. Copy link copies whichever landscape is on show.
 
 ## The model
 
@@ -25,6 +32,8 @@ Where the brief is silent:
 - A handle stops at its limit, and doesn't push its neighbor along. A hill may be level with a valley.
 - A catalyst follows its hill, and lowers it by less if it would otherwise go below a valley.
 - The early leader is the product with the lower climb, and the winner is the one with the deeper valley. Either can be a tie. If R is deeper than both, the page still names the winner, and says that neither product is favorable.
+- The band over the chart shows a tie while products with equal hills or equal valleys are within a thousandth of each other's amount. What an early leader is said to reach is the most that it has before it's overtaken.
+- A touch that's interrupted, or turns into a scroll, changes nothing. If the browser takes the mouse away during a drag, the handle stays where it had got to.
 - Amounts are shown to a tenth of a percent, and rounded so that they total 100%. Tied products are always shown equal, and the reactant takes up the error of both, which is at most a tenth.
 
 ## The rules, and how they're checked
@@ -44,25 +53,26 @@ Each rule says what's proved of it, for every input, and where the proof stops. 
 
 **Changing only a hill never changes the equilibrium mixture or its winner.**
 
-- Proved: two setups with the same valleys and temperature have the same mixture and winner (verdict.stet). The flask at the end of the time axis holds that mixture (timeline.stet).
+- Proved: two setups with the same valleys and temperature have the same mixture and winner (verdict.stet). The flask at the end of the time axis holds that mixture, and the last stretch of the chart's band is that winner's, or a tie (timeline.stet).
 - Proved of the page's own state, whatever was done before: moving a hill or a catalyst by key or by dragging keeps them. So does canceling that drag, or Undo straight after the move. At any depth in the history, Redo reverses an Undo, and Undo a Redo (workbench.stet). This relies on what Stet's undo library claims of itself.
-- Only tested: that Escape and each of several Undos go back to exactly the right setup, and that the headline and the medal name that winner.
+- Only tested: that Escape and each of several Undos go back to exactly the right setup, and that the headline, the medal and the band as it's drawn name that winner.
 
 These are proved too:
 
 - The product that's named as the early leader has the lower way over, and the winner has the deeper valley. A catalyst takes as much off the climb back as off the climb forward (verdict.stet).
 - Pulling one handle moves no other, apart from a hill's own catalyst, and leaves the temperature alone. Setting the temperature moves no handle (workbench.stet).
 - In a challenge, whatever is locked stays as it began, even through Undo and Redo. So B always wins in the impossible one (workbench.stet).
+- Opening a challenge, playing it, and stepping into one by Undo or Redo all keep the landscape that Explore last showed, and leaving brings it back (workbench.stet). That the address holds it is only tested.
 - A link reads back as it was written (link.stet).
 - No dot is made or lost (swarm.stet). With reduced motion the dots are set out afresh, and that there are a hundred is then checked at run time.
 
 These are only tested:
 
 - The rates and the equilibrium's formula, against figures that were worked out separately.
-- The amounts over time, the equilibrium, the high points and the wait for equilibrium, against a plain model that has its own rates and steps the rate equations (plain_chemistry.tests). That's done on generated landscapes, on evenly spread ones, and at the extremes. The same landscapes check that the curves end at the equilibrium, and agree with the named leader, the winner and the time of overtaking.
+- The amounts over time, the equilibrium, the high points, who's ahead at each time and the wait for equilibrium, against a plain model that has its own rates and steps the rate equations (plain_chemistry.tests). That's done on generated landscapes, on evenly spread ones, and at the extremes. The same landscapes check that the curves end at the equilibrium, and agree with the named leader, the winner and the time of overtaking.
 - Long sessions of drags, keys, heat, Escape, Undo, Redo, examples and challenges, against a plain list of versions (plain_bench.tests).
 - That the other five challenges can be solved.
-- All that the page draws, says and does. Page tests read back the figures, curves, heaps and explanations, and try dragging, touch, keys, interrupted gestures, Undo, locks and a phone's layout. Two of them hold the page to the plain models, over 24 landscapes and one long session (bench.tests).
+- All that the page draws, says and does. Page tests read back the figures, curves, heaps and explanations, and try dragging, touch, keys, interrupted gestures, scrolling, Undo, locks and a phone's layout. Three of them hold the page to the plain models, over 24 landscapes and two long sessions (bench.tests).
 
 The page runs as JavaScript, so site/test/as_javascript.sh runs every test that has no page again as JavaScript, in Node. That can't compile a test that generates a `Setup`, so generate a `Sketch` instead (helpers.tests).
 
