@@ -9,16 +9,9 @@ It's written in Stet, whose pages are experimental, and it has only been tried i
     stet test           # runs the tests, some of them in Chromium; --scripts repeats the rest as JavaScript
     stet release        # writes the site to site/dist
 
-## Questions for the owner
-
-- Should a reload keep the open challenge, and the attempt at it? Today it returns to Explore, with the person's own landscape. If the address held the attempt, sharing it would also hand over the solution.
-- Is it right to show tied products as equal, at the reactant's expense? It can then be almost a whole tenth of a percent out. The alternative keeps every figure within 0.07, but can show a tie as 33.4% and 33.3%.
-- Should Escape cancel a drag of the temperature too? Today only Undo takes that back.
-- Should the chosen time be part of the address and of Undo? Today it's in neither, so coming back to butadiene from a challenge doesn't return to its pause.
-
 ## Using it
 
-- **Drag** a hill, a valley or a catalyst up or down, and set the temperature. With a keyboard, Tab to a handle and use the arrows, Page Up, Page Down, Home and End. Escape cancels the drag of a handle, and Ctrl+Z undoes a change.
+- **Drag** a hill, a valley or a catalyst up or down, and set the temperature. With a keyboard, Tab to a handle and use the arrows, Page Up, Page Down, Home and End. Escape cancels a drag of a handle or of the temperature, and Ctrl+Z undoes a change.
 - **Play** the run, or drag across the chart, to see the flask at any moment. A hundred dots follow it over the hills.
 - **Explore** has six examples. **Challenges** has six puzzles that lock some of the controls, and one of them is impossible. The browser remembers which you've solved.
 - The address holds your own landscape, from 0.3 seconds after each change, so it outlasts a reload and can be shared. It goes on holding that during a challenge. Copy link copies whichever landscape is on show.
@@ -34,6 +27,9 @@ Where the brief is silent:
 - The early leader is the product with the lower climb, and the winner is the one with the deeper valley. Either can be a tie. If R is deeper than both, the page still names the winner, and says that neither product is favorable.
 - The band over the chart shows a tie while products with equal hills or equal valleys are within a thousandth of each other's amount. What an early leader is said to reach is the most that it has before it's overtaken.
 - A touch that's interrupted, or turns into a scroll, changes nothing. If the browser takes the mouse away during a drag, the handle stays where it had got to.
+- Escape puts a handle or the temperature back to where its drag began. The rest of that drag does nothing, and there's nothing to undo for it. With no drag under way, Escape does nothing.
+- A reload during a challenge returns to Explore, with your own landscape.
+- The chosen time is in neither the address nor Undo.
 - Amounts are shown to a tenth of a percent, and rounded so that they total 100%. Tied products are always shown equal, and the reactant takes up the error of both, which is at most a tenth.
 
 ## The rules, and how they're checked
