@@ -62,3 +62,12 @@ test "what a leader is said to reach is the most that a plain model gives it whi
 }
 
 fn highest(numbers: [F64]) -> F64 { numbers.max() else panic("there are none") }
+
+test "the run on show is told first, by name, and the run with no catalyst last" {
+  on_show = "The climb to B is 10 kJ/mol lower, so it forms 56 times as fast as A. "
+    + "B reaches 98.2%, but A overtakes it after 1.4 minutes."
+  expect why_it_leads(setup_of((-30, 65, 0, 80, -20)).moved(:catalyst(:b), 55))
+    == "{on_show} With no catalyst, A would lead."
+  expect why_it_leads(setup_of((-30, 65, 0, 65, -20)).moved(:catalyst(:b), 55))
+    == "{on_show} With no catalyst, they'd start level."
+}
