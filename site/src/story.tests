@@ -39,13 +39,26 @@ test "every extreme can be explained, and so can what's in between" {
   }
 }
 
-// The percentage that the leader is said to reach, which is 0 if it's said not to build up.
-fn said_to_reach(setup: Setup) -> F64 {
-  rest = why_it_leads(setup).cut_text("It reaches ").1 else return 0.0
-  rest.cut('%').0.to_float() else panic("that isn't a figure")
+// The words about the run on show. A reader takes all that follows "With no catalyst" to be about
+// the other run.
+fn told_of_this_run(setup: Setup) -> Text { why_it_leads(setup).cut_text("With no catalyst").0 }
+
+// The percentage that a product is said, by name, to reach. It's 0 if it's said not to build up.
+fn said_to_reach(setup: Setup, product: Product) -> F64? {
+  words = told_of_this_run(setup)
+  if words.contains("{product.letter} falls back too readily") { return 0.0 }
+  rest = try words.cut_text("{product.letter} reaches ").1
+  rest.cut('%').0.to_float()
 }
 
-test "what a leader is said to reach is the most that a plain model gives it while it leads" {
+test "nothing follows the sentence about the run with no catalyst" {
+  for setup in scattered_setups(2000) {
+    rest = why_it_leads(setup).cut_text("With no catalyst").1 else continue
+    expect [", A would lead.", ", B would lead.", ", they'd start level."].has(rest)
+  }
+}
+
+test "a leader is said, by name, to reach the most that a plain model gives it while it leads" {
   for setup in scattered_setups(400) + close_races(400) {
     rival = overtaking(setup)?.by else continue
     (ours, theirs) = (Int(rival.rival().substance), Int(rival.substance))
@@ -57,7 +70,9 @@ test "what a leader is said to reach is the most that a plain model gives it whi
     // The lead is lost between two of the model's moments.
     percents = moments.map(amounts => 100.0 * amounts[ours])
     (least, most) = (highest(percents[..passed]), highest(percents[..passed + 1]))
-    expect least - 0.2 <= said_to_reach(setup) <= most + 0.2
+    expect said_to_reach(setup, rival.rival()) is some(said) and least - 0.2 <= said <= most + 0.2
+    expect said_to_reach(setup, rival) is none
+    expect told_of_this_run(setup).contains("{rival.letter} overtakes it")
   }
 }
 
