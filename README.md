@@ -53,6 +53,10 @@ Each rule says what's proved of it, for every input, and where the proof stops. 
 - Proved of the page's own state, whatever was done before: moving a hill or a catalyst by key or by dragging keeps them. So does canceling that drag, or Undo straight after the move. At any depth in the history, Redo reverses an Undo, and Undo a Redo (workbench.stet). This relies on what Stet's undo library claims of itself.
 - Only tested: that Escape and each of several Undos go back to exactly the right setup, and that the headline, the medal and the band as it's drawn name that winner.
 
+**An explanation gives each amount to the product that has it, in the run that's on show.** It names that product, and says last what would happen with no catalyst.
+
+- Only tested: the words are read back for 800 landscapes, and held to the plain model below (story.tests).
+
 These are proved too:
 
 - The product that's named as the early leader has the lower way over, and the winner has the deeper valley. A catalyst takes as much off the climb back as off the climb forward (verdict.stet).

@@ -11,7 +11,7 @@ test "the first screen explains who leads and who wins" {
   expect medals(tab) == ["A", "B"]
   expect tab.texts(css(".results p")) == [
     "The climb to A is 15 kJ/mol lower, so it forms 420 times as fast as B. "
-      + "It reaches 99.7%, but B overtakes it after 10 hours.",
+      + "A reaches 99.7%, but B overtakes it after 10 hours.",
     "Valley B is 10 kJ/mol deeper, so there's 56 times as much B as A, whatever the hills. "
       + "Getting within 1% of equilibrium takes 2.8 days.",
   ]

@@ -18,8 +18,9 @@ pub fn headline(setup: Setup) -> Text {
 // How many times more likely something is, for being this many kJ/mol lower.
 pub fn advantage(setup: Setup, drop: Int) -> Text { two_figures(boltzmann(-drop, setup.celsius)) }
 
+// The run with no catalyst comes last, since whatever followed it would seem to be about it.
 pub fn why_it_leads(setup: Setup) -> Text {
-  [lead(setup), catalysts_part(setup), lead_lost(setup)].filter_map(part => part).join(" ")
+  [lead(setup), lead_lost(setup), catalysts_part(setup)].filter_map(part => part).join(" ")
 }
 
 fn lead(setup: Setup) -> Text? {
@@ -43,10 +44,10 @@ fn lead_lost(setup: Setup) -> Text? {
   peak = high_point(Course(setup), leader, passing.seconds)
   overtakes = "{passing.by.letter} overtakes it after {duration(passing.seconds)}."
   if peak.tenths.of(leader.substance) == 0 {
-    return "But it falls back too readily to build up, and {overtakes}"
+    return "But {leader.letter} falls back too readily to build up, and {overtakes}"
   }
 
-  "It reaches {peak.percent(leader.substance)}, but {overtakes}"
+  "{leader.letter} reaches {peak.percent(leader.substance)}, but {overtakes}"
 }
 
 pub fn why_it_wins(setup: Setup) -> Text {

@@ -13,13 +13,13 @@ test "the headline has words for every outcome" {
 test "a leader that never builds up isn't said to reach anything" {
   expect why_it_leads(setup_of((30, 50, 0, 80, -30)))
     == "The climb to A is 30 kJ/mol lower, so it forms 1.8×10⁵ times as fast as B. "
-      + "But it falls back too readily to build up, and B overtakes it after 93 µs."
+      + "But A falls back too readily to build up, and B overtakes it after 93 µs."
 }
 
 // A is at 12.5% when B passes it, and only later goes on up to 18.3%.
 test "a leader isn't said to reach an amount that it only has after it's overtaken" {
   expect why_it_leads(setup_of((4, 62, 0, 63, -10), celsius: 199))
-    .ends_with("It reaches 12.5%, but B overtakes it after 140 ns.")
+    .ends_with("A reaches 12.5%, but B overtakes it after 140 ns.")
 }
 
 test "a winner that's uphill of the reactant isn't called favorable" {
