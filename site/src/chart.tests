@@ -1,4 +1,5 @@
-import test_tabs { css, open_tab }
+import test_tabs { BrowserTab, css, open_tab }
+import ./landscape { Substance }
 import ./page_helpers { plotted, press_times }
 
 with test_tabs
@@ -70,4 +71,36 @@ test "the scale's lines are at their percentages" {
   tab = open_tab("/")
   (plot, line) = (tab.bounding_box(css(".plot")), tab.bounding_box(css(".level", text: "75%")))
   expect (line.y - plot.y).is_near(plot.height / 4.0, 2.0)
+}
+
+// The substances whose lines a pointer finds on top, at each of some points on the chart. They're
+// percentages of the way across, and of the flask.
+fn seen_at(tab: BrowserTab, points: [(F64, F64)]) -> List<Substance> {
+  plot = tab.bounding_box(css(".plot"))
+  var seen = Set<Substance>()
+  for (across, amount) in points {
+    tab.point_at(css(".plot"), plot.width * across / 100.0, plot.height * (1.0 - amount / 100.0))
+    for substance in Substance.all {
+      if tab.count(css(".plot svg .of-{substance.name}:hover")) > 0 { seen.add(substance) }
+    }
+  }
+
+  Substance.all.filter(substance => seen.has(substance))
+}
+
+fn are_markers_apart(tab: BrowserTab) -> Bool {
+  [one, two, three] = tab.bounding_boxes(css(".playhead span")) else return false
+  not (one.overlaps(two) or one.overlaps(three) or two.overlaps(three))
+}
+
+test "a dead heat shows both products' lines, and all three markers" {
+  tab = open_tab("/?hills=-20_70_70_0_70_70_-20_25")
+  for width in [1366, 390] {
+    tab.resize(width, 768)
+    tab.type("Time", "200")
+    expect seen_at(tab, List.filled_by(8, i => (70.5 + F64(i), 50.0))) == [:a, :b]
+    expect are_markers_apart(tab)
+    tab.type("Time", "0")
+    expect are_markers_apart(tab)
+  }
 }
