@@ -89,6 +89,9 @@ polyline {
   translate: -50% 50%;
 }
 
+/* A pointer then finds the line that the eye does, which is how the tests see what's on top. */
+.area, .playhead { pointer-events: none }
+
 figcaption {
   padding: 0 1.4rem 0 3.4rem;
   text-align: center;

@@ -1,6 +1,9 @@
 import test_tabs { BrowserTab, css, open_tab }
+import ./helpers { scattered_setups }
 import ./landscape { Substance }
+import ./link
 import ./page_helpers { plotted, press_times }
+import ./terrain { Point }
 
 with test_tabs
 
@@ -73,19 +76,24 @@ test "the scale's lines are at their percentages" {
   expect (line.y - plot.y).is_near(plot.height / 4.0, 2.0)
 }
 
-// The substances whose lines a pointer finds on top, at each of some points on the chart. They're
-// percentages of the way across, and of the flask.
-fn seen_at(tab: BrowserTab, points: [(F64, F64)]) -> List<Substance> {
+// Whether the browser has this substance's color on top at any of some points on the chart. They're
+// percentages of the way across and of the way down.
+fn shows(tab: BrowserTab, substance: Substance, points: [Point]) -> Bool {
   plot = tab.bounding_box(css(".plot"))
-  var seen = Set<Substance>()
-  for (across, amount) in points {
-    tab.point_at(css(".plot"), plot.width * across / 100.0, plot.height * (1.0 - amount / 100.0))
-    for substance in Substance.all {
-      if tab.count(css(".plot svg .of-{substance.name}:hover")) > 0 { seen.add(substance) }
-    }
-  }
+  points.any(point => {
+    tab.point_at(css(".plot"), inside(plot.width, point.x), inside(plot.height, point.y))
+    tab.count(css(".plot svg .of-{substance.name}:hover")) > 0
+  })
+}
 
-  Substance.all.filter(substance => seen.has(substance))
+fn inside(pixels: F64, percent: F64) -> F64 { (pixels * percent / 100.0).clamp(0.5, pixels - 0.5) }
+
+fn points_of(tab: BrowserTab, line: Str) -> List<Point> {
+  points = tab.attribute(css(line), "points") else panic("there's no such line")
+  points.words().list().map(point => {
+    [x, y] = point.split(',').list().filter_map(it => it.to_float()) else panic("not a point")
+    Point { x, y }
+  })
 }
 
 fn are_markers_apart(tab: BrowserTab) -> Bool {
@@ -98,9 +106,67 @@ test "a dead heat shows both products' lines, and all three markers" {
   for width in [1366, 390] {
     tab.resize(width, 768)
     tab.type("Time", "200")
-    expect seen_at(tab, List.filled_by(8, i => (70.5 + F64(i), 50.0))) == [:a, :b]
+    halfway_up = List.filled_by(8, i => Point { x: 70.5 + F64(i), y: 50.0 })
+    expect shows(tab, :a, halfway_up) and shows(tab, :b, halfway_up)
     expect are_markers_apart(tab)
     tab.type("Time", "0")
     expect are_markers_apart(tab)
+  }
+}
+
+// The first screen, each pair tied, all three tied, and a tie with and without its catalysts.
+const ties: List<Text> = [
+  "-20_65_65_0_80_80_-30_25", "-20_70_70_0_70_70_-20_25", "0_60_60_0_90_90_40_25",
+  "100_100_100_-50_100_-50_-50_200", "0_70_70_0_70_70_0_25", "-20_80_50_0_80_50_-20_25",
+]
+
+test "every line can be seen in every tenth of the chart, whatever it runs with" {
+  set_time_limit(300s)
+  tab = open_tab("/")
+  tab.set_reduced_motion(true)
+  var hidden = List<Text>()
+  for i, hills in ties + scattered_setups(4).map(link.write) {
+    tab.resize([1366, 390][i % 2], 768)
+    tab.visit("/?hills={hills}")
+    for substance in Substance.all {
+      for kind in ["curve", "uncatalyzed"] {
+        line = ".plot .of-{substance.name} .{kind}"
+        if kind == "uncatalyzed" and tab.count(css(line)) == 0 { continue }
+
+        // Asking is slow, so this takes every third point.
+        stretches = points_of(tab, line).chunks(3).map(three => three[0])[1..].chunks(8)
+        if not stretches.all(points => shows(tab, substance, points)) {
+          hidden.push("{substance.letter}'s {kind} in {hills}")
+        }
+      }
+    }
+  }
+
+  expect hidden == []
+}
+
+test "the markers are always apart, each at its line's height and by the playhead" {
+  set_time_limit(300s)
+  tab = open_tab("/")
+  for i, hills in ties + scattered_setups(4).map(link.write) {
+    tab.resize([390, 1366][i % 2], 768)
+    tab.visit("/?hills={hills}")
+    for time in reverse 0..=20 {
+      tab.type("Time", "{10 * time}")
+      expect are_markers_apart(tab)
+
+      plot = tab.bounding_box(css(".plot"))
+      for substance in Substance.all {
+        point = points_of(tab, ".of-{substance.name} .curve")[12 * time]
+        marker = tab.bounding_box(css(".playhead span", text: substance.letter))
+        x = marker.x + marker.width / 2.0 - plot.x
+        y = marker.y + marker.height / 2.0 - plot.y
+        expect y.is_near(plot.height * point.y / 100.0, 1.5) and -1.0 <= x <= plot.width + 11.0
+
+        // Near an end of the axis, the other two may both be between it and the playhead.
+        others = if 1 < time < 19 { 1.0 } else { 2.0 }
+        expect x.is_near(plot.width * point.x / 100.0, others * (marker.width + 3.0))
+      }
+    }
   }
 }
