@@ -57,6 +57,11 @@ Each rule says what's proved of it, for every input, and where the proof stops. 
 
 - Only tested: the words are read back for 800 landscapes, and held to the plain model below (story.tests).
 
+**Nothing on the chart hides another substance.** Lines that run together take turns in front, so that their colors alternate, and markers that would touch stand side by side. Both stay at their true heights. A dashed line still merges with the solid line of its own color, where a catalyst makes no difference.
+
+- Proved: two markers whose amounts are within 11 percentage points are given different places in the same row (markers.stet).
+- Only tested, in ten landscapes: that this keeps them apart on the screen, and that each line's color is on top somewhere in every tenth of the axis (chart.tests).
+
 These are proved too:
 
 - The product that's named as the early leader has the lower way over, and the winner has the deeper valley. A catalyst takes as much off the climb back as off the climb forward (verdict.stet).
@@ -84,7 +89,7 @@ It's all in site/src, where each file's tests and styles are beside it.
 |-|-|
 | Chemistry | landscape, kinetics, mixture, verdict |
 | Words | figures, story, adjustment, examples, challenges, link |
-| Geometry | terrain, timeline, swarm |
+| Geometry | terrain, timeline, markers, swarm |
 | State | workbench, bench, playback, address |
 | Views | app, toolbar, lessons, quest, diagram, handles, molecules, coach, thermostat, chart, flask, results, rates |
 

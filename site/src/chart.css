@@ -43,9 +43,10 @@ polyline {
   vector-effect: non-scaling-stroke;
 }
 
-.of-reactant polyline { stroke-width: 2px }
+/* R's usual gray is just as dark as B's blue, so it would be lost where they take turns. */
+svg .of-reactant { --tone: light-dark(#8b939e, #767e89) }
 .area { fill: var(--tone); opacity: 0.1 }
-.uncatalyzed { stroke-width: 1.5px; stroke-dasharray: 5 4; opacity: 0.8 }
+.uncatalyzed { stroke-width: 1.5px; stroke-dasharray: 5 4 }
 
 .leaders {
   position: absolute;
@@ -68,17 +69,25 @@ polyline {
   text-align: center;
 }
 
-.playhead {
+.playhead { position: absolute; inset: 0 }
+
+.playhead::before {
+  content: "";
   position: absolute;
   inset-block: 0;
+  left: var(--across);
   width: 2px;
   background: color-mix(in srgb, var(--foreground) 55%, transparent);
   translate: -50% 0;
 }
 
+/* Markers that are abreast straddle the playhead, as far as the chart's margins allow. */
 .playhead span {
+  --pitch: calc(1.15rem + 2px);
+  --spread: calc((var(--lanes) - 1) * var(--pitch));
   position: absolute;
-  left: 50%;
+  left: clamp(0%, var(--across) - var(--spread) / 2, 100% + var(--pitch) / 2 - var(--spread));
+  margin-left: calc(var(--lane) * var(--pitch));
   width: 1.15rem;
   border-radius: 50%;
   outline: 2px solid var(--card);

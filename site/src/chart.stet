@@ -1,6 +1,7 @@
 // The chart of amounts over time.
 import ./bench
 import ./landscape { Substance }
+import ./markers
 import ./playback
 
 const back_to_front: List<Substance> = [:reactant, :a, :b]
@@ -39,11 +40,14 @@ pub view Chart() {
 }
 
 view Playhead() {
-  <div class="playhead" style.left="{100.0 * playback.position}%">
-    for substance in back_to_front {
+  <div class="playhead" style.--across="{100.0 * playback.position}%">
+    for substance in Substance.all {
+      place = markers.place(playback.mixture.tenths, substance)
       <span
         class="of-{substance.name}"
         style.bottom="{100.0 * playback.yields.fraction(substance)}%"
+        style.--lane={place.lane}
+        style.--lanes={place.lanes}
       >
         {substance.letter}
       </span>
@@ -65,19 +69,39 @@ view Curves() {
     for substance in back_to_front {
       points = bench.timeline.curve(bench.course, substance)
       <g class="of-{substance.name}">
-        if substance != :reactant {
-          <polygon class="area" points="0,100 {points} 100,100"/>
-          if bench.setup.landscape.has_catalyst() {
+        if substance != :reactant { <polygon class="area" points="0,100 {points} 100,100"/> }
+        <g id="lines-{substance.name}">
+          if substance != :reactant and bench.setup.landscape.has_catalyst() {
             <polyline
               class="uncatalyzed"
               points={bench.timeline.curve(bench.uncatalyzed, substance)}
             />
           }
-        }
-        <polyline class="curve" points={points}/>
+          <polyline class="curve" points={points}/>
+        </g>
       </g>
     }
+    // B is in front. A gets an equal share of a tie with it, and R can't take all of either's.
+    <Turns substance={:a} one_in={2}/>
+    <Turns substance={:reactant} one_in={3}/>
   </svg>
+}
+
+const strips = 50
+
+// Draws a substance's lines again, in front, in some of the chart's upright strips. That doesn't
+// show on a line that's alone, but lines that run together take turns.
+view Turns(substance: Substance, one_in: Int) {
+  <clipPath id="one-in-{one_in}">
+    for strip in 0..strips by one_in {
+      <rect x={100 * strip / strips} y="-5" width={100 / strips} height="110"/>
+    }
+  </clipPath>
+  <use
+    class="of-{substance.name}"
+    href="#lines-{substance.name}"
+    clip-path="url(#one-in-{one_in})"
+  />
 }
 
 // A band over the chart, which says which product there's more of at each time.
