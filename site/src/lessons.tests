@@ -28,3 +28,19 @@ test "an example that's been changed says so, and can be put back" {
   expect not tab.has_text(css(".moral"), "Before your changes")
   expect tab.has_text(css(".coach"), "Drag a hill")
 }
+
+test "Explore brings back the moment from before the challenges, paused" {
+  tab = open_tab("/")
+  tab.set_frame_rate(5)
+  tab.click("Butadiene + HBr")
+  wait(10s)
+  tab.click("Challenges")
+  tab.click("A sprint")
+  tab.press_in("Catalyst B", "pagedown")
+  tab.click("Play")
+  wait(1s)
+  tab.click("Explore")
+  expect flask(tab) == "After 1 hour: 77.6% 0.0% 22.4%"
+  wait(10s)
+  expect flask(tab) == "After 1 hour: 77.6% 0.0% 22.4%"
+}
