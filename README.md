@@ -62,12 +62,16 @@ Each rule says what's proved of it, for every input, and where the proof stops. 
 - Proved: two markers whose amounts are within 11 percentage points are given different places in the same row (markers.stet).
 - Only tested, in ten landscapes: that this keeps them apart on the screen, and that each line's color is on top somewhere in every tenth of the axis (chart.tests).
 
+**A visit to Challenges leaves your own landscape and moment as they were.** Choosing Explore brings back both, paused. If it's Undo or Redo that takes you out of a challenge, the time stays as it is, as with any Undo.
+
+- Proved: opening a challenge, playing it, and stepping into one by Undo or Redo all keep the landscape and the moment that Explore last showed, and choosing Explore brings them back. Neither Undo nor Redo changes the moment (workbench.stet).
+- Only tested: that the run is then paused, and that the address holds that landscape.
+
 These are proved too:
 
 - The product that's named as the early leader has the lower way over, and the winner has the deeper valley. A catalyst takes as much off the climb back as off the climb forward (verdict.stet).
 - Pulling one handle moves no other, apart from a hill's own catalyst, and leaves the temperature alone. Setting the temperature moves no handle (workbench.stet).
 - In a challenge, whatever is locked stays as it began, even through Undo and Redo. So B always wins in the impossible one (workbench.stet).
-- Opening a challenge, playing it, and stepping into one by Undo or Redo all keep the landscape that Explore last showed, and leaving brings it back (workbench.stet). That the address holds it is only tested.
 - A link reads back as it was written (link.stet).
 - No dot is made or lost (swarm.stet). With reduced motion the dots are set out afresh, and that there are a hundred is then checked at run time.
 

@@ -4,7 +4,7 @@ import ./challenges { Challenge }
 import ./examples { Example }
 import ./kinetics { Celsius, Course, Setup }
 import ./landscape { Handle }
-import ./timeline { Timeline }
+import ./timeline { Instant, Timeline }
 import ./workbench { Workbench }
 
 var state = Workbench(Example.race.setup())
@@ -13,6 +13,7 @@ live scene = @state.scene
 
 pub live origin = @scene.origin
 pub live setup = @scene.setup
+pub live instant = @state.instant
 pub live own_setup = @state.own_scene().setup
 pub live challenge: Challenge? = @scene.challenge()
 pub live adjustment: Adjustment? = @state.adjustment
@@ -33,6 +34,7 @@ pub fn start_from(setup: Setup) { @state = Workbench(setup) }
 pub fn open_example(example: Example) { @state.open_example(example) }
 pub fn open_challenge(challenge: Challenge) { @state.open_challenge(challenge) }
 pub fn leave_challenges() { @state.leave_challenges() }
+pub fn set_instant(instant: Instant) { @state.set_instant(instant) }
 pub fn undo() { @state.undo() }
 pub fn redo() { @state.redo() }
 pub fn begin(control: Control) { @state.begin(control) }

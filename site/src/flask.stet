@@ -1,5 +1,6 @@
 // The controls for time, and what's in the flask at the chosen moment.
 import icons { Icon }
+import ./bench
 import ./landscape { Substance }
 import ./playback
 
@@ -19,7 +20,7 @@ pub view Transport() {
     <input
       type="range"
       aria-label="Time"
-      aria-valuetext={playback.instant.label()}
+      aria-valuetext={bench.instant.label()}
       min="0"
       max={slider_steps}
       value={@step}
@@ -32,7 +33,7 @@ pub view Transport() {
 
 pub view Flask() {
   <div class="flask">
-    <h3>{playback.instant.label()}</h3>
+    <h3>{bench.instant.label()}</h3>
     <div class="bar" aria-hidden="true">
       for substance in Substance.all {
         <span

@@ -17,7 +17,10 @@ live mode = if bench.challenge is none { Mode.explore } else { Mode.challenges }
 fn switch_to(wanted: Mode) {
   if wanted == @mode { return }
   match wanted {
-    :explore => bench.leave_challenges()
+    :explore => {
+      bench.leave_challenges()
+      playback.pause()
+    }
     :challenges => quest.open(quest.first_unsolved() else :upset)
   }
 }

@@ -1,13 +1,10 @@
-// The moment of the run that's on show, and the playing of the run.
+// The playing of the run, and what's in the flask at the moment that's on show.
 import ./bench
 import ./mixture { Mixture }
 import ./timeline { Instant }
 
 // The whole axis takes this long to play.
 const playing_ms = 9000.0
-
-// This is a time and not a place on the axis, so "after an hour" stays so when the axis grows.
-pub var instant = Instant.start
 
 // Where the run will stop, while it's playing.
 var destination: Instant? = none
@@ -16,30 +13,32 @@ var destination: Instant? = none
 var before_touch: (Instant, Instant?) = (:start, none)
 
 pub live is_playing = @destination is not none
-pub live position = bench.timeline.locate(@instant)
-pub live yields = @instant.yields(bench.course)
+pub live position = bench.timeline.locate(bench.instant)
+pub live yields = bench.instant.yields(bench.course)
 pub live mixture = Mixture(@yields)
 
 pub fn prefers_stillness() -> Bool { Window.matches_media("(prefers-reduced-motion: reduce)") }
 
 pub fn stop_at(instant: Instant) {
   @destination = none
-  @instant = instant
+  bench.set_instant(instant)
 }
+
+pub fn pause() { @destination = none }
 
 pub fn seek(position: F64) { stop_at(bench.timeline.instant_at(position)) }
 
 // The browser only says that a touch is a scroll once it has already moved the time.
-pub fn begin_touch() { @before_touch = (@instant, @destination) }
+pub fn begin_touch() { @before_touch = (bench.instant, @destination) }
 
 pub fn lose_touch() {
-  @instant = @before_touch.0
+  bench.set_instant(@before_touch.0)
   @destination = @before_touch.1
 }
 
 pub fn toggle() {
-  if @is_playing { return stop_at(@instant) }
-  if @position >= 1.0 { @instant = :start }
+  if @is_playing { return pause() }
+  if @position >= 1.0 { bench.set_instant(:start) }
   @destination = :equilibrium
 }
 
@@ -47,7 +46,7 @@ pub fn toggle() {
 pub fn introduce() {
   until = if bench.origin is :example(example) { example.pause() } else { Instant.equilibrium }
   if prefers_stillness() { return stop_at(until) }
-  @instant = :start
+  bench.set_instant(:start)
   @destination = until
 }
 
@@ -62,7 +61,7 @@ task play {
     // A hidden tab gets no frames, so a long gap counts as a short one.
     next = @position + min(now - last_frame, 250.0) / playing_ms
     if next >= bench.timeline.locate(until) { return stop_at(until) }
-    @instant = bench.timeline.instant_at(next)
+    bench.set_instant(bench.timeline.instant_at(next))
     last_frame = now
   }
 }

@@ -1,11 +1,12 @@
-// The setup that's on show, with the change that's being made to it and its history. It's one value
-// with no vars, so that its rules can be proved.
+// The setup and the moment that are on show, with the change that's being made to the setup and its
+// history. It's one value with no vars, so that its rules can be proved.
 import extra/undo { History }
 import ./adjustment { Adjustment, Control }
 import ./challenges { Challenge, Tools }
 import ./examples { Example }
 import ./kinetics { Celsius, Setup }
 import ./landscape { Handle, Product, differ_only_at }
+import ./timeline { Instant }
 import ./verdict { ending }
 
 must only panic explicitly
@@ -53,13 +54,16 @@ data Grip { pointer: Int, handle: Handle, offset: F64 }
 
 pub type Workbench {
   pub readonly scene: Scene,
+  // This is a time and not a place on the axis, so "after an hour" stays so when the axis grows.
+  pub readonly instant: Instant = :start,
   // The latest adjustment. It stays after it's over, until something else happens.
   pub readonly adjustment: Adjustment? = none,
   grip: Grip? = none,
   // The latest adjustment only joins the history once something else happens, as it may yet go on.
   history: History<Scene>,
-  // The latest scene that wasn't a challenge, as it was when it was left.
+  // The latest scene that wasn't a challenge, as it was when it was left, and the moment then.
   explored: Scene,
+  explored_instant: Instant = :start,
 }
   // The setup that an adjustment saved is never out of date, so going back to it can't undo what
   // another control did.
@@ -71,12 +75,19 @@ pub type Workbench {
   claim @explored.challenge() is none
   claim @history.max_steps > 0
 
-  // However a challenge is entered, and whatever is done in it, the person's own scene is kept.
+  // However a challenge is entered, and whatever is done in it, the person's own scene and moment
+  // are kept.
   claim every pub method {
-    @scene.challenge() is none or @own_scene() == old @own_scene()
+    @scene.challenge() is none
+      or (@own_scene() == old @own_scene() and identical(@own_instant(), old @own_instant()))
   }
 
-  // Only these change what's on show, and each has claims that say how.
+  // So the time is no part of Undo.
+  claim every pub method except [set_instant, leave_challenges] {
+    identical(@instant, old @instant)
+  }
+
+  // Only these change the scene, and each has claims that say how.
   claim every pub method except [
     pull,
     drag,
@@ -113,6 +124,16 @@ pub fn Workbench.own_scene(self) -> Scene {
   if @scene.challenge() is none { @scene } else { @explored }
 }
 
+fn Workbench.own_instant(self) -> Instant {
+  if @scene.challenge() is none { @instant } else { @explored_instant }
+}
+
+pub fn Workbench.set_instant(edit self, instant: Instant) {
+  claim identical(self, Workbench { ..old self, instant })
+
+  @instant = instant
+}
+
 pub fn Workbench.held(self) -> Handle? { @grip?.handle }
 
 fn Workbench.has_adjusted(self) -> Bool {
@@ -135,6 +156,7 @@ fn Workbench.finish_adjustment(edit self) {
 fn Workbench.prepare_to_leave_scene(edit self) {
   @finish_adjustment()
   @explored = @own_scene()
+  @explored_instant = @own_instant()
 }
 
 pub fn Workbench.undo(edit self) {
@@ -172,7 +194,9 @@ pub fn Workbench.open_challenge(edit self, challenge: Challenge) {
 
 pub fn Workbench.leave_challenges(edit self) {
   claim @scene == old @own_scene() and @scene.challenge() is none
+  claim identical(@instant, old @own_instant())
 
+  @instant = @own_instant()
   @load(@own_scene())
 }
 
