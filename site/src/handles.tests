@@ -143,3 +143,46 @@ test "the scale's marks are at their energies" {
     expect (mark.y + mark.height / 2.0 - stage.y).is_near(pixels_down(tab, energy), 1.0)
   }
 }
+
+// The rates and the words of the axis that some handle covers any part of.
+fn covered_figures(tab: BrowserTab) -> List<Text> {
+  figures = css(".arrows span, .mark, .axis-name")
+  (texts, knobs) = (tab.texts(figures), tab.bounding_boxes(css(".handle")))
+  expect texts.size == 12 and knobs.size == 7
+
+  var covered = List<Text>()
+  for i, box in tab.bounding_boxes(figures) {
+    if knobs.any(knob => knob.overlaps(box)) { covered.push(texts[i]) }
+  }
+
+  covered
+}
+
+test "a low catalyst leaves its rates in view" {
+  tab = open_tab("/?hills=-45_60_-40_-40_60_-30_-50_25")
+  tab.resize(1366, 768)
+  expect covered_figures(tab) == []
+}
+
+test "valley A leaves the axis in view on a phone" {
+  tab = open_tab("/")
+  tab.resize(390, 800)
+  expect covered_figures(tab) == []
+}
+
+test "a catalyst at the very bottom leaves its rates in view, and can still be dragged" {
+  tab = open_tab("/")
+  for width in [1366, 390] {
+    tab.resize(width, 768)
+    tab.visit("/?hills=100_100_100_-50_100_-50_-50_200")
+    expect tab.texts(css(".arrows span"))[2..] == ["9.9×10¹²/s →", "← 9.9×10¹²/s"]
+    expect covered_figures(tab) == []
+
+    point(tab, 0.68, -65.0)
+    tab.pointer_down()
+    expect tab.count(css(".catalyst.held")) == 1
+    point(tab, 0.68, -15.0)
+    tab.pointer_up()
+    expect tab.attribute("Catalyst B", "aria-valuenow") == "0"
+  }
+}
