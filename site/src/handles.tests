@@ -186,3 +186,23 @@ test "a catalyst at the very bottom leaves its rates in view, and can still be d
     expect tab.attribute("Catalyst B", "aria-valuenow") == "0"
   }
 }
+
+// A handle is taller than 10 kJ/mol, so these steps sweep all that it can cover. The widths are on
+// both sides of each change of layout.
+test "no handle covers a figure, at any height or any width" {
+  set_time_limit(300s)
+  tab = open_tab("/")
+  tab.set_reduced_motion(true)
+  var covered = List<Text>()
+  for height in -50..=100 by 10 {
+    // Hill A's catalyst is in use, and hill B's isn't.
+    levels = [height, 100, height, height, height, height, height]
+    tab.visit("/?hills={levels.map(it => "{it}").join("_")}_200")
+    for width in [320, 390, 543, 544, 703, 704, 959, 960, 1366, 1920] {
+      tab.resize(width, if width == 1920 { 1080 } else { 768 })
+      for figure in covered_figures(tab) { covered.push("{figure} at {height}, {width} wide") }
+    }
+  }
+
+  expect covered == []
+}
