@@ -67,6 +67,10 @@ Each rule says what's proved of it, for every input, and where the proof stops. 
 - Proved: opening a challenge, playing it, and stepping into one by Undo or Redo all keep the landscape and the moment that Explore last showed, and choosing Explore brings them back. Neither Undo nor Redo changes the moment (workbench.stet).
 - Only tested: that the run is then paused, and that the address holds that landscape.
 
+**No handle covers a rate or a figure on the axis.**
+
+- Only tested: at every tenth height, at ten widths from 320 to 1920 pixels (handles.tests).
+
 These are proved too:
 
 - The product that's named as the early leader has the lower way over, and the winner has the deeper valley. A catalyst takes as much off the climb back as off the climb forward (verdict.stet).

@@ -1,8 +1,13 @@
+/* The rates are in a band of bedrock under the picture, where no handle can cover them. */
 #stage {
+  --axis-width: 2.1rem;
   --bedrock: light-dark(#9dbd9c, #1f3329);
   position: relative;
-  height: clamp(23rem, 100dvh - 25rem, 32rem);
+  container-type: inline-size;
+  height: clamp(22.5rem, 100dvh - 27.3rem, 32rem);
+  margin-bottom: 2.3rem;
   background: linear-gradient(light-dark(#cfe6f7, #101d33), light-dark(#fdf6e6, #263149) 75%);
+  box-shadow: 0 2.3rem var(--bedrock);
   user-select: none;
 }
 
@@ -47,7 +52,7 @@ path { vector-effect: non-scaling-stroke }
 
 .mark {
   left: 0;
-  min-width: 2.1rem;
+  width: var(--axis-width);
   padding-inline: 0.3rem;
   border-radius: 0 4px 4px 0;
   background: color-mix(in srgb, var(--card) 75%, transparent);
@@ -61,11 +66,8 @@ path { vector-effect: non-scaling-stroke }
   #stage { height: clamp(22rem, 50vw, 25rem) }
 }
 
-/* The rates move to a band of bedrock under the picture, where the valleys can't cover them. */
-@media (width < 44rem) {
-  #stage { margin-bottom: 2.3rem; box-shadow: 0 2.3rem var(--bedrock) }
-}
-
 @media (width < 34rem) {
-  .axis-name { max-width: 4.5rem; line-height: 1.1 }
+  #stage { --axis-width: 1.5rem }
+  .mark { padding-inline: 0 0.2rem }
+  .axis-name { left: 0.2rem; max-width: 4.1rem; font-size: 0.65rem; line-height: 1.1 }
 }

@@ -57,6 +57,9 @@
   color: var(--card);
 }
 
+/* Valley A is 14% of the way across. Its handle is centered there, unless it would cover the axis. */
+.valley.of-a { translate: max(-50%, var(--axis-width) + 1px - 14cqw) 7px }
+
 .valley b { font-size: 1.1em; font-weight: 800 }
 
 .catalyst {
@@ -86,7 +89,11 @@
 
 @media (width < 34rem) {
   .handle { gap: 0.15em; padding-inline: 0.5em 0.25em; font-size: 0.8rem }
-  .valley { gap: 0.3em; padding-inline: 0.5em }
+  .valley { gap: 0.3em; padding-inline: 0.4em }
   .valley :global(svg) { display: none }
   .catalyst { padding-inline: 0.25em 0.4em; font-size: 0.65rem }
+}
+
+@media (width < 22.5rem) {
+  .catalyst :global(svg) { display: none }
 }

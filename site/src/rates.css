@@ -1,13 +1,13 @@
 .arrows {
   position: absolute;
-  bottom: 0.45rem;
+  top: calc(100% - 0.2rem);
   display: grid;
-  padding: 0.15rem 0.55rem;
+  padding: 0.1rem 0.55rem;
   border-radius: 8px;
   background: color-mix(in srgb, var(--card) 78%, transparent);
   font-size: 0.8rem;
   font-weight: 600;
-  line-height: 1.3;
+  line-height: 1.25;
   text-align: center;
   white-space: nowrap;
   translate: -50% 0;
@@ -35,6 +35,6 @@ p { margin: 0 }
 }
 
 @media (width < 44rem) {
-  .arrows { inset-block: calc(100% - 0.2rem) auto; font-size: 0.72rem }
+  .arrows { font-size: 0.72rem }
   .panel :global(:is(th, td)) { padding-inline: 0.2rem; font-size: 0.78rem; white-space: normal }
 }
