@@ -8,7 +8,12 @@ import sys
 import zlib
 
 # The slider, its value, and the window's width.
-CASES = [("Time", 100, 1366)]
+CASES = [
+    (slider, value, width)
+    for slider, values in [("Time", [0, 100, 200]), ("Temperature", [-80, 60, 200])]
+    for value in values
+    for width in [1366, 390]
+]
 
 
 def read_rows(name):
