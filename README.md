@@ -6,7 +6,7 @@ It's written in Stet, whose pages are experimental, and it has only been tried i
 
     stet run --watch    # serves it at http://127.0.0.1:8080, with Node 22.15 or later
     stet prove          # proves the claims
-    stet test           # runs the tests, some of them in Chromium; --scripts repeats the rest as JavaScript
+    stet test           # runs the tests, some of them in Chromium; --scripts adds those in site/test
     stet release        # writes the site to site/dist
 
 ## Using it
@@ -86,6 +86,8 @@ These are only tested:
 - Long sessions of drags, keys, heat, Escape, Undo, Redo, examples and challenges, against a plain list of versions (plain_bench.tests).
 - That the other five challenges can be solved.
 - All that the page draws, says and does. Page tests read back the figures, curves, heaps and explanations, and try dragging, touch, keys, interrupted gestures, scrolling, Undo, locks and a phone's layout. Three of them hold the page to the plain models, over 24 landscapes and two long sessions (bench.tests).
+
+site/test/focus_rings.py checks, from screenshots, that both sliders' focus rings are whole. It needs Python 3.
 
 The page runs as JavaScript, so site/test/as_javascript.sh runs every test that has no page again as JavaScript, in Node. That can't compile a test that generates a `Setup`, so generate a `Sketch` instead (helpers.tests).
 

@@ -26,12 +26,13 @@ html, body { background: light-dark(#f6f3ea, #131512) }
   box-shadow: 0 1px 3px #0000000d;
 }
 
-/* A slider draws whatever is in --track. */
+/* A slider draws whatever is in --track. Its thumb's focus ring reaches outside it. */
 input[type="range"] {
   appearance: none;
   min-width: 0;
   height: 1.6rem;
   margin: 0;
+  overflow: visible;
   background: var(--track, linear-gradient(var(--accent) 0 0)) center / 100% 0.5rem no-repeat;
   cursor: pointer;
 }
