@@ -51,7 +51,7 @@ Each rule says what's proved of it, for every input, and where the proof stops. 
 
 - Proved: two setups with the same valleys and temperature have the same mixture and winner (verdict.stet). The flask at the end of the time axis holds that mixture, and the last stretch of the chart's band is that winner's, or a tie (timeline.stet).
 - Proved of the page's own state, whatever was done before: moving a hill or a catalyst by key or by dragging keeps them. So does canceling that drag, or Undo straight after the move. At any depth in the history, Redo reverses an Undo, and Undo a Redo (workbench.stet). This relies on what Stet's undo library claims of itself.
-- Only tested: that Escape and each of several Undos go back to exactly the right setup, and that the headline, the medal and the band as it's drawn name that winner.
+- Only tested: that each of several Undos goes back to exactly the right setup, and that the headline, the medal and the band as it's drawn name that winner.
 
 **An explanation gives each amount to the product that has it, in the run that's on show.** It names that product, and says last what would happen with no catalyst.
 
@@ -70,6 +70,11 @@ Each rule says what's proved of it, for every input, and where the proof stops. 
 **No handle covers a rate or a figure on the axis.**
 
 - Only tested: at every tenth height, at ten widths from 320 to 1920 pixels (handles.tests).
+
+**A canceled drag changes nothing.**
+
+- Proved: after any drag of a handle or the temperature, Escape, and any further moves, the landscape and the temperature are as they were, and so is whether there's anything to undo or redo. With no drag under way, Escape changes nothing (workbench.stet). If Undo or a second finger cuts into a drag of the temperature, Escape only takes back what came after that.
+- Only tested: which steps Undo and Redo then reach, and that the slider's thumb goes back and stays there.
 
 These are proved too:
 

@@ -37,7 +37,8 @@ pub fn leave_challenges() { @state.leave_challenges() }
 pub fn set_instant(instant: Instant) { @state.set_instant(instant) }
 pub fn undo() { @state.undo() }
 pub fn redo() { @state.redo() }
-pub fn begin(control: Control) { @state.begin(control) }
+pub fn grab_thermostat() { @state.grab_thermostat() }
+pub fn let_go_of_thermostat() { @state.let_go_of_thermostat() }
 pub fn set_temperature(celsius: Celsius) { @state.set_temperature(celsius) }
 pub fn pull(handle: Handle, wanted: Int) { @state.pull(handle, wanted) }
 pub fn grab(handle: Handle, pointer: Int, energy: F64) { @state.grab(handle, pointer, energy) }

@@ -16,6 +16,7 @@ pub type Gesture =
   | lose(Finger)
   | escape
   | touch_thermostat
+  | let_go_of_thermostat
   | lose_thermostat
   | heat(Celsius)
   | undo
@@ -93,7 +94,14 @@ fn Versions.followed_by(self, next: Version) -> Versions {
 // One drag, or one run of presses, which is one step from the versions as they were before it.
 data Run { handle: Handle?, before: Versions, finger: Finger? = none }
 
-pub type PlainBench { versions: Versions, run: Run? = none, explored: Version }
+pub type PlainBench {
+  versions: Versions,
+  run: Run? = none,
+  explored: Version,
+  is_thermostat_down: Bool = false,
+  // Whether Escape has been pressed since it went down.
+  has_escaped: Bool = false,
+}
 
 pub fn PlainBench.new() -> PlainBench {
   first = version_of(Example.race.setup(), Example.race, none)
@@ -110,12 +118,21 @@ pub fn PlainBench.perform(edit self, gesture: Gesture) {
     :key(handle, rise) => if @join(handle) is some(before) {
       @versions = before.followed_by(before.now().pulled(handle, @now().height(handle) + rise))
     }
-    :heat(celsius) => if @join(none) is some(before) {
+    :heat(celsius) => if not (@is_thermostat_down and @has_escaped)
+        and @join(none) is some(before) {
       @versions = before.followed_by(Version { ..before.now(), celsius })
     }
     :grab(handle, finger) => @start(handle, finger)
-    :touch_thermostat => @start(none, none)
-    :lose_thermostat => if @run is some(run) and run.handle is none { @put_back() }
+    :touch_thermostat => if not @now().is_locked(none) {
+      @start(none, none)
+      @is_thermostat_down = true
+      @has_escaped = false
+    }
+    :let_go_of_thermostat => @is_thermostat_down = false
+    :lose_thermostat => {
+      if @is_heating() { @put_back() }
+      @is_thermostat_down = false
+    }
     :drag(finger, rise) => if @run is some(run)
         and run.finger == finger
         and run.handle is some(handle) {
@@ -124,7 +141,10 @@ pub fn PlainBench.perform(edit self, gesture: Gesture) {
     }
     :let_go(finger) => if edit @run is some(run) and run.finger == finger { run.finger = none }
     :lose(finger) => if @run?.finger == finger { @put_back() }
-    :escape => if @run?.finger is not none { @put_back() }
+    :escape => {
+      if @run?.finger is not none or (@is_thermostat_down and @is_heating()) { @put_back() }
+      @has_escaped = true
+    }
     :undo => @travel(-1)
     :redo => @travel(1)
     :open_example(example) => @open(version_of(example.setup(), example, none))
@@ -134,6 +154,8 @@ pub fn PlainBench.perform(edit self, gesture: Gesture) {
 
   if @now().challenge is none { @explored = @now() }
 }
+
+fn PlainBench.is_heating(self) -> Bool { @run is some(run) and run.handle is none }
 
 fn PlainBench.start(edit self, handle: Handle?, finger: Finger?) {
   if not @now().is_locked(handle) { @run = Run { handle, before: @versions, finger } }
@@ -170,7 +192,8 @@ pub fn session(seed: Int, length: Int) -> List<Gesture> {
       0..=7 => :key(handle, i8([1, -1, 10, -10][rng.below(4)]))
       8..=13 => :grab(handle, finger)
       14..=21 => :drag(finger, rise)
-      22 | 23 => :let_go(finger)
+      22 => :let_go(finger)
+      23 => if rise > 0 { :let_go(finger) } else { :let_go_of_thermostat }
       24 => :lose(finger)
       25 | 26 => :escape
       27 => if finger == :first { :touch_thermostat } else { :lose_thermostat }

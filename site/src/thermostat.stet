@@ -17,7 +17,9 @@ pub view Thermostat() {
       max={hottest}
       value={@celsius}
       aria-valuetext="{signed(@celsius)} °C"
-      on.pointerdown={bench.begin(:temperature)}
+      on.pointerdown={if event.button == 0 { bench.grab_thermostat() }}
+      on.pointerup={bench.let_go_of_thermostat()}
+      on.lostpointercapture={bench.let_go_of_thermostat()}
       on.pointercancel={bench.lose_thermostat()}
       on.input={bench.set_temperature(value.clamp(coldest, hottest))}
     />

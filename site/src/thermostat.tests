@@ -1,4 +1,4 @@
-import test_tabs { open_blank_tab }
+import test_tabs { BrowserTab, css, open_blank_tab, open_tab }
 
 with test_tabs
 
@@ -26,4 +26,99 @@ test "a finger that taps the thermostat, or slides along it, sets it" {
   tab.finger_move("Temperature", 2.0, 14.0)
   tab.finger_up()
   expect tab.value("Temperature") == "-80"
+}
+
+// The middle of the thumb, which is 20 pixels wide, goes from −80 at one end to 200 at the other.
+fn point(tab: BrowserTab, celsius: Int) {
+  travel = tab.bounding_box("Temperature").width - 20.0
+  tab.point_at("Temperature", 10.0 + travel * F64(celsius + 80) / 280.0, 12.0)
+}
+
+fn drag(tab: BrowserTab, from: Int, to: Int) {
+  point(tab, from)
+  tab.pointer_down()
+  point(tab, to)
+}
+
+// Where the thumb is, and what's written beside it.
+fn reading(tab: BrowserTab) -> Text {
+  "{tab.value("Temperature")}: {tab.texts(css(".reading b")).join("")}"
+}
+
+test "Escape cancels a drag of the temperature, but not one that's over" {
+  tab = open_tab("/")
+  tab.resize(1366, 768)
+  drag(tab, 25, 120)
+  expect reading(tab) == "120: 120 °C"
+  tab.press("escape")
+  expect reading(tab) == "25: 25 °C"
+  point(tab, 160)
+  expect reading(tab) == "25: 25 °C"
+  tab.pointer_up()
+  expect reading(tab) == "25: 25 °C" and tab.is_disabled("Undo")
+
+  drag(tab, 25, 120)
+  tab.pointer_up()
+  tab.press("escape")
+  expect reading(tab) == "120: 120 °C"
+  tab.click("Undo")
+  expect reading(tab) == "25: 25 °C" and tab.is_disabled("Undo")
+}
+
+test "a drag that's let go away from the slider is over, whether or not it was canceled" {
+  tab = open_tab("/")
+  tab.resize(1366, 768)
+  for (is_canceled, after_key) in [(true, "26: 26 °C"), (false, "121: 121 °C")] {
+    drag(tab, 60, 120)
+    if is_canceled { tab.press("escape") }
+    tab.point_at("Temperature", 10.0 + (tab.bounding_box("Temperature").width - 20.0) / 1.4, -200.0)
+    tab.pointer_up()
+    tab.press("right")
+    tab.press("escape")
+    expect reading(tab) == after_key
+  }
+}
+
+test "the keys work again once the browser takes the pointer from a canceled drag" {
+  tab = open_tab("/")
+  tab.resize(1366, 768)
+  drag(tab, 25, 120)
+  tab.press("escape")
+  tab.fire_event("Temperature", "lostpointercapture")
+  tab.press("right")
+  expect reading(tab) == "26: 26 °C"
+}
+
+test "Escape cancels a finger's drag too, and leaves Redo as it was" {
+  tab = open_blank_tab()
+  tab.add_touch_screen()
+  tab.resize(390, 800)
+  tab.visit("/")
+  tab.type("Temperature", "90")
+  tab.click("Undo")
+  tab.finger_down("Temperature", 150.0, 10.0)
+  tab.finger_move("Temperature", 2.0, 10.0)
+  expect reading(tab) == "-80: −80 °C"
+  tab.press("escape")
+  tab.finger_move("Temperature", 250.0, 10.0)
+  tab.finger_up()
+  expect reading(tab) == "25: 25 °C" and tab.is_disabled("Undo")
+  tab.click("Redo")
+  expect reading(tab) == "90: 90 °C"
+}
+
+test "a drag is over if Undo locks the thermostat in the middle of it" {
+  tab = open_tab("/")
+  tab.resize(1366, 768)
+  tab.click("Challenges")
+  tab.click("Explore")
+  drag(tab, 25, 120)
+  tab.press("escape")
+  tab.press("ctrl+z")
+  expect tab.is_disabled("Temperature")
+  tab.point_at(css("h1"), 5.0, 5.0)
+  tab.pointer_up()
+  tab.click("Explore")
+  tab.press_in("Temperature", "right")
+  expect reading(tab) == "26: 26 °C"
 }

@@ -52,6 +52,9 @@ pub fn Scene.allows(self, control: Control) -> Bool {
 // The pointer that's dragging a handle, and how far above the handle's height it took hold.
 data Grip { pointer: Int, handle: Handle, offset: F64 }
 
+// The browser moves the thermostat's slider itself, and goes on doing so after a drag is canceled.
+type Thermostat = free | held | canceled
+
 pub type Workbench {
   pub readonly scene: Scene,
   // This is a time and not a place on the axis, so "after an hour" stays so when the axis grows.
@@ -59,6 +62,7 @@ pub type Workbench {
   // The latest adjustment. It stays after it's over, until something else happens.
   pub readonly adjustment: Adjustment? = none,
   grip: Grip? = none,
+  thermostat: Thermostat = :free,
   // The latest adjustment only joins the history once something else happens, as it may yet go on.
   history: History<Scene>,
   // The latest scene that wasn't a challenge, as it was when it was left, and the moment then.
@@ -205,7 +209,7 @@ fn Workbench.load(edit self, take next: Scene) {
   if next != @scene { @history.record(replace(edit @scene, next)) }
 }
 
-pub fn Workbench.begin(edit self, control: Control) {
+fn Workbench.begin(edit self, control: Control) {
   if not @scene.allows(control) { return }
   @finish_adjustment()
   @adjustment = Adjustment { control, before: @scene.setup }
@@ -219,11 +223,27 @@ fn Workbench.resume(edit self, control: Control) -> Setup {
 
 pub fn Workbench.set_temperature(edit self, celsius: Celsius) {
   claim differ_only_in(:temperature, old @scene.setup, @scene.setup)
-  claim if old @scene.allows(:temperature) { @scene.setup.celsius == celsius }
+  claim if old @thermostat == :canceled {
+    identical(self, old self)
+  } else if old @scene.allows(:temperature) {
+    @scene.setup.celsius == celsius
+  }
 
-  if not @scene.allows(:temperature) { return }
+  if not @scene.allows(:temperature) or @thermostat == :canceled { return }
   _ = @resume(:temperature)
   @scene.setup.celsius = celsius
+}
+
+pub fn Workbench.grab_thermostat(edit self) {
+  if not @scene.allows(:temperature) { return }
+  @begin(:temperature)
+  @thermostat = :held
+}
+
+pub fn Workbench.let_go_of_thermostat(edit self) {
+  claim identical(self, Workbench { ..old self, thermostat: :free })
+
+  @thermostat = :free
 }
 
 pub fn Workbench.pull(edit self, handle: Handle, wanted: Int) {
@@ -275,16 +295,24 @@ pub fn Workbench.let_go(edit self, pointer: Int) {
   if @grip?.pointer == pointer { @grip = none }
 }
 
+// Whether the latest adjustment is a drag that's still under way.
+pub fn Workbench.is_dragging(self) -> Bool {
+  @grip is not none or (@thermostat == :held and @adjustment?.control == Control.temperature)
+}
+
 // Puts back whatever is being dragged.
 pub fn Workbench.cancel_drag(edit self) {
   claim if is_on_a_hill(old @held()) { end_alike(old @scene, @scene) }
-  claim if old @held() is none {
-    @scene == old @scene
-  } else {
+  claim if old @is_dragging() {
     @scene.setup == old @adjustment?.before
+  } else {
+    @scene == old @scene
   }
 
-  if @grip is not none { @put_back() }
+  claim if old @held() is none and old @thermostat != :held { identical(self, old self) }
+
+  if @is_dragging() { @put_back() }
+  if @thermostat == :held { @thermostat = :canceled }
 }
 
 pub fn Workbench.lose(edit self, pointer: Int) {
@@ -295,7 +323,7 @@ pub fn Workbench.lose(edit self, pointer: Int) {
     @scene == old @scene
   }
 
-  if @grip?.pointer == pointer { @cancel_drag() }
+  if @grip?.pointer == pointer { @put_back() }
 }
 
 // Puts back the temperature from before the thermostat was touched.
@@ -307,6 +335,7 @@ pub fn Workbench.lose_thermostat(edit self) {
   }
 
   if @adjustment?.control == Control.temperature { @put_back() }
+  @thermostat = :free
 }
 
 fn Workbench.put_back(edit self) {
@@ -353,4 +382,52 @@ fn after_undo(take bench: Workbench) -> Workbench? {
 fn after_redo(take bench: Workbench) -> Workbench? {
   bench.redo()
   bench
+}
+
+// Where a pointer has got to, if it's on the thermostat and if it's on a handle.
+pub data Move { celsius: Celsius, energy: F64 }
+
+// However far a drag had got, and wherever the pointer goes afterward, Escape leaves no trace of
+// it. The page never calls this. It's here for its claims.
+pub fn after_canceled_drag(
+  take bench: Workbench,
+  control: Control,
+  moves: [Move],
+  later_moves: [Move],
+) -> Workbench {
+  require bench.thermostat == :free, bench.scene.allows(control)
+
+  claim result.scene == old bench.scene
+  claim result.can_undo() == old bench.can_undo() and result.can_redo() == old bench.can_redo()
+
+  if control is :handle(handle) { bench.grab(handle, 0, 0.0) } else { bench.grab_thermostat() }
+  spec grabbed = bench
+  for move in moves {
+    invariant bench.adjustment?.before == grabbed.scene.setup
+      and bench.adjustment?.control == control
+      and bench.scene.origin == grabbed.scene.origin
+      and identical(bench.history, grabbed.history)
+      and identical(bench.grip, grabbed.grip)
+      and bench.thermostat == grabbed.thermostat
+
+    follow(edit bench, control, move)
+  }
+
+  bench.cancel_drag()
+  spec canceled = bench
+  for move in later_moves {
+    invariant identical(bench, canceled)
+
+    follow(edit bench, control, move)
+  }
+
+  bench
+}
+
+fn follow(edit bench: Workbench, control: Control, move: Move) {
+  if control == :temperature {
+    bench.set_temperature(move.celsius)
+  } else {
+    bench.drag(0, move.energy)
+  }
 }

@@ -11,7 +11,8 @@ fn perform(edit bench: Workbench, gesture: Gesture) {
     :let_go(finger) => bench.let_go(Int(finger))
     :lose(finger) => bench.lose(Int(finger))
     :escape => bench.cancel_drag()
-    :touch_thermostat => bench.begin(:temperature)
+    :touch_thermostat => bench.grab_thermostat()
+    :let_go_of_thermostat => bench.let_go_of_thermostat()
     :lose_thermostat => bench.lose_thermostat()
     :heat(celsius) => bench.set_temperature(celsius)
     :undo => bench.undo()
