@@ -104,3 +104,14 @@ test "two tabs that solve different challenges keep each other's progress" {
     expect tab.is_visible("Solved: An upset") and tab.is_visible("Solved: The rematch")
   }
 }
+
+test "a drag that's canceled doesn't solve a challenge" {
+  tab = open_challenge("An upset")
+  tab.point_at("Valley A", 20.0, 10.0)
+  tab.pointer_down()
+  tab.point_at("Valley A", 20.0, 50.0)
+  expect reply(tab).starts_with("Solved!")
+  tab.press("escape")
+  tab.pointer_up()
+  expect reply(tab).starts_with("Watch out") and not tab.is_visible("Solved: An upset")
+}
