@@ -1,4 +1,4 @@
-import test_tabs { BrowserTab, css, open_tab }
+import test_tabs { BrowserTab, css, open_blank_tab, open_tab }
 import ./page_helpers { flask, heights, press_times }
 
 with test_tabs
@@ -114,4 +114,51 @@ test "a drag that's canceled doesn't solve a challenge" {
   tab.press("escape")
   tab.pointer_up()
   expect reply(tab).starts_with("Watch out") and not tab.is_visible("Solved: An upset")
+}
+
+type Ending = escape | interruption | release | release_after_going_back
+
+fn all_that_lasts(tab: BrowserTab) -> List<Text> {
+  saved = tab.stored(:local, "reaction-energy-hills") else ""
+  tab.texts(css(".lessons, .handle, .reading, .flask, .results")) + [saved, tab.address()]
+}
+
+test "a drag through a challenge's answer counts once it's let go, and leaves no trace if canceled" {
+  set_time_limit(120s)
+  for (title, control, from, to) in [
+    ("An upset", "Valley A", (20.0, 10.0), (20.0, 50.0)),
+    ("A sprint", "Catalyst B", (20.0, 10.0), (20.0, 80.0)),
+    ("Freeze the race", "Temperature", (235.0, 10.0), (100.0, 10.0)),
+  ] {
+    for ending in Ending.all {
+      tab = open_blank_tab(browser: "{title}, {ending.name}")
+      tab.add_touch_screen()
+      tab.resize(390, 1200)
+      tab.visit("/")
+      tab.click("Challenges")
+      tab.click(title)
+      before = all_that_lasts(tab)
+
+      // A handle moves with the finger, so the finger's places are taken from the heading.
+      (box, origin) = (tab.bounding_box(control), tab.bounding_box(css("h1")))
+      (x, y) = (box.x - origin.x, box.y - origin.y)
+      tab.finger_down(control, from.0, from.1)
+      tab.finger_move(css("h1"), x + to.0, y + to.1)
+      expect reply(tab).starts_with("Solved!")
+      if ending == :escape { tab.press("escape") }
+      if ending == :release_after_going_back {
+        tab.finger_move(css("h1"), x + from.0, y + from.1)
+        expect reply(tab).starts_with("Watch out")
+      }
+
+      if ending == :interruption { tab.cancel_touch() } else { tab.finger_up() }
+      if ending is :escape | :interruption {
+        expect all_that_lasts(tab) == before
+      } else {
+        expect tab.is_visible("Solved: {title}")
+      }
+
+      tab.close()
+    }
+  }
 }
