@@ -74,7 +74,7 @@ Each rule says what's proved of it, for every input, and where the proof stops. 
 **A canceled drag changes nothing.**
 
 - Proved: after any drag of a handle or the temperature, Escape, and any further moves, the landscape and the temperature are as they were, and so is whether there's anything to undo or redo. With no drag under way, Escape changes nothing (workbench.stet). If Undo or a second finger cuts into a drag of the temperature, Escape only takes back what came after that.
-- Only tested: which steps Undo and Redo then reach, and that the slider's thumb goes back and stays there.
+- Only tested: which steps Undo and Redo then reach, that the slider's thumb goes back and stays there, and that a challenge isn't ticked off. A drag that reaches a challenge's answer counts when it's let go.
 
 These are proved too:
 

@@ -18,6 +18,7 @@ pub live own_setup = @state.own_scene().setup
 pub live challenge: Challenge? = @scene.challenge()
 pub live adjustment: Adjustment? = @state.adjustment
 pub live held: Handle? = @state.held()
+pub live is_dragging = @state.is_dragging()
 pub live can_undo = @state.can_undo()
 pub live can_redo = @state.can_redo()
 
