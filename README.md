@@ -55,9 +55,9 @@ Each rule says what's proved of it, for every input, and where the proof stops. 
 
 **An explanation gives each amount to the product that has it, in the run that's on show.** It names that product, and says last what would happen with no catalyst.
 
-- Only tested: the words are read back for 800 landscapes, and held to the plain model below (story.tests).
+- Only tested: among 800 landscapes, the words for each overtaking are read back and held to the plain model below (story.tests).
 
-**Nothing on the chart hides another substance.** Lines that run together take turns in front, so that their colors alternate, and markers that would touch stand side by side. Both stay at their true heights. A dashed line still merges with the solid line of its own color, where a catalyst makes no difference.
+**Nothing on the chart hides another substance.** Lines that run together take turns in front, so that their colors alternate, and markers that would touch stand side by side. Both stay at their true heights. A dashed line merges with the solid line of its own color, where a catalyst makes no difference.
 
 - Proved: two markers whose amounts are within 11 percentage points are given different places in the same row (markers.stet).
 - Only tested, in ten landscapes: that this keeps them apart on the screen, and that each line's color is on top somewhere in every tenth of the axis (chart.tests).
@@ -71,10 +71,10 @@ Each rule says what's proved of it, for every input, and where the proof stops. 
 
 - Only tested: at every tenth height, at ten widths from 320 to 1920 pixels (handles.tests).
 
-**A canceled drag changes nothing.**
+**A canceled drag changes nothing.** So a drag that reaches a challenge's answer only counts when it's let go. If Undo or a second finger cuts into a drag of the temperature, Escape only takes back what came after that.
 
-- Proved: after any drag of a handle or the temperature, Escape, and any further moves, the landscape and the temperature are as they were, and so is whether there's anything to undo or redo. With no drag under way, Escape changes nothing (workbench.stet). If Undo or a second finger cuts into a drag of the temperature, Escape only takes back what came after that.
-- Only tested: which steps Undo and Redo then reach, that the slider's thumb goes back and stays there, and that a challenge isn't ticked off. A drag that reaches a challenge's answer counts when it's let go.
+- Proved: after any uninterrupted drag of a handle or the temperature, then Escape, and then any further moves, the landscape and the temperature are as they were, and so is whether there's anything to undo or redo. With no drag under way, Escape changes nothing (workbench.stet).
+- Only tested: which steps Undo and Redo then reach, that the slider's thumb goes back and stays there, and that a challenge isn't ticked off.
 
 These are proved too:
 
