@@ -2,6 +2,7 @@
 # A slider's focus ring has to be whole. A page test can't see an outline, so this takes a picture
 # with the focus and one without, and expects them to differ all the way round a circle.
 import math
+import os
 import struct
 import subprocess
 import sys
@@ -61,6 +62,7 @@ def is_ring_whole(number):
     return all(any(abs(complex(*pixel) - point) < 0.9 for pixel in ring) for point in circle)
 
 
+os.chdir(os.path.join(os.path.dirname(os.path.abspath(__file__)), "..", ".."))
 steps = [
     f'tab = open_tab("/"); tab.resize({width}, 1250); tab.type("Time", "200"); '
     f'tab.type("{slider}", "{value}"); tab.click(css("h1")); tab.set_reduced_motion(true); '
