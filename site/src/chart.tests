@@ -148,16 +148,18 @@ test "every line can be seen in every tenth of the chart, whatever it runs with"
 test "the markers are always apart, each at its line's height and by the playhead" {
   set_time_limit(300s)
   tab = open_tab("/")
+  tab.set_reduced_motion(true)
   for i, hills in ties + scattered_setups(4).map(link.write) {
     tab.resize([390, 1366][i % 2], 768)
     tab.visit("/?hills={hills}")
+    lines = Substance.all.map(substance => points_of(tab, ".of-{substance.name} .curve"))
     for time in reverse 0..=20 {
       tab.type("Time", "{10 * time}")
       expect are_markers_apart(tab)
 
       plot = tab.bounding_box(css(".plot"))
       for substance in Substance.all {
-        point = points_of(tab, ".of-{substance.name} .curve")[12 * time]
+        point = lines[Int(substance)][12 * time]
         marker = tab.bounding_box(css(".playhead span", text: substance.letter))
         x = marker.x + marker.width / 2.0 - plot.x
         y = marker.y + marker.height / 2.0 - plot.y
