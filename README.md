@@ -13,23 +13,29 @@ It's written in Stet, whose pages are experimental, and it has only been tried i
 
 - **Drag** a hill, a valley or a catalyst up or down, and set the temperature. With a keyboard, Tab to a handle and use the arrows, Page Up, Page Down, Home and End. Escape cancels a drag of a handle or of the temperature, and Ctrl+Z undoes a change.
 - **Play** the run, or drag across the chart, to see the flask at any moment. A hundred dots follow it over the hills.
-- **Explore** has six examples. **Challenges** has six puzzles that lock some of the controls, and one of them is impossible. The browser remembers which you've solved.
-- The address holds your own landscape, from 0.3 seconds after each change, so it outlasts a reload and can be shared. It goes on holding that during a challenge. Copy link copies whichever landscape is on show.
+- **The procedure** carries one flask, of pure R, A or B, through up to four stages. Each has its own temperature, and has the catalysts in or out. The last runs on to equilibrium, and each other lasts from 1 to 999 ms, seconds, minutes, hours, days or years. Choose a stage to pause at its end, and the thermostat then sets that stage.
+- **Explore** has seven examples. **Challenges** has six puzzles, with one stage from R, that lock some of the controls, and one of them is impossible. The browser remembers which you've solved.
+- The address holds your own landscape and procedure, from 0.3 seconds after each change, so it outlasts a reload and can be shared. It goes on holding that during a challenge. Copy link copies whichever are on show.
 
 ## The model
 
-The reaction is A ⇌ R ⇌ B. Every step is first order, and the flask starts as pure R. Heights are free energies from −50 to 100 kJ/mol, in whole numbers, and don't change with the temperature, which goes from −80 to 200 °C. Rates come from the Eyring equation, and amounts from the exact solution of the rate equations. The dots show the net flow and not every crossing, and take a moment to catch up. The butadiene example's heights are fitted to textbook yields, and aren't measurements.
+The reaction is A ⇌ R ⇌ B. Every step is first order, and a stage's temperature and catalysts take effect at once. Heights are free energies from −50 to 100 kJ/mol, in whole numbers, and don't change with the temperature, which goes from −80 to 200 °C. Rates come from the Eyring equation, and amounts from the exact solution of the rate equations. The dots show the net flow and not every crossing, and take a moment to catch up. The butadiene example's heights are fitted to textbook yields, and aren't measurements.
 
 Where the brief is silent:
 
 - A handle stops at its limit, and doesn't push its neighbor along. A hill may be level with a valley.
 - A catalyst follows its hill, and lowers it by less if it would otherwise go below a valley.
-- The early leader is the product with the lower climb, and the winner is the one with the deeper valley. Either can be a tie. If R is deeper than both, the page still names the winner, and says that neither product is favorable.
-- The band over the chart shows a tie while products with equal hills or equal valleys are within a thousandth of each other's amount. What an early leader is said to reach is the most that it has before it's overtaken.
+- The early leader is the product with the lower climb in the first stage, or the one that the flask starts as, and the winner is the one with the deeper valley. Either can be a tie. If R is deeper than both, the page still names the winner, and says that neither product is favorable.
+- The band over the chart shows a tie while the products are within a thousandth of each other's amount, unless one is just passing the other. A lead that's too brief to see gets room for its letter. What an early leader is said to reach is the most that it has before it's overtaken.
 - A touch that's interrupted, or turns into a scroll, changes nothing. If the browser takes the mouse away during a drag, the handle stays where it had got to.
 - Escape puts a handle or the temperature back to where its drag began. The rest of that drag does nothing, and there's nothing to undo for it. With no drag under way, Escape does nothing.
 - A reload during a challenge returns to Explore, with your own landscape.
-- The chosen time is in neither the address nor Undo.
+- The chosen time is in neither the address nor Undo. It keeps to its stage, even if that gets a new number, and stays where it is if the stage grows longer. Equilibrium belongs to the last stage, so if Undo or Redo puts another after that, the moment goes to its own stage's new end.
+- A length counts once you press Enter or leave its field. One that's refused is replaced by the length that the stage still has. Its number and its unit are separate edits for Undo.
+- Removing the last stage lets the one before it run on to equilibrium.
+- If the run plays on into another stage during a drag of the temperature, the thermostat shows the stage that's being dragged until it's let go. If Undo takes that stage away, the drag sets nothing.
+- A catalyst that's out can still be moved, and still stops a valley from rising above it.
+- Each stage gets an equal stretch of the chart, and of the time that Play takes.
 - Amounts are shown to a tenth of a percent, and rounded so that they total 100%. Tied products are always shown equal, and the reactant takes up the error of both, which is at most a tenth.
 
 ## The rules, and how they're checked
