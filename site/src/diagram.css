@@ -34,8 +34,10 @@ path { vector-effect: non-scaling-stroke }
   stroke-width: 3px;
 }
 
+.cut-away { fill: color-mix(in srgb, var(--catalyst) 10%, transparent) }
+
 .uncatalyzed {
-  fill: color-mix(in srgb, var(--catalyst) 10%, transparent);
+  fill: none;
   stroke: var(--catalyst);
   stroke-width: 1.5px;
   stroke-dasharray: 5 4;

@@ -49,7 +49,8 @@ view Scenery() {
       </linearGradient>
     </defs>
     if @landscape.has_catalyst() {
-      <path class="uncatalyzed" d={terrain.ground(@landscape.without_catalysts())}/>
+      <path class="cut-away" d={terrain.ground(@landscape.without_catalysts())}/>
+      <path class="uncatalyzed" d={terrain.skyline(@landscape.without_catalysts())}/>
     }
     <path fill="url(#soil)" d={terrain.ground(@landscape)}/>
     for energy in marked_energies { <path class="contour" d="M0,{terrain.y_of(energy)} H100"/> }
