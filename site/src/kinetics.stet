@@ -1,5 +1,5 @@
 // Turns heights into rates, and rates into amounts over time, for A ⇌ R ⇌ B. Every step is first
-// order, and the flask starts as pure R.
+// order.
 import ./landscape { Energy, Handle, Hill, Landscape, Product, Substance, Valleys }
 import ./mixture { Yields }
 
@@ -69,8 +69,11 @@ pub fn Setup.rate(self, step: Step) -> F64 {
 // The exact solution of the rate equations. The rates can differ by forty powers of ten, which
 // would defeat a simulation that took steps in time.
 pub type Course {
-  pub readonly forward_a: F64,
-  pub readonly forward_b: F64,
+  pub readonly start: Yields,
+  // How strongly the starting mixture feeds each product, per second. From pure R, these are the
+  // forward rates.
+  feed_a: F64,
+  feed_b: F64,
   // The flask relaxes by two exponentials, and these are their rates.
   pub readonly fast: F64,
   pub readonly slow: F64,
@@ -79,7 +82,10 @@ pub type Course {
   pub readonly settled: Yields,
 }
 
-pub fn Course.new(setup: Setup) -> Course {
+pub fn Course.new(setup: Setup, start: Yields = Yields.pure(:reactant)) -> Course {
+  claim identical(result.start, start)
+  claim identical(result.settled, equilibrium(setup.landscape.valleys, setup.celsius))
+
   forward_a = setup.rate(Step { product: :a, direction: :forward })
   forward_b = setup.rate(Step { product: :b, direction: :forward })
   back_a = setup.rate(Step { product: :a, direction: :backward })
@@ -91,26 +97,42 @@ pub fn Course.new(setup: Setup) -> Course {
   gap = ((both_a - both_b).powi(2) + 4.0 * forward_a * forward_b).sqrt()
   fast = (both_a + both_b + gap) / 2.0
   slow = (forward_a * back_b + forward_b * back_a + back_a * back_b) / fast
+
+  // These are fast − both_a and fast − both_b, found in the same way.
+  wide = ((both_a - both_b).abs() + gap) / 2.0
+  narrow = forward_a * forward_b / wide
+  spare_a = if both_a > both_b { narrow } else { wide }
+  spare_b = if both_b > both_a { narrow } else { wide }
+
+  reactant = start.fraction(:reactant)
+  feed_a = reactant * forward_a + start.a * (forward_a + spare_a)
+  feed_b = reactant * forward_b + start.b * (forward_b + spare_b)
   settled = equilibrium(setup.landscape.valleys, setup.celsius)
-  Course { forward_a, forward_b, fast, slow, gap, settled }
+  Course { start, feed_a, feed_b, fast, slow, gap, settled }
 }
 
-// Each product is the sum of two parts. One is in proportion to its forward rate, and rises and
-// fades. The other is in proportion to its share at equilibrium, and grows to take over.
+// Each product is the sum of three parts. What there was at the start fades. A part in proportion
+// to its feed rises and fades. The last is in proportion to its share at equilibrium, and grows to
+// take over. None is negative, so even a trace of a product keeps its digits.
 pub fn Course.yields_at(self, seconds: F64) -> Yields {
+  fading = (-@fast * seconds).exp()
   rush = (-@slow * seconds).exp() * -(-@gap * seconds).expm1() / @gap
   settling = -(-@slow * seconds).expm1() - @slow * rush
   Yields {
-    a: @forward_a * rush + @settled.a * settling,
-    b: @forward_b * rush + @settled.b * settling,
+    a: @start.a * fading + @feed_a * rush + @settled.a * settling,
+    b: @start.b * fading + @feed_b * rush + @settled.b * settling,
   }
 }
 
 // Until this many seconds have passed, too little has reacted to show as a tenth of a percent.
 pub fn Course.first_stirring(self) -> F64 { 1e-4 / @fast }
 
-// By this many seconds, a float can't tell the mixture from equilibrium.
-pub fn Course.fully_settled(self) -> F64 { 45.0 / @slow }
+// By this many seconds, a float can't tell the mixture from equilibrium. That takes longer if a
+// product has to drain away to a trace.
+pub fn Course.fully_settled(self) -> F64 {
+  excess = max(1.0, max(@start.a / @settled.a, @start.b / @settled.b))
+  (45.0 + excess.ln()) / @slow
+}
 
 // The time at which something about the yields becomes true, given that it then stays true.
 pub fn Course.time_when(self, has_happened: fn(Yields) -> Bool) -> F64 {

@@ -23,14 +23,19 @@ fn agree(yields: Yields, amounts: Amounts) -> Bool {
     and yields.b.is_near(amounts[2], 1e-7)
 }
 
+const starts: List<Amounts> = [[0.0, 1.0, 0.0], [1.0, 0.0, 0.0], [0.0, 0.0, 1.0], [0.5, 0.3, 0.2]]
+
 // The proofs about how closely amounts are rounded take it that the yields `are_possible`.
 fn check_against_model(setup: Setup) {
-  course = Course(setup)
-  expect agree(course.settled, plain_equilibrium(setup)) and course.settled.are_possible()
-  expect course.fully_settled() < 1e32
-  for (seconds, amounts) in plain_run(setup) {
-    yields = course.yields_at(seconds)
-    expect agree(yields, amounts) and yields.are_possible()
+  for start in starts {
+    course = Course(setup, Yields { a: start[0], b: start[2] })
+    expect agree(course.settled, plain_equilibrium(setup)) and course.settled.are_possible()
+    expect course.fully_settled() < 1e32
+    expect course.yields_at(0.0) == course.start
+    for (seconds, amounts) in plain_run(setup, start: start) {
+      yields = course.yields_at(seconds)
+      expect agree(yields, amounts) and yields.are_possible()
+    }
   }
 }
 

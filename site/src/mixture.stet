@@ -11,6 +11,10 @@ const billion = 1_000_000_000
 // How much of the flask is each product, from 0 to 1, before any rounding. The rest is reactant.
 pub data Yields { a: F64, b: F64 }
 
+pub fn Yields.pure(substance: Substance) -> Yields {
+  Yields { a: if substance == :a { 1.0 } else { 0.0 }, b: if substance == :b { 1.0 } else { 0.0 } }
+}
+
 pub fn Yields.of(self, product: Product) -> F64 {
   if product == :a { @a } else { @b }
 }

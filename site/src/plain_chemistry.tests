@@ -59,13 +59,22 @@ fn doubled(chances: Chances) -> Chances {
   next
 }
 
+fn carried(start: Amounts, chances: Chances) -> Amounts {
+  var amounts = [0.0; 3]
+  for from in 0..3 {
+    for to in 0..3 { amounts[to] += start[from] * chances[from][to] }
+  }
+
+  amounts
+}
+
 // The flask at times that double, from before anything has happened until long after the slowest
 // reaction has settled. An offset from 0 to 1 moves every time that part of a doubling later.
-pub fn plain_run(setup: Setup, offset: F64 = 0.0) -> List<(F64, Amounts)> {
+pub fn plain_run(setup: Setup, offset: F64 = 0.0, start: Amounts = [0.0, 1.0, 0.0]) -> List<(F64, Amounts)> {
   var seconds = 1e-22 * 2.0.pow(offset)
   var chances = tiny_step(setup, seconds), run = List<(F64, Amounts)>()
   while seconds < 1e33 {
-    run.push((seconds, chances[1]))
+    run.push((seconds, carried(start, chances)))
     chances = doubled(chances)
     seconds *= 2.0
   }
