@@ -1,7 +1,9 @@
-// Setups for the tests to share.
+// Setups and experiments for the tests to share.
 import random
+import ./experiment { Experiment }
 import ./kinetics { Celsius, Setup, setup_of }
-import ./landscape { Energy, Hill, Landscape, Valleys }
+import ./landscape { Energy, Hill, Landscape, Substance, Valleys }
+import ./procedure { Conditions, Count, Length, Procedure, TimeUnit, TimedStage }
 
 // Heights that needn't keep the rules. Tests generate these and not Setups, because
 // `stet test --js` can't compile a test that generates a type with claims.
@@ -78,4 +80,44 @@ pub fn extreme_setups() -> List<Setup> {
   }
 
   setups
+}
+
+pub fn timed(
+  celsius: Celsius,
+  count: Count,
+  unit: TimeUnit,
+  has_catalysts: Bool = true,
+) -> TimedStage {
+  TimedStage { conditions: Conditions { celsius, has_catalysts }, length: Length { count, unit } }
+}
+
+// Some timed stages, and then a last one at the setup's own temperature.
+pub fn staged(setup: Setup, stages: [TimedStage], start: Substance = :reactant) -> Experiment {
+  last = Conditions { celsius: setup.celsius }
+  Experiment { landscape: setup.landscape, procedure: Procedure { start, timed: stages, last } }
+}
+
+// Gives each setup a procedure of its own, of one to four stages.
+pub fn with_procedures(setups: [Setup]) -> List<Experiment> {
+  var rng = random.new(3), experiments = List<Experiment>()
+  for setup in setups {
+    var stages = List<TimedStage>()
+    for _ in 0..rng.below(4) {
+      count = [1, 999, 1 + rng.below(999)][rng.below(3)]
+      unit = TimeUnit.all[rng.below(6)]
+      stages.push(timed(rng.below(281) - 80, count, unit, has_catalysts: rng.below(2) == 0))
+    }
+
+    start = [Substance.reactant, :reactant, :a, :b][rng.below(4)]
+    var made = staged(setup, stages, start: start)
+    made.procedure.last.has_catalysts = rng.below(3) > 0
+    experiments.push(made)
+  }
+
+  experiments
+}
+
+// The extremes, and this many each of scattered setups and close races.
+pub fn all_sorts_of_experiments(count: Int) -> List<Experiment> {
+  with_procedures(extreme_setups() + scattered_setups(count) + close_races(count))
 }

@@ -8,7 +8,7 @@ pub const hottest = 200
 
 pub type Celsius = Int where coldest <= it <= hottest
 
-// All that someone can choose.
+// All that decides the rates.
 pub data Setup { landscape: Landscape, celsius: Celsius }
 
 // For setups that are written in the source. The heights go from left to right, as they're drawn.

@@ -1,6 +1,9 @@
 // A plain model of the reaction. It shares no formula or constant with kinetics.stet, and works in
 // SI units, for one molecule.
+import ./experiment { Experiment }
 import ./kinetics { Setup }
+import ./landscape { Hill, Landscape }
+import ./procedure { Conditions, Length }
 
 const boltzmann_constant = 1.380649e-23
 const planck_constant = 6.62607015e-34
@@ -70,7 +73,11 @@ fn carried(start: Amounts, chances: Chances) -> Amounts {
 
 // The flask at times that double, from before anything has happened until long after the slowest
 // reaction has settled. An offset from 0 to 1 moves every time that part of a doubling later.
-pub fn plain_run(setup: Setup, offset: F64 = 0.0, start: Amounts = [0.0, 1.0, 0.0]) -> List<(F64, Amounts)> {
+pub fn plain_run(
+  setup: Setup,
+  offset: F64 = 0.0,
+  start: Amounts = [0.0, 1.0, 0.0],
+) -> List<(F64, Amounts)> {
   var seconds = 1e-22 * 2.0.pow(offset)
   var chances = tiny_step(setup, seconds), run = List<(F64, Amounts)>()
   while seconds < 1e33 {
@@ -80,4 +87,44 @@ pub fn plain_run(setup: Setup, offset: F64 = 0.0, start: Amounts = [0.0, 1.0, 0.
   }
 
   run
+}
+
+fn plain_seconds(length: Length) -> F64 {
+  F64(length.count) * match length.unit {
+    :ms => 1.0 / 1000.0
+    :seconds => 1.0
+    :minutes => 60.0
+    :hours => 60.0 * 60.0
+    :days => 24.0 * 60.0 * 60.0
+    :years => 365.25 * 24.0 * 60.0 * 60.0
+  }
+}
+
+fn plain_setup(landscape: Landscape, conditions: Conditions) -> Setup {
+  hills = [landscape.hill_a, landscape.hill_b].map(
+    hill => Hill.plain(if conditions.has_catalysts { hill.pass } else { hill.peak })
+  )
+  met = Landscape.of(landscape.valleys, hills[0], hills[1]) else panic("no hill was lowered")
+  Setup { landscape: met, celsius: conditions.celsius }
+}
+
+// A stage's samples are timed from its start, and stop before its end.
+pub data PlainStage { samples: List<(F64, Amounts)>, end: Amounts }
+
+pub fn plain_stages(chosen: Experiment, offset: F64 = 0.0) -> List<PlainStage> {
+  var flask = [0.0; 3], stages = List<PlainStage>()
+  flask[Int(chosen.procedure.start)] = 1.0
+  for stage in chosen.procedure.timed {
+    (setup, seconds) =
+      (plain_setup(chosen.landscape, stage.conditions), plain_seconds(stage.length))
+    samples = plain_run(setup, offset, flask).filter(sample => sample.0 < seconds)
+    var chances = tiny_step(setup, seconds / 2.0.powi(110))
+    for _ in 0..110 { chances = doubled(chances) }
+
+    flask = carried(flask, chances)
+    stages.push(PlainStage { samples, end: flask })
+  }
+
+  last = plain_setup(chosen.landscape, chosen.procedure.last)
+  stages + [PlainStage { samples: plain_run(last, offset, flask), end: plain_equilibrium(last) }]
 }
