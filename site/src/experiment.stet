@@ -53,6 +53,11 @@ pub fn Run.new(experiment: Experiment) -> Run {
 
 pub fn Run.last_course(self) -> Course { @courses[@experiment.procedure.last_stage()] }
 
+// How long a stage goes on, or for the last, how long it takes to settle completely.
+pub fn Run.seconds_in(self, stage: Int) -> F64 {
+  @experiment.procedure.length(stage)?.seconds() else @courses[stage].fully_settled()
+}
+
 // Whatever is changed in a stage or after it, the amounts before it stay as they were, at all
 // times.
 pub proof fn the_past_never_changes(one: Run, other: Run, stage: Int) {

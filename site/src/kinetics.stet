@@ -134,13 +134,38 @@ pub fn Course.fully_settled(self) -> F64 {
   (45.0 + excess.ln()) / @slow
 }
 
+// Even the faintest trace of a product is unchanged after this many seconds.
+pub const no_time = 1e-60
+
 // The time at which something about the yields becomes true, given that it then stays true.
 pub fn Course.time_when(self, has_happened: fn(Yields) -> Bool) -> F64 {
-  var before = @first_stirring(), after = @fully_settled()
+  @time_between(no_time, @fully_settled(), has_happened)
+}
+
+pub fn Course.time_between(self, from: F64, until: F64, has_happened: fn(Yields) -> Bool) -> F64 {
+  var before = from, after = until
   for _ in 0..48 {
     middle = (before * after).sqrt()
     if has_happened(@yields_at(middle)) { after = middle } else { before = middle }
   }
 
   after
+}
+
+// The times at which a weighted sum of the yields starts or stops being positive. Such a sum is a
+// constant and two exponentials, so it turns round at most once, and can cross zero on each side.
+pub fn Course.crossings(self, until: F64, sum: fn(Yields) -> F64) -> List<F64> {
+  feed = sum(Yields { a: @feed_a, b: @feed_b })
+  growth = @gap * (feed - @fast * sum(@start)) / (@slow * (feed - @fast * sum(@settled)))
+  turn = if growth > 0.0 { (growth.log1p() / @gap).clamp(no_time, until) } else { until }
+
+  var times = List<F64>()
+  for (from, to) in [(no_time, turn), (turn, until)] {
+    is_positive = sum(@yields_at(to)) > 0.0
+    if (sum(@yields_at(from)) > 0.0) != is_positive {
+      times.push(@time_between(from, to, yields => (sum(yields) > 0.0) == is_positive))
+    }
+  }
+
+  times
 }

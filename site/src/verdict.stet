@@ -84,6 +84,7 @@ fn is_well_ahead(yields: Yields, product: Product) -> Bool {
 
 // The mixture when there's the most of a product in this many seconds from the start.
 pub fn high_point(course: Course, product: Product, seconds: F64) -> Mixture {
+  if seconds <= course.first_stirring() { return Mixture(course.yields_at(seconds)) }
   samples = 400
   growth = (seconds / course.first_stirring()).pow(1.0 / F64(samples))
   var best = course.yields_at(seconds)
@@ -98,7 +99,7 @@ pub fn high_point(course: Course, product: Product, seconds: F64) -> Mixture {
 // When every amount comes within one percentage point of equilibrium, after which none strays
 // further. It's none if they start out that close.
 pub fn settling_time(course: Course) -> F64? {
-  if is_near(Yields { a: 0.0, b: 0.0 }, course.settled) { return none }
+  if is_near(course.start, course.settled) { return none }
   course.time_when(yields => is_near(yields, course.settled))
 }
 
