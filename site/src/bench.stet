@@ -2,6 +2,7 @@
 import ./adjustment { Adjustment, Control }
 import ./challenges { Challenge }
 import ./examples { Example }
+import ./experiment { Experiment, Run }
 import ./kinetics { Celsius, Course, Setup }
 import ./landscape { Handle }
 import ./timeline { Instant, Timeline }
@@ -22,6 +23,7 @@ pub live is_dragging = @state.is_dragging()
 pub live can_undo = @state.can_undo()
 pub live can_redo = @state.can_redo()
 
+pub live run = Run(Experiment.plain(@setup))
 pub live course = Course(@setup)
 pub live uncatalyzed = Course(Setup { ..@setup, landscape: @setup.landscape.without_catalysts() })
 pub live timeline = Timeline.covering([@course, @uncatalyzed])

@@ -1,6 +1,7 @@
 // Puzzles in which only some of the controls can be used. One of them can't be done.
 import ./adjustment { Control }
 import ./examples { Example }
+import ./experiment { Experiment, Run }
 import ./figures { duration }
 import ./kinetics { Course, Setup }
 import ./landscape { Handle, Product }
@@ -61,7 +62,7 @@ pub fn Goal.is_met(self, setup: Setup) -> Bool {
 }
 
 pub fn Goal.standing(self, setup: Setup) -> Text {
-  :yields(product, _, seconds) = self else return story.headline(setup)
+  :yields(product, _, seconds) = self else return story.headline(Run(Experiment.plain(setup)))
   "There's {mixture_after(setup, seconds).percent(product.substance)} {product.letter} after {duration(seconds)}."
 }
 

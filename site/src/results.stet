@@ -2,26 +2,33 @@
 import icons { Icon }
 import ./bench
 import ./landscape { Product, Substance }
+import ./race
 import ./story
 import ./verdict
 
 pub view Headline() {
-  <h2 class="headline" aria-live="polite">{story.headline(bench.setup)}</h2>
+  <h2 class="headline" aria-live="polite">{story.headline(bench.run)}</h2>
 }
 
 pub view Results() {
-  live ending = verdict.ending(bench.setup)
+  live ending = verdict.ending(bench.run.experiment.last_setup())
+  live is_from_reactant = bench.run.experiment.procedure.start == :reactant
 
   <div class="results">
-    <Result id="early" product={verdict.early_leader(bench.setup.landscape)}>
-      <h3><Icon name={icons.zap}/>"Leads early" <small>"the kinetic product"</small></h3>
-      <p>{story.why_it_leads(bench.setup)}</p>
+    <Result id="early" product={race.first_leader(bench.run.experiment)}>
+      <h3>
+        <Icon name={icons.zap}/>"Leads early"
+        <small>
+          if @is_from_reactant { "the kinetic product" } else { "by a head start" }
+        </small>
+      </h3>
+      <p>{story.why_it_leads(bench.run)}</p>
     </Result>
     <Result id="late" product={@ending.winner}>
       <h3>
         <Icon name={icons.trophy}/>"Wins at equilibrium" <small>"the thermodynamic product"</small>
       </h3>
-      <p>{story.why_it_wins(bench.setup)}</p>
+      <p>{story.why_it_wins(bench.run)}</p>
       <ul aria-label="The equilibrium mixture">
         for substance in Substance.all {
           <li class="of-{substance.name}">
