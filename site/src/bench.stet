@@ -3,9 +3,10 @@ import ./adjustment { Adjustment, Control }
 import ./challenges { Challenge }
 import ./examples { Example }
 import ./experiment { Experiment, Run }
-import ./kinetics { Celsius, Course, Setup }
+import ./instant { Instant }
+import ./kinetics { Celsius, Setup }
 import ./landscape { Handle }
-import ./timeline { Instant, Timeline }
+import ./timeline { Timeline }
 import ./workbench { Workbench }
 
 var state = Workbench(Example.race.setup())
@@ -24,9 +25,9 @@ pub live can_undo = @state.can_undo()
 pub live can_redo = @state.can_redo()
 
 pub live run = Run(Experiment.plain(@setup))
-pub live course = Course(@setup)
-pub live uncatalyzed = Course(Setup { ..@setup, landscape: @setup.landscape.without_catalysts() })
-pub live timeline = Timeline.covering([@course, @uncatalyzed])
+pub live procedure = @run.experiment.procedure
+pub live uncatalyzed = Run(@run.experiment.without_catalysts())
+pub live timeline = Timeline.covering(@run, @uncatalyzed)
 
 // This goes by the challenge alone, so that a view which asks isn't drawn again at each move.
 pub fn allows(control: Control) -> Bool {
@@ -37,7 +38,7 @@ pub fn start_from(setup: Setup) { @state = Workbench(setup) }
 pub fn open_example(example: Example) { @state.open_example(example) }
 pub fn open_challenge(challenge: Challenge) { @state.open_challenge(challenge) }
 pub fn leave_challenges() { @state.leave_challenges() }
-pub fn set_instant(instant: Instant) { @state.set_instant(instant) }
+pub fn set_instant(instant: Instant) { @state.set_instant(instant.within(@procedure)) }
 pub fn undo() { @state.undo() }
 pub fn redo() { @state.redo() }
 pub fn grab_thermostat() { @state.grab_thermostat() }

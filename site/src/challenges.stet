@@ -3,11 +3,11 @@ import ./adjustment { Control }
 import ./examples { Example }
 import ./experiment { Experiment, Run }
 import ./figures { duration }
+import ./instant { Instant, very_end }
 import ./kinetics { Course, Setup }
 import ./landscape { Handle, Product }
 import ./mixture { Mixture }
 import ./story
-import ./timeline { Instant }
 import ./verdict { early_leader, winner }
 
 pub type Tools = valleys | hills | catalysts | temperature | everything
@@ -68,7 +68,11 @@ pub fn Goal.standing(self, setup: Setup) -> Text {
 
 // The moment at which the goal is judged.
 pub fn Goal.instant(self) -> Instant {
-  if self is :yields(_, _, seconds) { :after(seconds) } else { :equilibrium }
+  if self is :yields(_, _, seconds) {
+    Instant { stage: 0, elapsed: :after(seconds) }
+  } else {
+    very_end
+  }
 }
 
 fn mixture_after(setup: Setup, seconds: F64) -> Mixture {

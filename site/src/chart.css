@@ -34,6 +34,21 @@ svg {
 .level span { position: absolute; right: calc(100% + 0.55rem); translate: 0 -55% }
 .tick { inset-block: 0 -4px; border-left: 1px solid var(--border) }
 .tick span { position: absolute; top: calc(100% + 2px); translate: -50% 0 }
+.join { position: absolute; inset-block: 0 -1.2rem; border-left: 1px solid var(--muted-foreground) }
+
+.stretches {
+  display: grid;
+  grid-auto-columns: minmax(0, 1fr);
+  grid-auto-flow: column;
+  gap: 2px;
+  margin: -0.2rem 1.4rem 0.2rem 3.4rem;
+  font-size: 0.72rem;
+  line-height: 1.3;
+  text-align: center;
+}
+
+.stretches div { padding-block: 0.1rem; border-radius: 5px; background: var(--muted) }
+.stretches span { white-space: nowrap }
 
 polyline {
   fill: none;
@@ -57,9 +72,10 @@ svg .of-reactant { --tone: light-dark(#8b939e, #767e89) }
   border-radius: 5px;
 }
 
+/* However brief a lead is, there's room for its letter. */
 .leaders span {
   overflow: clip;
-  min-width: 0;
+  min-width: 0.7rem;
   height: 1.25rem;
   background: color-mix(in srgb, var(--tone) 14%, transparent);
   color: var(--tone);
@@ -68,6 +84,8 @@ svg .of-reactant { --tone: light-dark(#8b939e, #767e89) }
   line-height: 1.25rem;
   text-align: center;
 }
+
+.leaders .of-reactant { min-width: 1.3rem }
 
 .playhead { position: absolute; inset: 0 }
 

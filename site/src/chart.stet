@@ -1,5 +1,6 @@
 // The chart of amounts over time.
 import ./bench
+import ./figures { signed }
 import ./landscape { Substance }
 import ./markers
 import ./playback
@@ -32,9 +33,14 @@ pub view Chart() {
       <Leaders/>
       <Playhead/>
     </div>
+    if bench.procedure.has_several() { <StageLabels/> }
     <figcaption>
-      "Time, on a log scale."
-      if bench.setup.landscape.has_catalyst() { " Dashed lines: no catalyst." }
+      if bench.procedure.has_several() {
+        "Time into each stage, on a log scale."
+      } else {
+        "Time, on a log scale."
+      }
+      if bench.run.experiment.uses_catalyst() { " Dashed lines: no catalyst." }
     </figcaption>
   </figure>
 }
@@ -59,19 +65,33 @@ view Grid() {
   for percent in [0, 25, 50, 75, 100] {
     <div class="level" style.bottom="{percent}%"><span>"{percent}%"</span></div>
   }
-  for tick in bench.timeline.ticks() {
+  for i, tick in bench.timeline.ticks() key i {
     <div class="tick" style.left="{100.0 * tick.position}%"><span>{tick.label}</span></div>
   }
+  for stage in 1..bench.procedure.size() {
+    <div class="join" style.left="{100.0 * F64(stage) / F64(bench.procedure.size())}%"></div>
+  }
+}
+
+view StageLabels() {
+  <div class="stretches">
+    for stage in 0..bench.procedure.size() {
+      <div>
+        <b>"Stage {stage + 1} "</b>
+        <span>"{signed(bench.procedure.conditions(stage).celsius)} °C"</span>
+      </div>
+    }
+  </div>
 }
 
 view Curves() {
   <svg viewBox="0 0 100 100" preserveAspectRatio="none">
     for substance in back_to_front {
-      points = bench.timeline.curve(bench.course, substance)
+      points = bench.timeline.curve(bench.run, substance)
       <g class="of-{substance.name}">
         if substance != :reactant { <polygon class="area" points="0,100 {points} 100,100"/> }
         <g id="lines-{substance.name}">
-          if substance != :reactant and bench.setup.landscape.has_catalyst() {
+          if substance != :reactant and bench.run.experiment.uses_catalyst() {
             <polyline
               class="uncatalyzed"
               points={bench.timeline.curve(bench.uncatalyzed, substance)}
@@ -106,7 +126,7 @@ view Turns(substance: Substance, one_in: Int) {
 
 // A band over the chart, which says which product there's more of at each time.
 view Leaders() {
-  live leads = bench.timeline.leads(bench.setup)
+  live leads = bench.timeline.leads(bench.run)
 
   <div class="leaders">
     for i, lead in @leads key i {

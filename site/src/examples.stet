@@ -1,6 +1,6 @@
 // Ready-made landscapes, each with a point to make.
+import ./instant { Instant, very_end }
 import ./kinetics { Setup, setup_of }
-import ./timeline { Instant }
 
 pub table Example | title: Str {
   race            | "Fast or favorable?"
@@ -34,5 +34,5 @@ pub fn Example.setup(self) -> Setup {
 
 // Where the run pauses when the example is opened.
 pub fn Example.pause(self) -> Instant {
-  if self == :butadiene { :after(3600.0) } else { :equilibrium }
+  if self == :butadiene { Instant { stage: 0, elapsed: :after(3600.0) } } else { very_end }
 }

@@ -26,6 +26,16 @@ pub fn Experiment.moved(self, handle: Handle, wanted: Int) -> Experiment {
   Experiment { ..self, landscape: @landscape.moved(handle, wanted) }
 }
 
+// Whether a catalyst is at work in any stage.
+pub fn Experiment.uses_catalyst(self) -> Bool {
+  @landscape.has_catalyst()
+    and (@procedure.last.has_catalysts or @procedure.timed.any(it => it.conditions.has_catalysts))
+}
+
+pub fn Experiment.without_catalysts(self) -> Experiment {
+  Experiment { ..self, landscape: @landscape.without_catalysts() }
+}
+
 // There's a course for each stage, which is timed from that stage's start.
 pub type Run { pub readonly experiment: Experiment, pub readonly courses: List<Course> }
   claim @courses.size == @experiment.procedure.size()

@@ -4,10 +4,10 @@ import ./bench
 import ./landscape { Substance }
 import ./playback
 
-const slider_steps = 200
-
 pub view Transport() {
-  live step = (playback.position * F64(slider_steps)).round().to_int_clamped(0, slider_steps)
+  // There are about 200 steps, and each stage ends on one.
+  live steps = 200.ceil_div(bench.procedure.size()) * bench.procedure.size()
+  live step = (playback.position * F64(@steps)).round().to_int_clamped(0, @steps)
 
   <div class="transport">
     <button
@@ -20,20 +20,20 @@ pub view Transport() {
     <input
       type="range"
       aria-label="Time"
-      aria-valuetext={bench.instant.label()}
+      aria-valuetext={bench.instant.label(bench.procedure)}
       min="0"
-      max={slider_steps}
+      max={@steps}
       value={@step}
       on.pointerdown={playback.begin_touch()}
       on.pointercancel={playback.lose_touch()}
-      on.input={playback.seek(F64(value) / F64(slider_steps))}
+      on.input={playback.seek(F64(value) / F64(@steps))}
     />
   </div>
 }
 
 pub view Flask() {
   <div class="flask">
-    <h3>{bench.instant.label()}</h3>
+    <h3>{bench.instant.label(bench.procedure)}</h3>
     <div class="bar" aria-hidden="true">
       for substance in Substance.all {
         <span

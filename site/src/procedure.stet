@@ -23,6 +23,10 @@ pub const an_hour = Length { count: 1, unit: :hours }
 
 pub fn Length.seconds(self) -> F64 { F64(@count) * @unit.in_seconds }
 
+pub fn Length.text(self) -> Text {
+  "{@count} {if @count == 1 { @unit.singular } else { @unit.name }}"
+}
+
 pub data Conditions { celsius: Celsius, has_catalysts: Bool = true }
 
 pub data TimedStage { conditions: Conditions, length: Length }

@@ -57,31 +57,6 @@ pub proof fn catalysts_work_both_ways(setup: Setup, product: Product, height: In
     == setup.landscape.height(:catalyst(product)) - after.landscape.height(:catalyst(product))
 }
 
-// The moment when the winner passes the early leader. There's never more than one.
-pub data Overtaking { by: Product, seconds: F64 }
-
-pub fn overtaking(setup: Setup) -> Overtaking? {
-  leader = try early_leader(setup.landscape)
-  by = try winner(setup.landscape.valleys)
-  if by == leader { return none }
-  seconds = Course(setup).time_when(yields => yields.of(by) > yields.of(leader))
-  Overtaking { by, seconds }
-}
-
-// When the race stops standing as it began, if it ever does. Products are only exactly level at
-// the very start or the very end, so within a thousandth of each other counts as level.
-pub fn turning_point(setup: Setup) -> F64? {
-  match (early_leader(setup.landscape), winner(setup.landscape.valleys)) {
-    (some(first), none) => Course(setup).time_when(yields => not is_well_ahead(yields, first))
-    (none, some(last)) => Course(setup).time_when(yields => is_well_ahead(yields, last))
-    else => overtaking(setup)?.seconds
-  }
-}
-
-fn is_well_ahead(yields: Yields, product: Product) -> Bool {
-  yields.of(product.rival()) < 0.999 * yields.of(product)
-}
-
 // The mixture when there's the most of a product in this many seconds from the start.
 pub fn high_point(course: Course, product: Product, seconds: F64) -> Mixture {
   if seconds <= course.first_stirring() { return Mixture(course.yields_at(seconds)) }

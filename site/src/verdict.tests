@@ -1,6 +1,10 @@
+import ./experiment { Experiment, Run }
 import ./helpers { Sketch, extreme_setups, scattered_setups }
 import ./kinetics { setup_of }
 import ./plain_chemistry { plain_equilibrium, plain_run }
+import ./race { Overtaking }
+
+fn overtaking(setup: Setup) -> Overtaking? { race.overtaking(Run(Experiment.plain(setup))) }
 
 test "the lower hill leads, and the deeper valley overtakes it" {
   setup = setup_of((-20, 65, 0, 80, -30))
@@ -43,7 +47,7 @@ fn check_against_curves(setup: Setup) {
     expect mixture.tenths.a == mixture.tenths.b
   }
 
-  Overtaking { by, seconds } = overtaking(setup) else return
+  Overtaking { by, seconds, .. } = overtaking(setup) else return
   (before, after) = (course.yields_at(seconds * 0.99), course.yields_at(seconds * 1.01))
   expect before.of(by) < before.of(by.rival()) and after.of(by) > after.of(by.rival())
 }

@@ -4,9 +4,9 @@ import extra/undo { History }
 import ./adjustment { Adjustment, Control }
 import ./challenges { Challenge, Tools }
 import ./examples { Example }
+import ./instant { Instant, very_start }
 import ./kinetics { Celsius, Setup }
 import ./landscape { Handle, Product, differ_only_at }
-import ./timeline { Instant }
 import ./verdict { ending }
 
 must only panic explicitly
@@ -58,7 +58,7 @@ type Thermostat = free | held | canceled
 pub type Workbench {
   pub readonly scene: Scene,
   // This is a time and not a place on the axis, so "after an hour" stays so when the axis grows.
-  pub readonly instant: Instant = :start,
+  pub readonly instant: Instant = very_start,
   // The latest adjustment. It stays after it's over, until something else happens.
   pub readonly adjustment: Adjustment? = none,
   grip: Grip? = none,
@@ -67,7 +67,7 @@ pub type Workbench {
   history: History<Scene>,
   // The latest scene that wasn't a challenge, as it was when it was left, and the moment then.
   explored: Scene,
-  explored_instant: Instant = :start,
+  explored_instant: Instant = very_start,
 }
   // The setup that an adjustment saved is never out of date, so going back to it can't undo what
   // another control did.
