@@ -5,24 +5,27 @@ import router
 import widgets/toasts
 import ./bench
 import ./examples { Example }
+import ./experiment { Experiment }
 import ./link
 
 pub fn open_linked_setup() {
   text = router.query("hills") else return
   if link.read(text) is some(setup) {
-    bench.start_from(setup)
+    bench.start_from(Experiment.plain(setup))
   } else {
     toasts.show("That link doesn't hold a landscape, so here's the first example.", kind: :warning)
   }
 }
 
 task follow_setup {
-  restart on bench.own_setup
+  restart on bench.own_experiment
 
   // Browsers limit how often the address can change, so wait for a drag to rest.
   await sleep(300ms)
-  is_untouched = router.query("hills") is none and bench.own_setup == Example.race.setup()
-  if not is_untouched { router.replace("?hills={link.write(bench.own_setup)}") }
+  is_untouched = router.query("hills") is none and bench.own_experiment == Example.race.experiment()
+  if not is_untouched {
+    router.replace("?hills={link.write(bench.own_experiment.last_setup())}")
+  }
 }
 
 pub action copy_link() {

@@ -1,28 +1,30 @@
 // A change that someone has made with one control, and the words that say what it did.
+import ./experiment { Experiment }
 import ./kinetics { Setup }
 import ./landscape { Handle, Product, highest_energy, lowest_energy }
 import ./story { advantage }
 import ./verdict { ending }
 
-pub type Control = handle(Handle) | temperature
+pub type Control = handle(Handle) | temperature(stage: Int)
 
 // One drag, or one run of key presses on the same control.
 pub data Adjustment {
   control: Control,
-  before: Setup,
+  before: Experiment,
   // How much higher the handle is being pulled than it can go. It's negative for lower.
   overshoot: Int = 0,
 }
 
 pub fn Adjustment.describe(self, after: Setup) -> Text {
-  :handle(handle) = @control else return temperature_change(@before, after)
+  before = @before.last_setup()
+  :handle(handle) = @control else return temperature_change(before, after)
   if @overshoot != 0 { return why_it_stopped(handle, @overshoot > 0, after) }
-  if after == @before { return introduce(handle) }
+  if after == before { return introduce(handle) }
   match handle {
-    :valley(:reactant) => reactant_change(@before, after)
-    :valley(:a) => product_change(:a, @before, after)
-    :valley(:b) => product_change(:b, @before, after)
-    :hill(product) | :catalyst(product) => pass_change(product, @before, after)
+    :valley(:reactant) => reactant_change(before, after)
+    :valley(:a) => product_change(:a, before, after)
+    :valley(:b) => product_change(:b, before, after)
+    :hill(product) | :catalyst(product) => pass_change(product, before, after)
   }
 }
 

@@ -4,19 +4,23 @@ import ./challenges { Challenge }
 import ./examples { Example }
 import ./experiment { Experiment, Run }
 import ./instant { Instant }
-import ./kinetics { Celsius, Setup }
+import ./kinetics { Celsius }
 import ./landscape { Handle }
+import ./procedure { Edit }
 import ./timeline { Timeline }
 import ./workbench { Workbench }
 
-var state = Workbench(Example.race.setup())
+var state = Workbench(Example.race.experiment())
 
 live scene = @state.scene
 
 pub live origin = @scene.origin
-pub live setup = @scene.setup
+pub live experiment = @scene.experiment
+pub live procedure = @experiment.procedure
 pub live instant = @state.instant
-pub live own_setup = @state.own_scene().setup
+pub live shown_stage = @instant.stage
+pub live thermostat_stage = @state.thermostat_stage()
+pub live own_experiment = @state.own_scene().experiment
 pub live challenge: Challenge? = @scene.challenge()
 pub live adjustment: Adjustment? = @state.adjustment
 pub live held: Handle? = @state.held()
@@ -24,9 +28,11 @@ pub live is_dragging = @state.is_dragging()
 pub live can_undo = @state.can_undo()
 pub live can_redo = @state.can_redo()
 
-pub live run = Run(Experiment.plain(@setup))
-pub live procedure = @run.experiment.procedure
-pub live uncatalyzed = Run(@run.experiment.without_catalysts())
+// What the molecules meet in the stage that holds the moment.
+pub live setup = @experiment.setup(@shown_stage)
+
+pub live run = Run(@experiment)
+pub live uncatalyzed = Run(@experiment.without_catalysts())
 pub live timeline = Timeline.covering(@run, @uncatalyzed)
 
 // This goes by the challenge alone, so that a view which asks isn't drawn again at each move.
@@ -34,11 +40,12 @@ pub fn allows(control: Control) -> Bool {
   challenges.allows(challenges.tools_in(@challenge), control)
 }
 
-pub fn start_from(setup: Setup) { @state = Workbench(setup) }
+pub fn start_from(opened: Experiment) { @state = Workbench(opened) }
 pub fn open_example(example: Example) { @state.open_example(example) }
 pub fn open_challenge(challenge: Challenge) { @state.open_challenge(challenge) }
 pub fn leave_challenges() { @state.leave_challenges() }
-pub fn set_instant(instant: Instant) { @state.set_instant(instant.within(@procedure)) }
+pub fn set_instant(instant: Instant) { @state.set_instant(instant) }
+pub fn revise(change: Edit) { @state.revise(change) }
 pub fn undo() { @state.undo() }
 pub fn redo() { @state.redo() }
 pub fn grab_thermostat() { @state.grab_thermostat() }

@@ -1,6 +1,7 @@
 // The brief's three rules, read back from the running page. No claim says what a view draws, or
 // which method a handler calls, so these tests cover that.
 import test_tabs { BrowserTab, css, open_tab, wait }
+import ./kinetics { Setup }
 import ./helpers { scattered_setups }
 import ./link
 import ./plain_bench { Gesture, PlainBench, Version, handles, session, version_of }
@@ -62,7 +63,7 @@ test "all sorts of landscapes are shown as they are, and no hill changes how the
   tab = open_tab("/")
   for i, setup in scattered_setups(24) {
     tab.visit("/?hills={link.write(setup)}")
-    check_heights(tab, version_of(setup, none, none))
+    check_heights(tab, version_of(Experiment.plain(setup), none, none))
     for time in [40, 80, 120, 160] {
       tab.type("Time", "{time + i}")
       tenths = tenths_at(tab, ".flask dd")
@@ -80,7 +81,7 @@ test "all sorts of landscapes are shown as they are, and no hill changes how the
 }
 
 fn setup_in(version: Version) -> Setup {
-  link.read("{version.heights.map(height => "{height}").join("_")}_{version.celsius}")
+  link.read("{version.heights.map(height => "{height}").join("_")}_{version.stages[0].celsius}")
     else panic("the model keeps the rules")
 }
 
@@ -118,7 +119,7 @@ test "the page agrees with a plain model among drags, keys, heat, Escape, Undo a
         tab.pointer_up()
         is_down = false
       }
-      :heat(celsius) if celsius != model.now().celsius => tab.type("Temperature", "{celsius}")
+      :heat(celsius) if celsius != model.celsius() => tab.type("Temperature", "{celsius}")
       :escape => tab.press("escape")
       :undo => tab.press("ctrl+z")
       :redo => tab.press("ctrl+y")
@@ -130,7 +131,7 @@ test "the page agrees with a plain model among drags, keys, heat, Escape, Undo a
     model.perform(gesture)
     check_heights(tab, model.now())
     check_ending(tab, setup_in(model.now()))
-    expect tab.value("Temperature") == "{model.now().celsius}"
+    expect tab.value("Temperature") == "{model.celsius()}"
     expect tab.is_enabled("Undo") == model.can_undo() and tab.is_enabled("Redo") == model.can_redo()
   }
 }
@@ -147,7 +148,7 @@ test "the address always holds one's own landscape, among examples, challenges, 
     match gesture {
       :key(:hill(product), 1) => tab.press_in(label_of(:hill(product)), "up")
       :key(:valley(substance), -10) => tab.press_in(label_of(:valley(substance)), "pagedown")
-      :heat(celsius) if is_exploring and celsius != model.now().celsius =>
+      :heat(celsius) if is_exploring and celsius != model.celsius() =>
         tab.type("Temperature", "{celsius}")
       :undo => tab.press("ctrl+z")
       :redo => tab.press("ctrl+y")

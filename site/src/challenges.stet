@@ -17,7 +17,7 @@ pub table allows(tools: Tools, control: Control) -> Bool {
   :valleys             | :handle(:valley(_))   => true
   :hills               | :handle(:hill(_))     => true
   :hills or :catalysts | :handle(:catalyst(_)) => true
-  :temperature         | :temperature          => true
+  :temperature         | :temperature(_)       => true
   _                    | _                     => false
 }
 
@@ -34,7 +34,7 @@ pub table Challenge | title: Str        | tools: Tools {
 pub fn tools_in(open: Challenge?) -> Tools { open?.tools else :everything }
 
 pub fn Challenge.start(self) -> Setup {
-  race = Example.race.setup()
+  race = Example.race.experiment().last_setup()
   if self == :freeze { Setup { ..race, celsius: 120 } } else { race }
 }
 

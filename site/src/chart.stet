@@ -40,7 +40,7 @@ pub view Chart() {
       } else {
         "Time, on a log scale."
       }
-      if bench.run.experiment.uses_catalyst() { " Dashed lines: no catalyst." }
+      if bench.experiment.uses_catalyst() { " Dashed lines: no catalyst." }
     </figcaption>
   </figure>
 }
@@ -91,7 +91,7 @@ view Curves() {
       <g class="of-{substance.name}">
         if substance != :reactant { <polygon class="area" points="0,100 {points} 100,100"/> }
         <g id="lines-{substance.name}">
-          if substance != :reactant and bench.run.experiment.uses_catalyst() {
+          if substance != :reactant and bench.experiment.uses_catalyst() {
             <polyline
               class="uncatalyzed"
               points={bench.timeline.curve(bench.uncatalyzed, substance)}

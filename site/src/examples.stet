@@ -1,4 +1,5 @@
 // Ready-made landscapes, each with a point to make.
+import ./experiment { Experiment }
 import ./instant { Instant, very_end }
 import ./kinetics { Setup, setup_of }
 
@@ -20,7 +21,9 @@ pub table moral(example: Example) -> Str {
   :butadiene => "A is the 1,2 adduct and B the 1,4, with heights fitted to the textbook yields. Warm it to 40 °C and see."
 }
 
-pub fn Example.setup(self) -> Setup {
+pub fn Example.experiment(self) -> Experiment { Experiment.plain(@setup()) }
+
+fn Example.setup(self) -> Setup {
   race = setup_of((-20, 65, 0, 80, -30))
   match self {
     :race => race

@@ -32,8 +32,8 @@ fn energy_under(event: PointerEvent) -> F64 {
 
 fn press_key(handle: Handle, event: KeyEvent) {
   if event.ctrl or event.alt or event.meta { return }
-  height = bench.setup.landscape.height(handle)
-  (low, high) = bench.setup.landscape.reach(handle)
+  height = bench.experiment.landscape.height(handle)
+  (low, high) = bench.experiment.landscape.reach(handle)
   wanted: Int = match event.key {
     "ArrowUp" | "ArrowRight" => height + 1
     "ArrowDown" | "ArrowLeft" => height - 1
@@ -76,8 +76,8 @@ pub view Column(handle: Handle) {
 }
 
 view Slider(handle: Handle, children: view(), ...div) {
-  live height = bench.setup.landscape.height(handle)
-  live reach = bench.setup.landscape.reach(handle)
+  live height = bench.experiment.landscape.height(handle)
+  live reach = bench.experiment.landscape.reach(handle)
 
   <Pullable
     handle={handle}
@@ -101,7 +101,7 @@ view Slider(handle: Handle, children: view(), ...div) {
 }
 
 pub view Knob(handle: Handle) {
-  live height = signed(bench.setup.landscape.height(handle))
+  live height = signed(bench.experiment.landscape.height(handle))
   live is_free = bench.allows(:handle(handle))
   live grip = if @is_free { icons.chevrons_up_down } else { icons.lock }
 
@@ -117,7 +117,7 @@ pub view Knob(handle: Handle) {
     </Slider>
     :catalyst(product) => {
       if not @is_free { return }
-      lowering = bench.setup.landscape.hill(product).lowering()
+      lowering = bench.experiment.landscape.hill(product).lowering()
       <Slider handle={handle} class="catalyst" class.in-use={lowering > 0}>
         <Icon name={icons.sparkles}/>
         <span>

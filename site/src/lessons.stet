@@ -54,14 +54,19 @@ pub view Lessons() {
 view Examples() {
   <div class="choices">
     for example in Example.all {
-      <button aria-pressed={bench.setup == example.setup()} on.click={open_example(example)}>
+      <button
+        aria-pressed={bench.experiment == example.experiment()}
+        on.click={open_example(example)}
+      >
         {example.title}
       </button>
     }
   </div>
   <p class="moral">
     if bench.origin is :example(example) {
-      if bench.setup != example.setup() { <span class="muted">"Before your changes: "</span> }
+      if bench.experiment != example.experiment() {
+        <span class="muted">"Before your changes: "</span>
+      }
       {moral(example)}
     } else {
       "This is a custom landscape. Change it as you like, or choose an example."

@@ -1,7 +1,7 @@
 import ./examples { Example }
 import ./helpers { Sketch }
 
-expect write(Example.shortcut.setup()) == "-20_65_65_0_80_55_-30_25"
+expect write(Example.shortcut.experiment().last_setup()) == "-20_65_65_0_80_55_-30_25"
 
 test "a setup reads back as it was written" (sketch: Sketch) {
   expect read(write(sketch.setup())) == sketch.setup()

@@ -1,10 +1,12 @@
-// A plain model of the controls, written from README.md. It shares no code with the Workbench or
-// the Landscape, apart from the setups that the examples and challenges start with.
+// A plain model of the controls, written from README.md. It shares no code with the Workbench, the
+// Procedure or the Landscape, apart from what the examples and challenges start with.
 import random
 import ./challenges { Challenge }
 import ./examples { Example }
-import ./kinetics { Celsius, Setup }
-import ./landscape { Handle }
+import ./experiment { Experiment }
+import ./kinetics { Celsius }
+import ./landscape { Handle, Substance }
+import ./procedure { Edit, Length, TimeUnit }
 
 pub type Finger = first | second
 
@@ -24,19 +26,46 @@ pub type Gesture =
   | open_example(Example)
   | open_challenge(Challenge)
   | leave_challenges
+  | revise(Edit)
+  | choose(stage: u8)
 
 // From left to right, as the heights are.
 pub const handles: List<Handle> = [
   :valley(:a), :hill(:a), :catalyst(:a), :valley(:reactant), :hill(:b), :catalyst(:b), :valley(:b),
 ]
 
-pub data Version { heights: [Int; 7], celsius: Int, example: Example?, challenge: Challenge? }
+pub data Stage { celsius: Int, has_catalysts: Bool, length: Length? }
 
-pub fn version_of(setup: Setup, example: Example?, challenge: Challenge?) -> Version {
-  (valleys, a, b) = (setup.landscape.valleys, setup.landscape.hill_a, setup.landscape.hill_b)
-  heights: [Int; 7] = [valleys.a, a.peak, a.pass, valleys.reactant, b.peak, b.pass, valleys.b]
-  Version { heights, celsius: setup.celsius, example, challenge }
+pub data Version {
+  heights: [Int; 7],
+  start: Substance,
+  stages: List<Stage>,
+  example: Example?,
+  challenge: Challenge?,
+  // Each stage has an id, which no later stage is given.
+  ids: List<Int> = [],
 }
+
+pub fn version_of(chosen: Experiment, example: Example?, challenge: Challenge?) -> Version {
+  (valleys, a, b) = (chosen.landscape.valleys, chosen.landscape.hill_a, chosen.landscape.hill_b)
+  heights: [Int; 7] = [valleys.a, a.peak, a.pass, valleys.reactant, b.peak, b.pass, valleys.b]
+  plan = chosen.procedure
+  var stages = plan.timed.map(it => Stage {
+    celsius: it.conditions.celsius,
+    has_catalysts: it.conditions.has_catalysts,
+    length: it.length,
+  })
+
+  stages.push(Stage {
+    celsius: plan.last.celsius,
+    has_catalysts: plan.last.has_catalysts,
+    length: none,
+  })
+
+  Version { heights, start: plan.start, stages, example, challenge }
+}
+
+fn Version.stage_with(self, id: Int) -> Int { @ids.find(id) else panic("that stage is gone") }
 
 // A handle of none stands for the thermostat.
 fn Version.is_locked(self, handle: Handle?) -> Bool {
@@ -92,7 +121,7 @@ fn Versions.followed_by(self, next: Version) -> Versions {
 }
 
 // One drag, or one run of presses, which is one step from the versions as they were before it.
-data Run { handle: Handle?, before: Versions, finger: Finger? = none }
+data Run { handle: Handle?, stage_id: Int, before: Versions, finger: Finger? = none }
 
 pub type PlainBench {
   versions: Versions,
@@ -101,10 +130,15 @@ pub type PlainBench {
   is_thermostat_down: Bool = false,
   // Whether Escape has been pressed since it went down.
   has_escaped: Bool = false,
+  dragged_id: Int = 0,
+  // A stage's id and the seconds since it began, which are infinite at equilibrium.
+  moment: (Int, F64) = (0, 0.0),
+  explored_moment: (Int, F64) = (0, 0.0),
+  latest_id: Int = 0,
 }
 
 pub fn PlainBench.new() -> PlainBench {
-  first = version_of(Example.race.setup(), Example.race, none)
+  first = Version { ..version_of(Example.race.experiment(), Example.race, none), ids: [0] }
   PlainBench { versions: Versions { all: [first], at: 0 }, explored: first }
 }
 
@@ -113,6 +147,16 @@ pub fn PlainBench.own(self) -> Version { @explored }
 pub fn PlainBench.can_undo(self) -> Bool { @versions.at > 0 }
 pub fn PlainBench.can_redo(self) -> Bool { @versions.at < @versions.all.size - 1 }
 
+// The stage's number, and the seconds since it began.
+pub fn PlainBench.time(self) -> (Int, F64) { (@now().stage_with(@moment.0), @moment.1) }
+
+fn PlainBench.heated_id(self) -> Int {
+  if @is_thermostat_down and not @has_escaped { @dragged_id } else { @moment.0 }
+}
+
+// What the thermostat shows.
+pub fn PlainBench.celsius(self) -> Int { @now().stages[@now().stage_with(@heated_id())].celsius }
+
 pub fn PlainBench.perform(edit self, gesture: Gesture) {
   match gesture {
     :key(handle, rise) => if @join(handle) is some(before) {
@@ -120,13 +164,16 @@ pub fn PlainBench.perform(edit self, gesture: Gesture) {
     }
     :heat(celsius) => if not (@is_thermostat_down and @has_escaped)
         and @join(none) is some(before) {
-      @versions = before.followed_by(Version { ..before.now(), celsius })
+      var next = before.now()
+      next.stages[before.now().stage_with(@heated_id())].celsius = celsius
+      @versions = before.followed_by(next)
     }
     :grab(handle, finger) => @start(handle, finger)
     :touch_thermostat => if not @now().is_locked(none) {
-      @start(none, none)
       @is_thermostat_down = true
       @has_escaped = false
+      @dragged_id = @moment.0
+      @start(none, none)
     }
     :let_go_of_thermostat => @is_thermostat_down = false
     :lose_thermostat => {
@@ -147,23 +194,61 @@ pub fn PlainBench.perform(edit self, gesture: Gesture) {
     }
     :undo => @travel(-1)
     :redo => @travel(1)
-    :open_example(example) => @open(version_of(example.setup(), example, none))
-    :open_challenge(challenge) => @open(version_of(challenge.start(), none, challenge))
-    :leave_challenges => @open(copy @explored)
+    :open_example(example) => @open(version_of(example.experiment(), example, none))
+    :open_challenge(challenge) =>
+      @open(version_of(Experiment.plain(challenge.start()), none, challenge))
+    :leave_challenges => {
+      @open(copy @explored)
+      @moment = @explored_moment
+    }
+    :revise(change) => if @now().challenge is none { @revise(change) }
+    :choose(stage) => @moment = (@now().ids.get(stage) else -1, F64.infinity())
   }
 
-  if @now().challenge is none { @explored = @now() }
+  now = @now()
+  if not now.ids.has(@dragged_id) { @has_escaped = true }
+  if not now.ids.has(@moment.0) { @moment = (now.ids[now.ids.size - 1], F64.infinity()) }
+  if now.stages[@time().0].length is some(length) { @moment.1 = min(@moment.1, length.seconds()) }
+  if now.challenge is none { (@explored, @explored_moment) = (now, @moment) }
+}
+
+fn PlainBench.revise(edit self, change: Edit) {
+  var next = @now()
+  count = next.stages.size
+  match change {
+    :start_as(start) => next.start = start
+    :add if count < 4 => {
+      next.stages.push(next.stages[count - 1])
+      next.stages[count - 1].length = Length { count: 1, unit: :hours }
+    }
+    :remove(stage) if count > 1 and 0 <= stage < count => {
+      _ = next.stages.remove(stage)
+      _ = next.ids.remove(stage)
+      next.stages[count - 2].length = none
+    }
+    :set_length(stage, length) if 0 <= stage < count - 1 => next.stages[stage].length = length
+    :set_catalysts(stage, are_in) if 0 <= stage < count => next.stages[stage].has_catalysts = are_in
+    else => return
+  }
+
+  @open(next)
+  if change == :add { @moment = (@latest_id, F64.infinity()) }
 }
 
 fn PlainBench.is_heating(self) -> Bool { @run is some(run) and run.handle is none }
 
 fn PlainBench.start(edit self, handle: Handle?, finger: Finger?) {
-  if not @now().is_locked(handle) { @run = Run { handle, before: @versions, finger } }
+  if not @now().is_locked(handle) {
+    @run = Run { handle, stage_id: @heated_id(), before: @versions, finger }
+  }
 }
 
 fn PlainBench.join(edit self, handle: Handle?) -> Versions? {
   if @now().is_locked(handle) { return none }
-  if not (@run is some(run) and run.handle == handle) { @start(handle, none) }
+  is_same = @run is some(run)
+    and run.handle == handle
+    and (handle is not none or run.stage_id == @heated_id())
+  if not is_same { @start(handle, none) }
   @run?.before
 }
 
@@ -176,7 +261,15 @@ fn PlainBench.travel(edit self, steps: Int) {
   @versions.at = (@versions.at + steps).clamp(0, @versions.all.size - 1)
 }
 
-fn PlainBench.open(edit self, next: Version) {
+// An example's first stage takes the place of the first that was on show, and so on.
+fn PlainBench.open(edit self, take next: Version) {
+  if next.ids.is_empty() { next.ids = @now().ids }
+  next.ids.truncate(next.stages.size)
+  while next.ids.size < next.stages.size {
+    @latest_id += 1
+    next.ids.push(@latest_id)
+  }
+
   @run = none
   @versions = @versions.followed_by(next)
 }
@@ -203,6 +296,32 @@ pub fn session(seed: Int, length: Int) -> List<Gesture> {
       37 => :open_example(Example.all[rng.below(Example.all.size)])
       38 => :open_challenge(Challenge.all[rng.below(Challenge.all.size)])
       else => :leave_challenges
+    })
+  }
+
+  gestures
+}
+
+// A session in which the procedure is edited too, and the thermostat is used more.
+pub fn staged_session(seed: Int, length: Int) -> List<Gesture> {
+  var rng = random.new(seed + 1), gestures = List<Gesture>()
+  for gesture in session(seed, length / 2) {
+    stage = rng.below(4)
+    gestures.push(gesture)
+    gestures.push(match rng.below(20) {
+      0 => :revise(:start_as(Substance.all[rng.below(3)]))
+      1..=3 => :revise(:add)
+      4 | 5 => :revise(:remove(stage))
+      6..=8 => :revise(:set_length(stage, Length {
+        count: 1 + rng.below(999),
+        unit: TimeUnit.all[rng.below(6)],
+      }))
+      9 | 10 => :revise(:set_catalysts(stage, rng.below(2) == 0))
+      11..=14 => :choose(u8(stage))
+      15 => if stage == 0 { :touch_thermostat } else { :leave_challenges }
+      16 | 17 => :heat(rng.below(281) - 80)
+      18 => :undo
+      else => :redo
     })
   }
 

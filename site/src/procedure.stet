@@ -86,11 +86,13 @@ pub fn Procedure.heated(self, stage: Int, celsius: Celsius) -> Procedure {
   @with_conditions(stage, Conditions { ..@conditions(stage), celsius })
 }
 
-fn Procedure.with_conditions(take self, stage: Int, conditions: Conditions) -> Procedure {
+fn Procedure.with_conditions(self, stage: Int, conditions: Conditions) -> Procedure {
   require @has(stage)
 
-  if stage == @last_stage() { @last = conditions } else { @timed[stage].conditions = conditions }
-  self
+  if stage == @last_stage() { return Procedure { ..copy self, last: conditions } }
+  var next = copy self
+  next.timed[stage].conditions = conditions
+  next
 }
 
 // A change that's made all at once, unlike a drag of the temperature.
@@ -123,7 +125,7 @@ pub fn Procedure.edited(self, change: Edit) -> Procedure {
     :set_length(stage, _) | :set_catalysts(stage, _) => agree_before(stage, self, result)
   }
 
-  var next = self
+  var next = copy self
   match change {
     :start_as(start) => next.start = start
     :add => next.timed.push(TimedStage { conditions: @last, length: an_hour })

@@ -11,11 +11,11 @@ pub view Headline() {
 }
 
 pub view Results() {
-  live ending = verdict.ending(bench.run.experiment.last_setup())
-  live is_from_reactant = bench.run.experiment.procedure.start == :reactant
+  live ending = verdict.ending(bench.experiment.last_setup())
+  live is_from_reactant = bench.procedure.start == :reactant
 
   <div class="results">
-    <Result id="early" product={race.first_leader(bench.run.experiment)}>
+    <Result id="early" product={race.first_leader(bench.experiment)}>
       <h3>
         <Icon name={icons.zap}/>"Leads early"
         <small>

@@ -5,14 +5,16 @@ import ./figures { signed }
 import ./kinetics { coldest, hottest, kelvin }
 
 pub view Thermostat() {
-  live celsius: Int = bench.setup.celsius
+  live stage = bench.thermostat_stage
+  live conditions = bench.procedure.conditions(@stage)
+  live celsius: Int = @conditions.celsius
 
   <div class="thermostat">
     <label for="temperature"><Icon name={icons.thermometer}/>"Temperature"</label>
     <input
       id="temperature"
       type="range"
-      disabled={not bench.allows(:temperature)}
+      disabled={not bench.allows(:temperature(@stage))}
       min={coldest}
       max={hottest}
       value={@celsius}
@@ -25,7 +27,7 @@ pub view Thermostat() {
     />
     <span class="reading">
       <b>"{signed(@celsius)} °C"</b>
-      <small>"{kelvin(bench.setup.celsius).to_fixed(0)} K"</small>
+      <small>"{kelvin(@conditions.celsius).to_fixed(0)} K"</small>
     </span>
   </div>
 }

@@ -1,23 +1,29 @@
-// The setup and the moment that are on show, with the change that's being made to the setup and its
+// The experiment and the moment that are on show, with the change that's being made and the
 // history. It's one value with no vars, so that its rules can be proved.
 import extra/undo { History }
 import ./adjustment { Adjustment, Control }
 import ./challenges { Challenge, Tools }
 import ./examples { Example }
-import ./instant { Instant, very_start }
+import ./experiment { Experiment }
+import ./instant { Instant, very_end, very_start }
 import ./kinetics { Celsius, Setup }
 import ./landscape { Handle, Product, differ_only_at }
+import ./procedure { Edit, differ_only_in_heat }
+import ./tags { Tags }
 import ./verdict { ending }
 
 must only panic explicitly
 
-// What a setup began as.
+// What an experiment began as.
 pub type Origin = example(Example) | link | challenge(Challenge)
 
-pub type Scene { pub readonly origin: Origin, pub readonly setup: Setup }
+pub type Scene { pub readonly origin: Origin, pub readonly experiment: Experiment, tags: Tags }
   // Whatever a challenge locks is as it was at the start. The history is made of scenes, so Undo
   // and Redo can't get round that.
-  claim if @origin is :challenge(open) { differ_only_by(open.tools, open.start(), @setup) }
+  claim if @origin is :challenge(open) {
+    @experiment.procedure.is_plain()
+      and differ_only_by(open.tools, open.start(), @experiment.last_setup())
+  }
 
 spec fn differ_only_by(tools: Tools, one: Setup, other: Setup) -> Bool {
   (x, y) = (one.landscape, other.landscape)
@@ -36,7 +42,9 @@ spec fn differ_only_by(tools: Tools, one: Setup, other: Setup) -> Bool {
 
 // The page tells students that this one can't be done, so no scene may prove it wrong.
 pub proof fn the_rematch_is_never_won(scene: Scene) {
-  claim if scene.challenge() == Challenge.rematch { ending(scene.setup).winner == Product.b }
+  claim if scene.challenge() == Challenge.rematch {
+    ending(scene.experiment.last_setup()).winner == Product.b
+  }
 }
 
 pub fn Scene.challenge(self) -> Challenge? {
@@ -53,7 +61,7 @@ pub fn Scene.allows(self, control: Control) -> Bool {
 data Grip { pointer: Int, handle: Handle, offset: F64 }
 
 // The browser moves the thermostat's slider itself, and goes on doing so after a drag is canceled.
-type Thermostat = free | held | canceled
+type Thermostat = free | held(stage: Int) | canceled
 
 pub type Workbench {
   pub readonly scene: Scene,
@@ -69,15 +77,18 @@ pub type Workbench {
   explored: Scene,
   explored_instant: Instant = very_start,
 }
-  // The setup that an adjustment saved is never out of date, so going back to it can't undo what
-  // another control did.
+  // The experiment that an adjustment saved is never out of date, so going back to it can't undo
+  // what another control did.
   claim if @adjustment is some(latest) {
-    differ_only_in(latest.control, latest.before, @scene.setup)
+    differ_only_in(latest.control, latest.before, @scene.experiment)
   }
   claim if @grip is some(hold) { @adjustment?.control == Control.handle(hold.handle) }
   claim if @adjustment is some(latest) { @scene.allows(latest.control) }
   claim @explored.challenge() is none
   claim @history.max_steps > 0
+  claim @instant.is_in(@scene.experiment.procedure)
+  claim @explored_instant.is_in(@explored.experiment.procedure)
+  claim if @thermostat is :held(stage) { @scene.experiment.procedure.has(stage) }
 
   // However a challenge is entered, and whatever is done in it, the person's own scene and moment
   // are kept.
@@ -86,16 +97,27 @@ pub type Workbench {
       or (@own_scene() == old @own_scene() and identical(@own_instant(), old @own_instant()))
   }
 
-  // So the time is no part of Undo.
-  claim every pub method except [set_instant, leave_challenges] {
-    identical(@instant, old @instant)
+  // So the time is no part of Undo. The moment keeps to its stage, and only moves if it's cut off.
+  claim every pub method except [set_instant, leave_challenges, revise] {
+    identical(@instant, carried(old @instant, old @scene.tags, @scene))
   }
+
+  claim every pub method except [
+    set_instant,
+    leave_challenges,
+    revise,
+    undo,
+    redo,
+    open_example,
+    open_challenge,
+  ] { identical(@instant, old @instant) }
 
   // Only these change the scene, and each has claims that say how.
   claim every pub method except [
     pull,
     drag,
     set_temperature,
+    revise,
     cancel_drag,
     lose,
     lose_thermostat,
@@ -106,20 +128,27 @@ pub type Workbench {
     leave_challenges,
   ] { @scene == old @scene }
 
-// Whether two setups are the same, but for one control.
-spec fn differ_only_in(control: Control, one: Setup, other: Setup) -> Bool {
-  :handle(handle) = control else return one.landscape == other.landscape
-  one.celsius == other.celsius and differ_only_at(handle, one.landscape, other.landscape)
+// Whether two experiments are the same, but for one control.
+spec fn differ_only_in(control: Control, one: Experiment, other: Experiment) -> Bool {
+  match control {
+    :handle(handle) =>
+      one.procedure == other.procedure and differ_only_at(handle, one.landscape, other.landscape)
+    :temperature(stage) => one.landscape == other.landscape
+      and differ_only_in_heat(stage, one.procedure, other.procedure)
+  }
 }
 
 spec fn is_on_a_hill(handle: Handle?) -> Bool { handle is some(:hill(_) | :catalyst(_)) }
 
-spec fn end_alike(one: Scene, other: Scene) -> Bool { ending(one.setup) == ending(other.setup) }
+spec fn end_alike(one: Scene, other: Scene) -> Bool {
+  ending(one.experiment.last_setup()) == ending(other.experiment.last_setup())
+}
 
-// For a setup that the page is opened with, which leaves nothing to undo.
-pub fn Workbench.new(setup: Setup) -> Workbench {
-  example = Example.all.first_where(example => example.setup() == setup)
-  scene = Scene { origin: example.map(found => Origin.example(found)) else :link, setup }
+// For an experiment that the page is opened with, which leaves nothing to undo.
+pub fn Workbench.new(opened: Experiment) -> Workbench {
+  example = Example.all.first_where(example => example.experiment() == opened)
+  origin = example.map(found => Origin.example(found)) else :link
+  scene = Scene { origin, experiment: opened, tags: Tags() }
   Workbench { scene, history: History<Scene>.new(), explored: scene }
 }
 
@@ -132,16 +161,19 @@ fn Workbench.own_instant(self) -> Instant {
   if @scene.challenge() is none { @instant } else { @explored_instant }
 }
 
-pub fn Workbench.set_instant(edit self, instant: Instant) {
-  claim identical(self, Workbench { ..old self, instant })
+pub fn Workbench.set_instant(edit self, wanted: Instant) {
+  claim identical(self, Workbench {
+    ..old self,
+    instant: wanted.within(@scene.experiment.procedure),
+  })
 
-  @instant = instant
+  @instant = wanted.within(@scene.experiment.procedure)
 }
 
 pub fn Workbench.held(self) -> Handle? { @grip?.handle }
 
 fn Workbench.has_adjusted(self) -> Bool {
-  @adjustment is some(latest) and latest.before != @scene.setup
+  @adjustment is some(latest) and latest.before != @scene.experiment
 }
 
 pub fn Workbench.can_undo(self) -> Bool { @has_adjusted() or @history.can_undo() }
@@ -150,7 +182,7 @@ pub fn Workbench.can_redo(self) -> Bool { not @has_adjusted() and @history.can_r
 
 fn Workbench.finish_adjustment(edit self) {
   if @adjustment is some(latest) and @has_adjusted() {
-    @history.record(Scene { ..@scene, setup: latest.before })
+    @history.record(Scene { ..@scene, experiment: latest.before })
   }
 
   @grip = none
@@ -163,9 +195,25 @@ fn Workbench.prepare_to_leave_scene(edit self) {
   @explored_instant = @own_instant()
 }
 
+// The moment, and a drag of the thermostat, keep to their stages.
+fn Workbench.show(edit self, take next: Scene) {
+  if @thermostat is :held(held) {
+    stage = next.tags.renumbered(held, @scene.tags)
+    @thermostat = if next.experiment.procedure.has(stage) { :held(stage) } else { :canceled }
+  }
+
+  @instant = carried(@instant, @scene.tags, next)
+  @scene = next
+}
+
+fn carried(moment: Instant, before: Tags, scene: Scene) -> Instant {
+  stage = scene.tags.renumbered(moment.stage, before)
+  Instant { ..moment, stage }.within(scene.experiment.procedure)
+}
+
 pub fn Workbench.undo(edit self) {
   claim if old @has_adjusted() and old @adjustment is some(latest) {
-    @scene == Scene { ..old @scene, setup: latest.before }
+    @scene == Scene { ..old @scene, experiment: latest.before }
       and if latest.control is :handle(handle) and is_on_a_hill(handle) {
         end_alike(old @scene, @scene)
       }
@@ -174,70 +222,120 @@ pub fn Workbench.undo(edit self) {
   claim if not old @can_undo() { @scene == old @scene }
 
   @prepare_to_leave_scene()
-  @history.undo(edit @scene)
+  var next = @scene
+  @history.undo(edit next)
+  @show(next)
 }
 
 pub fn Workbench.redo(edit self) {
   claim if not old @can_redo() { @scene == old @scene }
 
   @prepare_to_leave_scene()
-  @history.redo(edit @scene)
+  var next = @scene
+  @history.redo(edit next)
+  @show(next)
 }
 
 pub fn Workbench.open_example(edit self, example: Example) {
-  claim @scene.setup == example.setup() and @scene.challenge() is none
+  claim @scene.experiment == example.experiment() and @scene.challenge() is none
 
-  @load(Scene { origin: :example(example), setup: example.setup() })
+  @load(Scene { ..@scene, origin: :example(example), experiment: example.experiment() })
 }
 
 pub fn Workbench.open_challenge(edit self, challenge: Challenge) {
-  claim @scene.setup == challenge.start() and @scene.challenge() == challenge
+  claim @scene.experiment == Experiment.plain(challenge.start()) and @scene.challenge() == challenge
 
-  @load(Scene { origin: :challenge(challenge), setup: challenge.start() })
+  @load(Scene {
+    ..@scene,
+    origin: :challenge(challenge),
+    experiment: Experiment.plain(challenge.start()),
+  })
 }
 
 pub fn Workbench.leave_challenges(edit self) {
   claim @scene == old @own_scene() and @scene.challenge() is none
   claim identical(@instant, old @own_instant())
 
-  @instant = @own_instant()
   @load(@own_scene())
+  @instant = @explored_instant
+}
+
+pub fn Workbench.revise(edit self, change: Edit) {
+  spec before = old @scene.experiment
+  spec is_allowed = old @scene.challenge() is none and before.procedure.allows(change)
+  claim if is_allowed {
+    @scene.experiment == Experiment { ..before, procedure: before.procedure.edited(change) }
+  } else {
+    identical(self, old self)
+  }
+
+  // A new stage is chosen. Otherwise the moment keeps to its stage, whose number may change.
+  spec was = old @instant
+  claim if is_allowed {
+    match change {
+      :add => @instant.elapsed is :equilibrium
+      :remove(stage) if stage == was.stage => @instant.elapsed is :equilibrium
+      :remove(stage) if stage < was.stage =>
+        identical(@instant.elapsed, was.elapsed) and @instant.stage == was.stage - 1
+      :set_length(_, _) => identical(@instant, was.within(@scene.experiment.procedure))
+      else => identical(@instant, was)
+    }
+  }
+
+  if @scene.challenge() is not none or not @scene.experiment.procedure.allows(change) { return }
+  var next = @scene
+  next.experiment.procedure = next.experiment.procedure.edited(change)
+  if change is :remove(stage) { next.tags = next.tags.without(stage) }
+  @load(next)
+  if change == :add { @set_instant(very_end) }
 }
 
 fn Workbench.load(edit self, take next: Scene) {
   @prepare_to_leave_scene()
-  if next != @scene { @history.record(replace(edit @scene, next)) }
+  if next == @scene { return }
+  @history.record(@scene)
+  @show(next)
 }
 
 fn Workbench.begin(edit self, control: Control) {
   if not @scene.allows(control) { return }
   @finish_adjustment()
-  @adjustment = Adjustment { control, before: @scene.setup }
+  @adjustment = Adjustment { control, before: @scene.experiment }
 }
 
-// Carries on with this control's adjustment, or else begins one. Returns the setup from before it.
-fn Workbench.resume(edit self, control: Control) -> Setup {
+// Carries on with this control's adjustment, or else begins one. Returns what it began with.
+fn Workbench.resume(edit self, control: Control) -> Experiment {
   if @adjustment?.control != control { @begin(control) }
-  @adjustment?.before else @scene.setup
+  @adjustment?.before else @scene.experiment
+}
+
+// The thermostat goes with the moment, but a drag stays with the stage where it began.
+pub fn Workbench.thermostat_stage(self) -> Int {
+  if @thermostat is :held(stage) { stage } else { @instant.stage }
 }
 
 pub fn Workbench.set_temperature(edit self, celsius: Celsius) {
-  claim differ_only_in(:temperature, old @scene.setup, @scene.setup)
+  spec heated = if old @thermostat is :held(held) { held } else { old @instant.stage }
+  claim differ_only_in(:temperature(heated), old @scene.experiment, @scene.experiment)
   claim if old @thermostat == :canceled {
     identical(self, old self)
-  } else if old @scene.allows(:temperature) {
-    @scene.setup.celsius == celsius
+  } else if old @scene.allows(:temperature(heated)) {
+    @scene.experiment.procedure.conditions(heated).celsius == celsius
   }
 
-  if not @scene.allows(:temperature) or @thermostat == :canceled { return }
-  _ = @resume(:temperature)
-  @scene.setup.celsius = celsius
+  stage = @thermostat_stage()
+  if not @scene.allows(:temperature(stage)) or @thermostat == :canceled { return }
+  _ = @resume(:temperature(stage))
+  @scene.experiment.procedure = @scene.experiment.procedure.heated(stage, celsius)
 }
 
 pub fn Workbench.grab_thermostat(edit self) {
-  if not @scene.allows(:temperature) { return }
-  @begin(:temperature)
-  @thermostat = :held
+  claim if @scene.allows(:temperature(@instant.stage)) { @thermostat == :held(@instant.stage) }
+
+  stage = @instant.stage
+  if not @scene.allows(:temperature(stage)) { return }
+  @begin(:temperature(stage))
+  @thermostat = :held(stage)
 }
 
 pub fn Workbench.let_go_of_thermostat(edit self) {
@@ -248,20 +346,20 @@ pub fn Workbench.let_go_of_thermostat(edit self) {
 
 pub fn Workbench.pull(edit self, handle: Handle, wanted: Int) {
   claim if is_on_a_hill(handle) { end_alike(old @scene, @scene) }
-  claim differ_only_in(:handle(handle), old @scene.setup, @scene.setup)
+  claim differ_only_in(:handle(handle), old @scene.experiment, @scene.experiment)
 
   // The handle goes where it's wanted, or to its limit.
-  spec reach = old @scene.setup.landscape.reach(handle)
+  spec reach = old @scene.experiment.landscape.reach(handle)
   claim if old @scene.allows(:handle(handle)) {
-    @scene.setup.landscape.height(handle) == wanted.clamp(reach.0, reach.1)
+    @scene.experiment.landscape.height(handle) == wanted.clamp(reach.0, reach.1)
   }
 
   if not @scene.allows(:handle(handle)) { return }
 
-  // Going by the setup from before lets a catalyst that was squeezed out on the way come back.
+  // Going by the heights from before lets a catalyst that was squeezed out on the way come back.
   before = @resume(:handle(handle))
-  @scene.setup = before.moved(handle, wanted)
-  overshoot = wanted.saturating_sub(@scene.setup.landscape.height(handle))
+  @scene.experiment = before.moved(handle, wanted)
+  overshoot = wanted.saturating_sub(@scene.experiment.landscape.height(handle))
   @adjustment = Adjustment { control: :handle(handle), before, overshoot }
 }
 
@@ -271,13 +369,13 @@ pub fn Workbench.grab(edit self, handle: Handle, pointer: Int, energy: F64) {
 
   if not @scene.allows(:handle(handle)) { return }
   @begin(:handle(handle))
-  @grip = Grip { pointer, handle, offset: energy - F64(@scene.setup.landscape.height(handle)) }
+  @grip = Grip { pointer, handle, offset: energy - F64(@scene.experiment.landscape.height(handle)) }
 }
 
 pub fn Workbench.drag(edit self, pointer: Int, energy: F64) {
   claim if is_on_a_hill(old @held()) { end_alike(old @scene, @scene) }
   claim if old @held() is some(handle) {
-    differ_only_in(:handle(handle), old @scene.setup, @scene.setup)
+    differ_only_in(:handle(handle), old @scene.experiment, @scene.experiment)
   } else {
     @scene == old @scene
   }
@@ -297,28 +395,28 @@ pub fn Workbench.let_go(edit self, pointer: Int) {
 
 // Whether the latest adjustment is a drag that's still under way.
 pub fn Workbench.is_dragging(self) -> Bool {
-  @grip is not none or (@thermostat == :held and @adjustment?.control == Control.temperature)
+  @grip is not none or (@thermostat is :held(_) and @adjustment?.control is some(:temperature(_)))
 }
 
 // Puts back whatever is being dragged.
 pub fn Workbench.cancel_drag(edit self) {
   claim if is_on_a_hill(old @held()) { end_alike(old @scene, @scene) }
   claim if old @is_dragging() {
-    @scene.setup == old @adjustment?.before
+    @scene.experiment == old @adjustment?.before
   } else {
     @scene == old @scene
   }
 
-  claim if old @held() is none and old @thermostat != :held { identical(self, old self) }
+  claim if old @held() is none and old @thermostat is not :held(_) { identical(self, old self) }
 
   if @is_dragging() { @put_back() }
-  if @thermostat == :held { @thermostat = :canceled }
+  if @thermostat is :held(_) { @thermostat = :canceled }
 }
 
 pub fn Workbench.lose(edit self, pointer: Int) {
   claim if is_on_a_hill(old @held()) { end_alike(old @scene, @scene) }
   claim if old @grip?.pointer == pointer {
-    @scene.setup == old @adjustment?.before and @held() is none
+    @scene.experiment == old @adjustment?.before and @held() is none
   } else {
     @scene == old @scene
   }
@@ -328,18 +426,18 @@ pub fn Workbench.lose(edit self, pointer: Int) {
 
 // Puts back the temperature from before the thermostat was touched.
 pub fn Workbench.lose_thermostat(edit self) {
-  claim if old @adjustment is some(latest) and latest.control == :temperature {
-    @scene == Scene { ..old @scene, setup: latest.before }
+  claim if old @adjustment is some(latest) and latest.control is :temperature(_) {
+    @scene == Scene { ..old @scene, experiment: latest.before }
   } else {
     @scene == old @scene
   }
 
-  if @adjustment?.control == Control.temperature { @put_back() }
+  if @adjustment?.control is some(:temperature(_)) { @put_back() }
   @thermostat = :free
 }
 
 fn Workbench.put_back(edit self) {
-  @scene.setup = @adjustment?.before else @scene.setup
+  @scene.experiment = @adjustment?.before else @scene.experiment
   @grip = none
   @adjustment = none
 }
@@ -396,6 +494,7 @@ pub fn after_canceled_drag(
   later_moves: [Move],
 ) -> Workbench {
   require bench.thermostat == :free, bench.scene.allows(control)
+  require if control is :temperature(stage) { stage == bench.instant.stage }
 
   claim result.scene == old bench.scene
   claim result.can_undo() == old bench.can_undo() and result.can_redo() == old bench.can_redo()
@@ -403,7 +502,7 @@ pub fn after_canceled_drag(
   if control is :handle(handle) { bench.grab(handle, 0, 0.0) } else { bench.grab_thermostat() }
   spec grabbed = bench
   for move in moves {
-    invariant bench.adjustment?.before == grabbed.scene.setup
+    invariant bench.adjustment?.before == grabbed.scene.experiment
       and bench.adjustment?.control == control
       and bench.scene.origin == grabbed.scene.origin
       and identical(bench.history, grabbed.history)
@@ -425,7 +524,7 @@ pub fn after_canceled_drag(
 }
 
 fn follow(edit bench: Workbench, control: Control, move: Move) {
-  if control == :temperature {
+  if control is :temperature(_) {
     bench.set_temperature(move.celsius)
   } else {
     bench.drag(0, move.energy)

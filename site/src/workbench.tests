@@ -1,11 +1,11 @@
-import ./plain_bench { Gesture, PlainBench, session, version_of }
+import ./plain_bench { Gesture, PlainBench, Version, session, staged_session, version_of }
 
 // Where the pointer takes hold, which needn't be at the handle's height.
 const grabbed_at = 12.25
 
 fn perform(edit bench: Workbench, gesture: Gesture) {
   match gesture {
-    :key(handle, rise) => bench.pull(handle, bench.scene.setup.landscape.height(handle) + rise)
+    :key(handle, rise) => bench.pull(handle, bench.scene.experiment.landscape.height(handle) + rise)
     :grab(handle, finger) => bench.grab(handle, Int(finger), grabbed_at)
     :drag(finger, rise) => bench.drag(Int(finger), grabbed_at + F64(rise))
     :let_go(finger) => bench.let_go(Int(finger))
@@ -20,16 +20,30 @@ fn perform(edit bench: Workbench, gesture: Gesture) {
     :open_example(example) => bench.open_example(example)
     :open_challenge(challenge) => bench.open_challenge(challenge)
     :leave_challenges => bench.leave_challenges()
+    :revise(change) => bench.revise(change)
+    :choose(stage) => bench.set_instant(Instant.end_of(stage, bench.scene.experiment.procedure))
+  }
+}
+
+fn seconds_at(moment: Instant) -> F64 {
+  match moment.elapsed {
+    :start => 0.0
+    :after(seconds) => seconds
+    :equilibrium => F64.infinity()
   }
 }
 
 fn check_against_model(gestures: [Gesture]) {
-  var bench = Workbench(Example.race.setup()), model = PlainBench()
+  var bench = Workbench(Example.race.experiment()), model = PlainBench()
   for gesture in gestures {
     perform(edit bench, gesture)
     model.perform(gesture)
     example: Example? = if bench.scene.origin is :example(found) { found } else { none }
-    expect version_of(bench.scene.setup, example, bench.scene.challenge()) == model.now()
+    expect version_of(bench.scene.experiment, example, bench.scene.challenge())
+      == Version { ..model.now(), ids: [] }
+    expect (bench.instant.stage, seconds_at(bench.instant)) == model.time()
+    expect bench.scene.experiment.procedure.conditions(bench.thermostat_stage()).celsius
+      == model.celsius()
     expect bench.can_undo() == model.can_undo() and bench.can_redo() == model.can_redo()
   }
 }
@@ -40,6 +54,10 @@ test "the workbench agrees with a plain list of versions" (gestures: List<Gestur
 
 test "it agrees through a long session too" (seed: u16) { check_against_model(session(seed, 300)) }
 
+test "it agrees while the procedure is edited" (seed: u16) {
+  check_against_model(staged_session(seed, 300))
+}
+
 test "leaving the challenges changes nothing if none is open" {
   check_against_model([:open_example(:shortcut), :leave_challenges])
 }
@@ -49,7 +67,7 @@ test "a session that leaves the valleys and the heat alone never changes the end
   example: Example,
   seed: u16,
 ) {
-  var bench = Workbench(example.setup())
+  var bench = Workbench(example.experiment())
   for gesture in session(seed, 300) {
     match gesture {
       :key(:valley(_), _) | :grab(:valley(_), _) | :heat(_) => continue
@@ -57,15 +75,15 @@ test "a session that leaves the valleys and the heat alone never changes the end
       else => perform(edit bench, gesture)
     }
 
-    expect ending(bench.scene.setup) == ending(example.setup())
+    expect ending(bench.scene.experiment.last_setup()) == ending(example.experiment().last_setup())
   }
 }
 
 test "a pointer that's nowhere near the diagram only takes a handle to its limit" {
-  var bench = Workbench(Example.race.setup())
+  var bench = Workbench(Example.race.experiment())
   bench.grab(:hill(:a), 0, 65.0)
   bench.drag(0, -1e15)
-  expect bench.scene.setup.landscape.hill_a.peak == 0
+  expect bench.scene.experiment.landscape.hill_a.peak == 0
   bench.drag(0, 1e15)
-  expect bench.scene.setup.landscape.hill_a.peak == 100
+  expect bench.scene.experiment.landscape.hill_a.peak == 100
 }
