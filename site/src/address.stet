@@ -1,17 +1,18 @@
-// Keeps the person's own setup in the address, so that it outlasts a reload and can be shared. It's
-// kept nowhere else, so a challenge's setup never takes its place.
+// Keeps the person's own experiment in the address, so that it outlasts a reload and can be shared.
+// It's kept nowhere else, so a challenge's setup never takes its place.
 import browser
 import router
 import widgets/toasts
 import ./bench
 import ./examples { Example }
-import ./experiment { Experiment }
 import ./link
 
 pub fn open_linked_setup() {
   text = router.query("hills") else return
-  if link.read(text) is some(setup) {
-    bench.start_from(Experiment.plain(setup))
+  if link.read(text) is some(linked) {
+    bench.start_from(linked)
+  } else if link.is_only_procedure_broken(text) {
+    toasts.show("That link's procedure is broken, so here's the first example.", kind: :warning)
   } else {
     toasts.show("That link doesn't hold a landscape, so here's the first example.", kind: :warning)
   }
@@ -23,16 +24,14 @@ task follow_setup {
   // Browsers limit how often the address can change, so wait for a drag to rest.
   await sleep(300ms)
   is_untouched = router.query("hills") is none and bench.own_experiment == Example.race.experiment()
-  if not is_untouched {
-    router.replace("?hills={link.write(bench.own_experiment.last_setup())}")
-  }
+  if not is_untouched { router.replace("?hills={link.write(bench.own_experiment)}") }
 }
 
 pub action copy_link() {
   skip if running
 
   place = window.location
-  if await Clipboard.write("{place.origin}{place.pathname}?hills={link.write(bench.setup)}") {
+  if await Clipboard.write("{place.origin}{place.pathname}?hills={link.write(bench.experiment)}") {
     toasts.show("Copied a link to this landscape.", kind: :success)
   } else {
     hint = if bench.challenge is none { " It's in the address bar too." } else { "" }

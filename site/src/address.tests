@@ -1,5 +1,5 @@
 import test_tabs { css, open_blank_tab, open_tab, wait }
-import ./page_helpers { flask, heights }
+import ./page_helpers { flask, heights, open_still, quench }
 
 with test_tabs
 
@@ -72,4 +72,24 @@ test "a link with a sunken hill is refused, and the page says so" {
   tab = open_tab("/?hills=-20_-10_-10_0_80_80_-30_25")
   expect heights(tab) == "−20 65 0 80 −30"
   expect tab.is_visible("That link doesn't hold a landscape, so here's the first example.")
+}
+
+test "an old link has one stage from R, and says what it always did" {
+  tab = open_tab("/?hills=-45_45_45_0_47_47_-50_-80")
+  expect tab.texts(css("#early p")) == [
+    "The climb to A is 2 kJ/mol lower, so it forms 3.5 times as fast as B. "
+      + "A reaches 77.6%, but B overtakes it after 35 thousand years.",
+  ]
+  wait(1s)
+  expect tab.address() == "/?hills=-45_45_45_0_47_47_-50_-80"
+}
+
+test "a link with a fifth stage, a length of 0 or 201 °C is refused, and the page says so" {
+  tab = open_still(quench)
+  expect tab.count(css(".stretches div")) == 4 and tab.count(css(".toast")) == 0
+  for (part, broken) in [("~R", "~R~25_in_1_days"), ("_10_", "_0_"), ("~40_", "~201_")] {
+    tab.visit(quench.replace(part, broken))
+    expect tab.texts(css("[aria-pressed=true]")) == ["Fast or favorable?"]
+    expect tab.is_visible("That link's procedure is broken, so here's the first example.")
+  }
 }

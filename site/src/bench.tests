@@ -62,7 +62,7 @@ test "all sorts of landscapes are shown as they are, and no hill changes how the
   set_time_limit(300s)
   tab = open_tab("/")
   for i, setup in scattered_setups(24) {
-    tab.visit("/?hills={link.write(setup)}")
+    tab.visit("/?hills={link.write(Experiment.plain(setup))}")
     check_heights(tab, version_of(Experiment.plain(setup), none, none))
     for time in [40, 80, 120, 160] {
       tab.type("Time", "{time + i}")
@@ -80,7 +80,7 @@ test "all sorts of landscapes are shown as they are, and no hill changes how the
   }
 }
 
-fn setup_in(version: Version) -> Setup {
+fn experiment_in(version: Version) -> Experiment {
   link.read("{version.heights.map(height => "{height}").join("_")}_{version.stages[0].celsius}")
     else panic("the model keeps the rules")
 }
@@ -130,7 +130,7 @@ test "the page agrees with a plain model among drags, keys, heat, Escape, Undo a
 
     model.perform(gesture)
     check_heights(tab, model.now())
-    check_ending(tab, setup_in(model.now()))
+    check_ending(tab, experiment_in(model.now()).last_setup())
     expect tab.value("Temperature") == "{model.celsius()}"
     expect tab.is_enabled("Undo") == model.can_undo() and tab.is_enabled("Redo") == model.can_redo()
   }
@@ -161,6 +161,6 @@ test "the address always holds one's own landscape, among examples, challenges, 
     model.perform(gesture)
     wait(400ms)
     check_heights(tab, model.now())
-    expect tab.address() == "/?hills={link.write(setup_in(model.own()))}"
+    expect tab.address() == "/?hills={link.write(experiment_in(model.own()))}"
   }
 }

@@ -1,8 +1,9 @@
 import test_tabs { BrowserTab, css, open_tab }
+import ./experiment { Experiment }
 import ./helpers { scattered_setups }
 import ./landscape { Substance }
 import ./link
-import ./page_helpers { plotted, press_times }
+import ./page_helpers { open_still, plotted, press_times }
 import ./terrain { Point }
 
 with test_tabs
@@ -125,7 +126,7 @@ test "every line can be seen in every tenth of the chart, whatever it runs with"
   tab = open_tab("/")
   tab.set_reduced_motion(true)
   var hidden = List<Text>()
-  for i, hills in ties + scattered_setups(4).map(link.write) {
+  for i, hills in ties + scattered_setups(4).map(Experiment.plain).map(link.write) {
     tab.resize([1366, 390][i % 2], 768)
     tab.visit("/?hills={hills}")
     for substance in Substance.all {
@@ -149,7 +150,7 @@ test "the markers are always apart, each at its line's height and by the playhea
   set_time_limit(300s)
   tab = open_tab("/")
   tab.set_reduced_motion(true)
-  for i, hills in ties + scattered_setups(4).map(link.write) {
+  for i, hills in ties + scattered_setups(4).map(Experiment.plain).map(link.write) {
     tab.resize([390, 1366][i % 2], 768)
     tab.visit("/?hills={hills}")
     lines = Substance.all.map(substance => points_of(tab, ".of-{substance.name} .curve"))
@@ -171,4 +172,26 @@ test "the markers are always apart, each at its line's height and by the playhea
       }
     }
   }
+}
+
+test "each stage has a labeled stretch, and the lines join where they meet" {
+  tab = open_still("/")
+  expect tab.count(css(".stretches")) == 0
+  tab.click("Cold, then warm")
+  expect tab.texts(css(".stretches div")) == ["Stage 1 −80 °C", "Stage 2 40 °C"]
+  expect tab.texts(css(".leaders span")) == ["A ahead", "B ahead"]
+  line = points_of(tab, ".of-a .curve")
+  expect line[120].x == 50.0 and line[119..122].all(point => point.y.is_near(22.35, 0.02))
+  expect plotted(tab, ".of-a .curve", 100).is_near(12.78, 0.02)
+}
+
+test "the dashed lines go through the same stages, and only show if a catalyst is ever in" {
+  tab = open_still("/?hills=-30_75_75_0_85_55_-20~R~25_in_400_ms~25_out")
+  expect plotted(tab, ".of-a .uncatalyzed", 50).is_near(16.5, 0.05)
+  expect plotted(tab, ".of-b .curve", 50) > 99.9
+  expect tab.texts(css("figcaption"))
+    == ["Time into each stage, on a log scale. Dashed lines: no catalyst."]
+  tab.visit("/?hills=-30_75_75_0_85_55_-20~R~25_out_400_ms~25_out")
+  expect tab.count(css(".plot .uncatalyzed")) == 0
+  expect tab.texts(css("figcaption")) == ["Time into each stage, on a log scale."]
 }

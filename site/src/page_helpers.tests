@@ -1,5 +1,17 @@
 // Steps that the page's tests share.
-import test_tabs { BrowserTab, css }
+import test_tabs { BrowserTab, css, open_blank_tab }
+
+// Butadiene is made cold, warmed for ten minutes, and then chilled again.
+pub const quench =
+  "/?hills=-45_45_45_0_47_47_-50~R~-80_in_1_hours~40_in_10_minutes~-80_in_1_years~-80_in"
+
+// Opens the page with reduced motion, so that nothing plays by itself.
+pub fn open_still(address: Str) -> BrowserTab {
+  tab = open_blank_tab()
+  tab.set_reduced_motion(true)
+  tab.visit(address)
+  tab
+}
 
 // The figures on the valleys' and hills' handles, from left to right.
 pub fn heights(tab: BrowserTab) -> Text { tab.texts(css(".handle:not(.catalyst) span")).join(" ") }

@@ -1,5 +1,5 @@
 import test_tabs { css, open_blank_tab, open_tab, wait }
-import ./page_helpers { flask, press_times }
+import ./page_helpers { flask, open_still, press_times, quench }
 
 with test_tabs
 
@@ -100,4 +100,24 @@ test "with reduced motion, nothing plays by itself" {
   tab.set_reduced_motion(true)
   tab.visit("/")
   expect flask(tab) == "At equilibrium: 1.7% 0.0% 98.3%" and tab.is_visible("Play")
+}
+
+test "Play and the slider go through all the stages" {
+  set_time_limit(120s)
+  tab = open_still(quench)
+  tab.set_frame_rate(5)
+  tab.click("Play")
+  wait(1500ms)
+  for (stage, celsius) in [(1, "-80"), (2, "40"), (3, "-80"), (4, "-80")] {
+    expect flask(tab).starts_with("Stage {stage}, after") and tab.value("Temperature") == celsius
+    wait(2250ms)
+  }
+
+  expect flask(tab) == "At equilibrium: 4.3% 0.0% 95.7%" and tab.is_visible("Play")
+  tab.type("Time", "100")
+  expect flask(tab) == "Stage 2, after 10 minutes: 29.0% 0.0% 71.0%"
+  tab.press_in("Time", "right")
+  wait(1s)
+  expect flask(tab) == "Stage 3, after 1.9 µs: 29.0% 0.0% 71.0%"
+  expect tab.count(css(".heap.of-a circle")) == 29
 }
