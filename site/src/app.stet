@@ -3,6 +3,7 @@ import site
 import widgets/toasts
 import widgets/tooltips
 import ./address
+import ./bench
 import ./chart { Chart }
 import ./coach { Coach }
 import ./diagram { Diagram }
@@ -11,6 +12,7 @@ import ./lessons { Lessons }
 import ./playback
 import ./rates { Rates }
 import ./results { Headline, Results }
+import ./stages { Stages }
 import ./thermostat { Thermostat }
 import ./toolbar { Toolbar }
 
@@ -44,6 +46,7 @@ view Page() {
         <Flask/>
       </section>
     </div>
+    if bench.challenge is none { <Stages/> }
     <Results/>
     <Rates/>
     <toasts.ToastList/>

@@ -61,6 +61,9 @@ pub fn Instant.label(self, plan: Procedure) -> Text {
   match @elapsed {
     :start if @stage == 0 => "At the start"
     :start => "Stage {@stage + 1}, at its start"
+    // A stage's end is given as it was typed, and not to two figures.
+    :after(seconds) if plan.length(@stage) is some(length) and seconds == length.seconds() =>
+      "Stage {@stage + 1}, after {length.text()}"
     :after(seconds) if plan.has_several() => "Stage {@stage + 1}, after {duration(seconds)}"
     :after(seconds) => "After {duration(seconds)}"
     :equilibrium => "At equilibrium"

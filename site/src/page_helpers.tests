@@ -32,3 +32,15 @@ pub fn plotted(tab: BrowserTab, line: Str, across: Int) -> F64 {
 pub fn flask(tab: BrowserTab) -> Text {
   "{tab.texts(css(".flask h3")).join("")}: {tab.texts(css(".flask dd")).join(" ")}"
 }
+
+// The amounts of A, R and B at the end of each stage in the list.
+pub fn stage_ends(tab: BrowserTab) -> List<Text> {
+  figures = tab.texts(css(".stage li")).map(text => text[2..].replace("%", ""))
+  figures.chunks(3).map(three => three.join(" / "))
+}
+
+pub fn set_length(tab: BrowserTab, number: Int, count: Int, unit: Str) {
+  tab.type("Length of stage {number}", "{count}")
+  tab.press("enter")
+  tab.type("Unit of stage {number}", unit)
+}

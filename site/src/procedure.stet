@@ -17,15 +17,19 @@ pub table TimeUnit | in_seconds: F64 | singular: Str {
 
 pub type Count = Int where 1 <= it <= 999
 
+pub fn read_count(typed: Str) -> Count? { Count.of(try typed.trim().parse_digits(10)) }
+
+pub fn TimeUnit.word_for(self, count: Count) -> Text {
+  if count == 1 { @singular } else { @name }
+}
+
 pub data Length { count: Count, unit: TimeUnit }
 
 pub const an_hour = Length { count: 1, unit: :hours }
 
 pub fn Length.seconds(self) -> F64 { F64(@count) * @unit.in_seconds }
 
-pub fn Length.text(self) -> Text {
-  "{@count} {if @count == 1 { @unit.singular } else { @unit.name }}"
-}
+pub fn Length.text(self) -> Text { "{@count} {@unit.word_for(@count)}" }
 
 pub data Conditions { celsius: Celsius, has_catalysts: Bool = true }
 

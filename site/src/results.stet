@@ -2,6 +2,7 @@
 import icons { Icon }
 import ./bench
 import ./landscape { Product, Substance }
+import ./mixture { Mixture }
 import ./race
 import ./story
 import ./verdict
@@ -29,15 +30,17 @@ pub view Results() {
         <Icon name={icons.trophy}/>"Wins at equilibrium" <small>"the thermodynamic product"</small>
       </h3>
       <p>{story.why_it_wins(bench.run)}</p>
-      <ul aria-label="The equilibrium mixture">
-        for substance in Substance.all {
-          <li class="of-{substance.name}">
-            "{substance.letter} {@ending.mixture.percent(substance)}"
-          </li>
-        }
-      </ul>
+      <Amounts mixture={@ending.mixture} label="The equilibrium mixture"/>
     </Result>
   </div>
+}
+
+pub view Amounts(mixture: Mixture, label: Str) {
+  <ul aria-label={label}>
+    for substance in Substance.all {
+      <li class="of-{substance.name}">"{substance.letter} {mixture.percent(substance)}"</li>
+    }
+  </ul>
 }
 
 view Result(id: HtmlName, product: Product?, children: view()) {

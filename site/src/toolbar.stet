@@ -16,7 +16,19 @@ const commands: List<Command<Action>> = [
 var listener = shortcuts.Listener()
 
 pub fn press_key(event: KeyEvent) {
-  chosen = @listener.press(event, commands) else return
+  if @listener.press(event, commands) is some(chosen) { perform(chosen) }
+}
+
+// A text field usually keeps Undo's keys for itself, but one with nothing typed has no use for
+// them.
+pub fn press_key_in_idle_field(event: KeyEvent) {
+  command = commands.first_where(it => it.keys == shortcuts.keys_of(event)) else return
+  event.prevent_default()
+  event.stop_propagation()
+  perform(command.id)
+}
+
+fn perform(chosen: Action) {
   match chosen {
     :undo => bench.undo()
     :redo => bench.redo()
