@@ -15,73 +15,105 @@ pub data Adjustment {
   overshoot: Int = 0,
 }
 
-pub fn Adjustment.describe(self, after: Setup) -> Text {
-  before = @before.last_setup()
-  :handle(handle) = @control else return temperature_change(before, after)
-  if @overshoot != 0 { return why_it_stopped(handle, @overshoot > 0, after) }
-  if after == before { return introduce(handle) }
+// A handle's change is told as it's felt in the stage that's on show.
+pub fn Adjustment.describe(self, after: Experiment, stage: Int) -> Text {
+  handle = match @control {
+    :handle(pulled) => pulled
+    :temperature(heated) => return temperature_change(@before, after, heated)
+  }
+
+  if @overshoot != 0 { return why_it_stopped(handle, @overshoot > 0, after, stage) }
+  if after == @before { return introduce(handle, after, stage) }
   match handle {
-    :valley(:reactant) => reactant_change(before, after)
-    :valley(:a) => product_change(:a, before, after)
-    :valley(:b) => product_change(:b, before, after)
-    :hill(product) | :catalyst(product) => pass_change(product, before, after)
+    :valley(:reactant) => reactant_change(@before, after, stage)
+    :valley(:a) => product_change(:a, @before, after, stage)
+    :valley(:b) => product_change(:b, @before, after, stage)
+    :hill(product) | :catalyst(product) => pass_change(product, @before, after, stage)
   }
 }
 
-table introduce(handle: Handle) -> Text {
-  :valley(:reactant) => "This valley is the reactant. Every molecule starts here."
-  :valley(_)         => "This valley is a product. The deeper it is, the more stable the product."
-  :hill(_)           => "This hill is a transition state. Molecules have to climb it, coming or going."
-  :catalyst(_)       => "Pull this down to add a catalyst, which opens a lower way over the hill."
+fn in_stage(chosen: Experiment, stage: Int) -> Text {
+  if chosen.procedure.has_several() { " in stage {stage + 1}" } else { "" }
 }
 
-fn why_it_stopped(handle: Handle, is_pulled_up: Bool, setup: Setup) -> Text {
+// In a flask that begins with one product, how fast the other forms depends on the way back too.
+fn from_reactant(chosen: Experiment) -> Text {
+  if chosen.procedure.is_plain() { "" } else { " from R" }
+}
+
+fn introduce(handle: Handle, chosen: Experiment, stage: Int) -> Text {
+  match handle {
+    :valley(:reactant) if chosen.procedure.start == :reactant =>
+      "This valley is the reactant. Every molecule starts here."
+    :valley(:reactant) => "This valley is the reactant. The only way between A and B is through it."
+    :valley(_) => "This valley is a product. The deeper it is, the more stable the product."
+    :hill(_) => "This hill is a transition state. Molecules have to climb it, coming or going."
+    :catalyst(_) if chosen.procedure.conditions(stage).has_catalysts =>
+      "Pull this down to add a catalyst, which opens a lower way over the hill."
+    :catalyst(_) => "The catalysts are out{in_stage(chosen, stage)}. This sets the way over the hill for when they're in."
+  }
+}
+
+fn why_it_stopped(handle: Handle, is_pulled_up: Bool, chosen: Experiment, stage: Int) -> Text {
   edge = if is_pulled_up { highest_energy } else { lowest_energy }
+  height = chosen.landscape.height(handle)
   match handle {
     :catalyst(_) if is_pulled_up => "A catalyst can lower a hill, but it can't raise one."
-    _ if setup.landscape.height(handle) == edge => "That's as far as this diagram goes."
+    _ if height == edge => "That's as far as this diagram goes."
+    :valley(_) if height < chosen.setup(stage).landscape.reach(handle).1 =>
+      "A valley can't rise above a catalyst beside it, even one that's out. Raise that first."
     :valley(_) => "A valley can't rise above the way over a hill beside it. Raise that first."
     else =>
       "A hill can't drop below a valley beside it, since it's the top of the path between them."
   }
 }
 
-fn pass_change(product: Product, before: Setup, after: Setup) -> Text {
-  rise = after.landscape.hill(product).pass - before.landscape.hill(product).pass
-  if rise == 0 {
-    return "Molecules take the catalyst's way over, which hasn't moved, so nothing changes."
+fn pass_change(product: Product, before: Experiment, after: Experiment, stage: Int) -> Text {
+  (was, now, here) = (before.setup(stage), after.setup(stage), in_stage(after, stage))
+  rise = now.landscape.hill(product).pass - was.landscape.hill(product).pass
+  if rise != 0 {
+    "The way over hill {product.letter} is {shift(rise)}{here}, so forward and backward are both "
+      + "{speedup(now, -rise)}. The equilibrium hasn't moved."
+  } else if after.procedure.conditions(stage).has_catalysts {
+    "Molecules take the catalyst's way over, which hasn't moved, so nothing changes{here}."
+  } else {
+    "The catalysts are out, so nothing changes{here}."
   }
-
-  "The way over hill {product.letter} is {shift(rise)}, so forward and backward are both "
-    + "{speedup(after, -rise)}. The equilibrium hasn't moved."
 }
 
-fn product_change(product: Product, before: Setup, after: Setup) -> Text {
+fn product_change(product: Product, before: Experiment, after: Experiment, stage: Int) -> Text {
   substance = product.substance
   rise = after.landscape.valleys.energy(substance) - before.landscape.valleys.energy(substance)
-  (was, now) = (ending(before).mixture.percent(substance), ending(after).mixture.percent(substance))
+  was = ending(before.last_setup()).mixture.percent(substance)
+  now = ending(after.last_setup()).mixture.percent(substance)
   share = if was == now { "is still {now}" } else { "went from {was} to {now}" }
-  "Valley {product.letter} is {shift(rise)}. {product.letter} forms no faster or slower, but going back is "
-    + "{speedup(after, rise)}. Its share at equilibrium {share}."
+  "Valley {product.letter} is {shift(rise)}. "
+    + "{product.letter} forms{from_reactant(after)} no faster or slower, but going back is "
+    + "{speedup(after.setup(stage), rise)}{in_stage(after, stage)}. Its share at equilibrium {share}."
 }
 
-fn reactant_change(before: Setup, after: Setup) -> Text {
+fn reactant_change(before: Experiment, after: Experiment, stage: Int) -> Text {
   rise = after.landscape.valleys.reactant - before.landscape.valleys.reactant
-  "Valley R is {shift(rise)}, so both products form {speedup(after, rise)}. "
+  "Valley R is {shift(rise)}, so both products form{from_reactant(after)} "
+    + "{speedup(after.setup(stage), rise)}{in_stage(after, stage)}. "
     + "The ratio of A to B at equilibrium hasn't moved."
 }
 
-fn temperature_change(before: Setup, after: Setup) -> Text {
-  rise = after.celsius - before.celsius
+fn temperature_change(before: Experiment, after: Experiment, stage: Int) -> Text {
+  rise = after.setup(stage).celsius - before.setup(stage).celsius
   if rise == 0 {
     return "The warmer it is, the more molecules have the energy to climb a hill."
   }
 
-  if rise > 0 {
-    "It's {rise} °C warmer. Every step is faster, the highest climb most of all, and depth counts for less at equilibrium."
+  it_is = if after.procedure.has_several() { "Stage {stage + 1} is" } else { "It's" }
+  pace = if rise > 0 { "warmer. Every step is faster" } else { "colder. Every step is slower" }
+  outcome = if stage == after.procedure.last_stage() {
+    "and depth counts for {if rise > 0 { "less" } else { "more" }} at equilibrium"
   } else {
-    "It's {-rise} °C colder. Every step is slower, the highest climb most of all, and depth counts for more at equilibrium."
+    "but the equilibrium goes by the last stage"
   }
+
+  "{it_is} {rise.abs()} °C {pace}, the highest climb most of all, {outcome}."
 }
 
 fn shift(rise: Int) -> Text {

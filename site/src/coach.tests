@@ -1,5 +1,5 @@
 import test_tabs { BrowserTab, css, open_tab }
-import ./page_helpers { press_times }
+import ./page_helpers { open_still, press_times, quench }
 
 with test_tabs
 
@@ -51,4 +51,53 @@ test "a handle that can go no further says why" {
   expect says(tab).starts_with("Molecules take the catalyst's way over, which hasn't moved")
   tab.press_in("Valley R", "up")
   expect says(tab).starts_with("A valley can't rise above the way over a hill")
+}
+
+test "only the last stage's temperature is said to move the equilibrium" {
+  tab = open_still(quench)
+  tab.type("Temperature", "0")
+  expect says(tab)
+    == "Stage 4 is 80 °C warmer. Every step is faster, the highest climb most of all, "
+      + "and depth counts for less at equilibrium."
+  tab.click("Stage 2")
+  tab.type("Temperature", "30")
+  expect says(tab)
+    == "Stage 2 is 10 °C colder. Every step is slower, the highest climb most of all, "
+      + "but the equilibrium goes by the last stage."
+}
+
+test "a handle's change is told for the stage on show" {
+  set_time_limit(120s)
+  tab = open_still("/?hills=-20_65_65_0_80_15_-30~R~-80_out_1_ms~25_in")
+  tab.press_in("Catalyst B", "pagedown")
+  expect says(tab).starts_with(
+    "The way over hill B is 10 kJ/mol lower in stage 2, so forward and backward are both 56 times"
+  )
+  tab.click("Stage 1")
+  expect says(tab) == "The catalysts are out, so nothing changes in stage 1."
+  tab.press_in("Valley R", "pageup")
+  expect says(tab)
+    .starts_with("A valley can't rise above a catalyst beside it, even one that's out.")
+  tab.press_in("Hill B", "pagedown")
+  expect says(tab).starts_with(
+    "The way over hill B is 10 kJ/mol lower in stage 1, so forward and backward are both 510 times"
+  )
+  tab.click("Stage 2")
+  expect says(tab).ends_with("which hasn't moved, so nothing changes in stage 2.")
+  tab.press_in("Valley R", "pagedown")
+  expect says(tab).contains("both products form from R 56 times slower in stage 2.")
+}
+
+test "the longest message doesn't push the thermostat down" {
+  tab = open_still(quench)
+  for width in [390, 1366] {
+    tab.resize(width, 768)
+    room = tab.bounding_box(css(".coach")).height
+    tab.press_in("Valley B", "end")
+    expect says(tab).contains(
+      "B forms from R no faster or slower, but going back is 1.7×10²⁶ times faster in stage 4."
+    )
+    expect tab.bounding_box(css(".coach")).height.is_near(room, 0.1)
+    tab.click("Undo")
+  }
 }

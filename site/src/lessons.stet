@@ -69,7 +69,8 @@ view Examples() {
       }
       {moral(example)}
     } else {
-      "This is a custom landscape. Change it as you like, or choose an example."
+      kind = if bench.procedure.is_plain() { "landscape" } else { "experiment" }
+      "This is a custom {kind}. Change it as you like, or choose an example."
     }
   </p>
 }

@@ -12,6 +12,15 @@ var dots = Swarm()
 
 live wanted = Shares(playback.yields, dot_count)
 
+live start = bench.procedure.start
+
+// A flask that's filled afresh hasn't reacted, so no dot hops to get there.
+task refill {
+  restart on @start
+
+  @dots = Swarm.at_rest(@wanted)
+}
+
 task follow_amounts {
   run while not @dots.shows(@wanted)
 

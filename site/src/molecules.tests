@@ -46,3 +46,12 @@ test "a dot keeps its color until it reaches the pass" {
   wait(200ms)
   expect tab.count(css(".hopper.of-a")) > 0
 }
+
+test "the dots begin in the valley that the flask starts as, without hopping there" {
+  tab = open_tab("/?hills=-45_45_45_0_47_47_-50~A~-80_in")
+  wait(100ms)
+  expect heaps(tab) == [100, 0, 0]
+  tab.click("pure B")
+  wait(100ms)
+  expect heaps(tab) == [0, 0, 100]
+}

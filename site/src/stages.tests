@@ -114,3 +114,35 @@ test "the procedure can be edited with the keys, which never lose their place" {
   tab.press("ctrl+shift+z")
   expect tab.value("Length of stage 2") == "5" and tab.is_focused("Length of stage 2")
 }
+
+fn speaks_of_starting_as_r(tab: BrowserTab) -> List<Text> {
+  phrases: List<Text> = [
+    "forms first", "starts as R", "starts here", "times as fast", "kinetic product",
+  ]
+  phrases.filter(phrase => tab.has_text(css("main"), phrase))
+}
+
+test "from A or B, nothing is said to form first, and the end is the same" {
+  set_time_limit(120s)
+  tab = cold_then_warm()
+  expect speaks_of_starting_as_r(tab).size == 4
+  tab.click("pure A")
+  tab.type("Time", "0")
+  expect flask(tab) == "At the start: 100.0% 0.0% 0.0%"
+  expect stage_ends(tab) == ["100.0 / 0.0 / 0.0", "12.8 / 0.0 / 87.2"]
+  expect tab.texts(css(".headline, #early p")) == [
+    "The flask starts as A, but B wins in the end.",
+    "The flask starts as pure A, but B overtakes A 6.2 minutes into stage 2.",
+  ]
+  expect speaks_of_starting_as_r(tab) == []
+  tab.click("Valley R")
+  expect tab.has_text(css(".coach"), "This valley is the reactant.")
+    and speaks_of_starting_as_r(tab) == []
+
+  tab.click("pure B")
+  expect tab.texts(css(".leaders span, .medal")) == ["B ahead", "B", "B"]
+  expect tab.has_text(css("#late"), "takes 18 minutes from the start of stage 2.")
+  expect stage_ends(tab) == ["0.0 / 0.0 / 100.0", "12.8 / 0.0 / 87.2"]
+  tab.press("ctrl+z")
+  expect tab.is_checked("pure A") and not tab.is_checked("pure B")
+}
