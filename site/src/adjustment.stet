@@ -32,10 +32,6 @@ pub fn Adjustment.describe(self, after: Experiment, stage: Int) -> Text {
   }
 }
 
-fn in_stage(chosen: Experiment, stage: Int) -> Text {
-  if chosen.procedure.has_several() { " in stage {stage + 1}" } else { "" }
-}
-
 // In a flask that begins with one product, how fast the other forms depends on the way back too.
 fn from_reactant(chosen: Experiment) -> Text {
   if chosen.procedure.is_plain() { "" } else { " from R" }
@@ -50,7 +46,7 @@ fn introduce(handle: Handle, chosen: Experiment, stage: Int) -> Text {
     :hill(_) => "This hill is a transition state. Molecules have to climb it, coming or going."
     :catalyst(_) if chosen.procedure.conditions(stage).has_catalysts =>
       "Pull this down to add a catalyst, which opens a lower way over the hill."
-    :catalyst(_) => "The catalysts are out{in_stage(chosen, stage)}. This sets the way over the hill for when they're in."
+    :catalyst(_) => "The catalysts are out{chosen.procedure.in_stage(stage)}. This sets the way over the hill for when they're in."
   }
 }
 
@@ -69,7 +65,7 @@ fn why_it_stopped(handle: Handle, is_pulled_up: Bool, chosen: Experiment, stage:
 }
 
 fn pass_change(product: Product, before: Experiment, after: Experiment, stage: Int) -> Text {
-  (was, now, here) = (before.setup(stage), after.setup(stage), in_stage(after, stage))
+  (was, now, here) = (before.setup(stage), after.setup(stage), after.procedure.in_stage(stage))
   rise = now.landscape.hill(product).pass - was.landscape.hill(product).pass
   if rise != 0 {
     "The way over hill {product.letter} is {shift(rise)}{here}, so forward and backward are both "
@@ -89,13 +85,13 @@ fn product_change(product: Product, before: Experiment, after: Experiment, stage
   share = if was == now { "is still {now}" } else { "went from {was} to {now}" }
   "Valley {product.letter} is {shift(rise)}. "
     + "{product.letter} forms{from_reactant(after)} no faster or slower, but going back is "
-    + "{speedup(after.setup(stage), rise)}{in_stage(after, stage)}. Its share at equilibrium {share}."
+    + "{speedup(after.setup(stage), rise)}{after.procedure.in_stage(stage)}. Its share at equilibrium {share}."
 }
 
 fn reactant_change(before: Experiment, after: Experiment, stage: Int) -> Text {
   rise = after.landscape.valleys.reactant - before.landscape.valleys.reactant
   "Valley R is {shift(rise)}, so both products form{from_reactant(after)} "
-    + "{speedup(after.setup(stage), rise)}{in_stage(after, stage)}. "
+    + "{speedup(after.setup(stage), rise)}{after.procedure.in_stage(stage)}. "
     + "The ratio of A to B at equilibrium hasn't moved."
 }
 

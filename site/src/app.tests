@@ -1,4 +1,5 @@
 import test_tabs { css, open_blank_tab, open_tab }
+import ./page_helpers { open_still, quench }
 
 with test_tabs
 
@@ -79,4 +80,29 @@ test "clicking about at random breaks nothing" {
   tab.set_frame_rate(4)
   tab.run_random_steps(60)
   expect tab.count(css(".handle.valley")) == 3
+}
+
+test "four stages fit a phone, with the list and the chart's labels all clear" {
+  set_time_limit(120s)
+  tab = open_still("/")
+  longest = "/?hills=-50_100_100_-50_100_0_-50~A~{"-80_out_999_minutes~".repeat(3)}-80_in"
+  for (link, width) in [(quench, 390), (longest, 360)] {
+    tab.resize(width, 740)
+    tab.visit(link)
+    expect not tab.overflows_horizontally(css("html"))
+    for number in 1..=4 {
+      expect not tab.overflows_horizontally(css(".stage:nth-child({number})"))
+      expect not tab.overflows_horizontally(css(".stretches div:nth-child({number})"))
+    }
+
+    labels = tab.bounding_boxes(css(".tick span, .stretches div, figcaption"))
+    for i, box in labels { expect not labels[..i].any(other => other.overlaps(box)) }
+  }
+}
+
+test "with four stages, a laptop shows the diagram, thermostat, chart and flask together" {
+  tab = open_still(quench)
+  tab.resize(1366, 768)
+  boxes = tab.bounding_boxes(css("#stage, .thermostat, figure, .flask"))
+  expect boxes.size == 4 and boxes.all(box => box.y >= 0.0 and box.y + box.height <= 768.0)
 }

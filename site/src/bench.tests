@@ -4,8 +4,10 @@ import test_tabs { BrowserTab, css, open_tab, wait }
 import ./kinetics { Setup }
 import ./helpers { scattered_setups }
 import ./link
-import ./plain_bench { Gesture, PlainBench, Version, handles, session, version_of }
-import ./plain_chemistry { Amounts, plain_equilibrium }
+import ./page_helpers { open_still }
+import ./plain_bench { Gesture, PlainBench, Version, handles, session, staged_session, version_of }
+import ./plain_chemistry { Amounts, plain_equilibrium, plain_stages }
+import ./procedure { Length }
 
 with test_tabs
 
@@ -81,7 +83,13 @@ test "all sorts of landscapes are shown as they are, and no hill changes how the
 }
 
 fn experiment_in(version: Version) -> Experiment {
-  link.read("{version.heights.map(height => "{height}").join("_")}_{version.stages[0].celsius}")
+  stages = version.stages.map(stage => {
+    length = stage.length.map(it => "_{it.count}_{it.unit.name}") else ""
+    "{stage.celsius}_{if stage.has_catalysts { "in" } else { "out" }}{length}"
+  })
+
+  heights = version.heights.map(height => "{height}").join("_")
+  link.read("{heights}~{version.start.letter}~{stages.join("~")}")
     else panic("the model keeps the rules")
 }
 
@@ -162,5 +170,46 @@ test "the address always holds one's own landscape, among examples, challenges, 
     wait(400ms)
     check_heights(tab, model.now())
     expect tab.address() == "/?hills={link.write(experiment_in(model.own()))}"
+  }
+}
+
+test "the list agrees with the plain models among edits of the procedure, Undo and Redo" {
+  set_time_limit(300s)
+  tab = open_still("/")
+  var model = PlainBench()
+  model.perform(:choose(0))
+  for drawn in staged_session(3, 360) {
+    stages = model.now().stages
+    var gesture = drawn
+    match drawn {
+      :revise(:start_as(start)) if start != model.now().start => tab.click("pure {start.letter}")
+      :revise(:add) if stages.size < 4 => tab.press_in("Add a stage", "enter")
+      :revise(:remove(i)) if i < stages.size and stages.size > 1 =>
+        tab.press_in("Remove stage {i + 1}", "enter")
+      :revise(:set_catalysts(i, are_in)) if stages.get(i)?.has_catalysts == (not are_in) =>
+        tab.click("Catalysts in stage {i + 1}")
+      :revise(:set_length(i, wanted)) if i < stages.size and stages[i].length is some(length) => {
+        tab.type("Length of stage {i + 1}", "{wanted.count}")
+        tab.press("enter")
+        gesture = :revise(:set_length(i, Length { ..length, count: wanted.count }))
+      }
+      :choose(i) if i < stages.size => tab.click("Stage {i + 1}")
+      :heat(celsius) if celsius != model.celsius() => tab.type("Temperature", "{celsius}")
+      :key(handle, -10) => tab.press_in(label_of(handle), "pagedown")
+      :undo => tab.press("ctrl+z")
+      :redo => tab.press("ctrl+y")
+      else => continue
+    }
+
+    model.perform(gesture)
+    plain = plain_stages(experiment_in(model.now()))
+    listed = tenths_at(tab, ".stage li")
+    expect listed.size == 3 * plain.size
+    for i, three in listed.chunks(3) { check_amounts(three, plain[i].end) }
+
+    expect tab.value("Temperature") == "{model.celsius()}"
+    expect plain.size == 1
+      or tab.texts(css("[aria-current=step]")) == ["Stage {model.time().0 + 1}"]
+    expect tab.is_enabled("Undo") == model.can_undo() and tab.is_enabled("Redo") == model.can_redo()
   }
 }

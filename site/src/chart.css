@@ -34,7 +34,7 @@ svg {
 .level span { position: absolute; right: calc(100% + 0.55rem); translate: 0 -55% }
 .tick { inset-block: 0 -4px; border-left: 1px solid var(--border) }
 .tick span { position: absolute; top: calc(100% + 2px); translate: -50% 0 }
-.join { position: absolute; inset-block: 0 -1.2rem; border-left: 1px solid var(--muted-foreground) }
+.join { position: absolute; inset-block: 0 -1.2rem; border-left: 1px dotted var(--muted-foreground) }
 
 .stretches {
   display: grid;
@@ -48,6 +48,7 @@ svg {
 }
 
 .stretches div { padding-block: 0.1rem; border-radius: 5px; background: var(--muted) }
+.stretches b { display: block }
 .stretches span { white-space: nowrap }
 
 polyline {
@@ -128,4 +129,5 @@ figcaption {
 
 @media (width < 34rem) {
   .tick { font-size: 0.62rem }
+  .stretches { font-size: 0.66rem }
 }

@@ -78,6 +78,7 @@ view StageLabels() {
     for stage in 0..bench.procedure.size() {
       <div>
         <b>"Stage {stage + 1} "</b>
+        if bench.procedure.length(stage) is some(length) { <span>"{length.text()},"</span> " " }
         <span>"{signed(bench.procedure.conditions(stage).celsius)} °C"</span>
       </div>
     }

@@ -178,7 +178,7 @@ test "each stage has a labeled stretch, and the lines join where they meet" {
   tab = open_still("/")
   expect tab.count(css(".stretches")) == 0
   tab.click("Cold, then warm")
-  expect tab.texts(css(".stretches div")) == ["Stage 1 −80 °C", "Stage 2 40 °C"]
+  expect tab.texts(css(".stretches div")) == ["Stage 1 1 hour, −80 °C", "Stage 2 40 °C"]
   expect tab.texts(css(".leaders span")) == ["A ahead", "B ahead"]
   line = points_of(tab, ".of-a .curve")
   expect line[120].x == 50.0 and line[119..122].all(point => point.y.is_near(22.35, 0.02))
@@ -194,4 +194,12 @@ test "the dashed lines go through the same stages, and only show if a catalyst i
   tab.visit("/?hills=-30_75_75_0_85_55_-20~R~25_out_400_ms~25_out")
   expect tab.count(css(".plot .uncatalyzed")) == 0
   expect tab.texts(css("figcaption")) == ["Time into each stage, on a log scale."]
+}
+
+// B passes A just before stage 1 ends. Then the cold makes A favorable, and its catalyst is quick.
+test "the band has room for a lead that takes up next to none of the axis" {
+  tab = open_still("/?hills=-1_65_0_0_100_100_-30~R~200_out_12_ms~-80_in_1_ms~-80_in_1_ms~-80_in")
+  tab.resize(390, 768)
+  expect tab.texts(css(".leaders span")) == ["A ahead", "B ahead", "A ahead", "B ahead"]
+  expect tab.bounding_boxes(css(".leaders span")).all(box => box.width > 11.0)
 }

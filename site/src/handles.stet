@@ -75,6 +75,11 @@ pub view Column(handle: Handle) {
   <Pullable handle={handle} class="column"></Pullable>
 }
 
+// A catalyst that's out of the stage on show keeps its setting.
+fn is_out(handle: Handle) -> Bool {
+  bench.setup.landscape.height(handle) != bench.experiment.landscape.height(handle)
+}
+
 view Slider(handle: Handle, children: view(), ...div) {
   live height = bench.experiment.landscape.height(handle)
   live reach = bench.experiment.landscape.reach(handle)
@@ -92,7 +97,7 @@ view Slider(handle: Handle, children: view(), ...div) {
     aria-valuemin={@reach.0}
     aria-valuemax={@reach.1}
     aria-valuenow={@height}
-    aria-valuetext="{signed(@height)} kJ/mol"
+    aria-valuetext="{signed(@height)} kJ/mol{if is_out(handle) { ", out" } else { "" }}"
     on.keydown={press_key(handle, event)}
     ...
   >
@@ -118,10 +123,16 @@ pub view Knob(handle: Handle) {
     :catalyst(product) => {
       if not @is_free { return }
       lowering = bench.experiment.landscape.hill(product).lowering()
-      <Slider handle={handle} class="catalyst" class.in-use={lowering > 0}>
+      <Slider handle={handle} class="catalyst" class.in-use={lowering > 0 and not is_out(handle)}>
         <Icon name={icons.sparkles}/>
         <span>
-          if lowering > 0 { {@height} } else { "catalyst" }
+          if is_out(handle) {
+            "{@height}, out"
+          } else if lowering > 0 {
+            {@height}
+          } else {
+            "catalyst"
+          }
         </span>
       </Slider>
     }

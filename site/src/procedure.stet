@@ -64,6 +64,11 @@ pub fn Procedure.conditions(self, stage: Int) -> Conditions {
 
 pub fn Procedure.length(self, stage: Int) -> Length? { @timed.get(stage)?.length }
 
+// The end of a phrase, which names a stage if there are several.
+pub fn Procedure.in_stage(self, stage: Int) -> Text {
+  if @has_several() { " in stage {stage + 1}" } else { "" }
+}
+
 // Whether two procedures are the same up to the point where a stage begins.
 pub spec fn agree_before(stage: Int, one: Procedure, other: Procedure) -> Bool {
   one.start == other.start

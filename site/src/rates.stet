@@ -45,7 +45,7 @@ pub view Rates() {
 
   <div class="details">
     <section class="panel">
-      <h2>"From heights to rates"</h2>
+      <h2>"From heights to rates{bench.procedure.in_stage(bench.shown_stage)}"</h2>
       <data_table.Table table={@table} label="The rate of each step" cards={false}>
         view cell(row, field) {
           match field {

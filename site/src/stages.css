@@ -9,7 +9,7 @@
 
 h2 { margin: 0 0.8rem 0 0; font-size: 1.05rem }
 .start { flex: 1; column-gap: 0.9rem }
-label { gap: 0.35rem; margin: 0; min-height: 1.75rem; font-weight: 400 }
+label { gap: 0.35rem; padding-block: 0.25rem; font-weight: 400 }
 
 ol {
   display: grid;

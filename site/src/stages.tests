@@ -146,3 +146,26 @@ test "from A or B, nothing is said to form first, and the end is the same" {
   tab.press("ctrl+z")
   expect tab.is_checked("pure A") and not tab.is_checked("pure B")
 }
+
+test "a late catalyst only counts in its own stage, and its handle keeps its setting" {
+  set_time_limit(120s)
+  tab = open_still("/?hills=-30_75_75_0_85_55_-20_25")
+  tab.click("Add a stage")
+  set_length(tab, 1, 400, "ms")
+  tab.click("Catalysts in stage 1")
+  expect stage_ends(tab) == ["16.5 / 83.2 / 0.3", "98.3 / 0.0 / 1.7"]
+  expect tab.has_text(css("#early"), "A reaches 16.5%, but B overtakes it 150 µs into stage 2.")
+  expect tab.texts(css(".leaders span, .medal")) == ["A ahead", "B ahead", "A ahead", "A", "A"]
+
+  // The last figure is where the ground crosses hill B, as a percentage of the way down.
+  for (number, climb, rate, handle, pass) in [
+    (1, 85, "0.0080/s", "55, out", "19.50"), (2, 55, "1,400/s", "55", "34.50"),
+  ] {
+    tab.click("Stage {number}")
+    expect tab.is_visible("From heights to rates in stage {number}")
+    expect tab.texts(css("tbody :is(td, th)"))[8..11] == ["R → B", "{climb} kJ/mol", rate]
+    expect tab.texts(css(".arrows span"))[2] == "{rate} →"
+    expect tab.texts(css("#catalyst-b")) == [handle]
+    expect (tab.attribute(css(".skyline"), "d") else "").contains("68.00,{pass}")
+  }
+}

@@ -8,6 +8,7 @@
 }
 
 label { display: flex; align-items: center; gap: 0.3rem; font-weight: 600 }
+.badge { margin-right: auto; font-variant-numeric: tabular-nums }
 
 input {
   --track: linear-gradient(90deg, #6db6f2, #cfe3e8 30%, #f7dc9a 55%, #ec6a43);

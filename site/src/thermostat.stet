@@ -11,6 +11,7 @@ pub view Thermostat() {
 
   <div class="thermostat">
     <label for="temperature"><Icon name={icons.thermometer}/>"Temperature"</label>
+    if bench.procedure.has_several() { <span class="badge">"Stage {@stage + 1}"</span> }
     <input
       id="temperature"
       type="range"
@@ -18,7 +19,7 @@ pub view Thermostat() {
       min={coldest}
       max={hottest}
       value={@celsius}
-      aria-valuetext="{signed(@celsius)} °C"
+      aria-valuetext="{signed(@celsius)} °C{bench.procedure.in_stage(@stage)}"
       on.pointerdown={if event.button == 0 { bench.grab_thermostat() }}
       on.pointerup={bench.let_go_of_thermostat()}
       on.lostpointercapture={bench.let_go_of_thermostat()}

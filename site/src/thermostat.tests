@@ -1,4 +1,5 @@
-import test_tabs { BrowserTab, css, open_blank_tab, open_tab }
+import test_tabs { BrowserTab, css, open_blank_tab, open_tab, wait }
+import ./page_helpers { flask, open_still, quench }
 
 with test_tabs
 
@@ -121,4 +122,24 @@ test "a drag is over if Undo locks the thermostat in the middle of it" {
   tab.click("Explore")
   tab.press_in("Temperature", "right")
   expect reading(tab) == "26: 26 °C"
+}
+
+test "a drag stays with the stage where it began, while the run plays on into the next" {
+  set_time_limit(120s)
+  tab = open_still(quench)
+  tab.resize(1366, 768)
+  tab.set_frame_rate(5)
+  for (is_canceled, second) in [(true, "40 °C"), (false, "160 °C")] {
+    tab.type("Time", "90")
+    tab.click("Play")
+    drag(tab, 40, 120)
+    wait(1500ms)
+    expect flask(tab).starts_with("Stage 3,") and reading(tab) == "120: 120 °C"
+    expect tab.texts(css(".thermostat .badge")) == ["Stage 2"]
+    point(tab, 160)
+    if is_canceled { tab.press("escape") }
+    tab.pointer_up()
+    expect tab.texts(css(".stage .celsius")) == ["−80 °C", second, "−80 °C", "−80 °C"]
+    expect reading(tab) == "-80: −80 °C" and tab.texts(css(".thermostat .badge")) == ["Stage 3"]
+  }
 }
