@@ -34,6 +34,9 @@ pub fn Instant.within(self, plan: Procedure) -> Instant {
   claim result.is_in(plan)
   claim if @is_in(plan) { identical(result, self) }
   claim if plan.has(@stage) { result.stage == @stage } else { result.elapsed is :equilibrium }
+  claim if not @is_in(plan) and plan.length(@stage) is some(length) {
+    identical(result.elapsed, Elapsed.after(length.seconds()))
+  }
 
   if @is_in(plan) { return self }
   Instant.end_of(if plan.has(@stage) { @stage } else { plan.last_stage() }, plan)
@@ -54,6 +57,17 @@ pub proof fn a_stage_begins_as_the_one_before_ended(run: Run, stage: Int) {
   claim identical(
     Instant { stage, elapsed: :start }.yields(run),
     Instant.end_of(stage - 1, run.experiment.procedure).yields(run),
+  )
+}
+
+// So it doesn't matter what the flask starts as, what it goes through, or what the hills are.
+pub proof fn only_valleys_and_the_last_heat_decide_the_equilibrium(one: Run, other: Run) {
+  require one.experiment.landscape.valleys == other.experiment.landscape.valleys
+  require one.experiment.procedure.last.celsius == other.experiment.procedure.last.celsius
+
+  claim identical(
+    very_end.within(one.experiment.procedure).yields(one),
+    very_end.within(other.experiment.procedure).yields(other),
   )
 }
 

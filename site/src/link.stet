@@ -41,7 +41,16 @@ fn write_landscape(written: Landscape) -> Text {
   claim read_landscape(result) == written and not result.has('~')
 
   Landscape { valleys, hill_a, hill_b } = written
-  "{valleys.a}_{hill_a.peak}_{hill_a.pass}_{valleys.reactant}_{hill_b.peak}_{hill_b.pass}_{valleys.b}"
+  heights: List<Int> = [
+    valleys.a,
+    hill_a.peak,
+    hill_a.pass,
+    valleys.reactant,
+    hill_b.peak,
+    hill_b.pass,
+    valleys.b,
+  ]
+  heights.map(height => "{height}").join("_")
 }
 
 fn read_landscape(text: Str) -> Landscape? {

@@ -8,7 +8,7 @@ import ./experiment { Experiment }
 import ./instant { Instant, very_end, very_start }
 import ./kinetics { Celsius, Setup }
 import ./landscape { Handle, Product, differ_only_at }
-import ./procedure { Edit, differ_only_in_heat }
+import ./procedure { Edit, differ_only_in_heat, most_stages }
 import ./tags { Tags }
 import ./verdict { ending }
 
@@ -191,12 +191,13 @@ fn Workbench.finish_adjustment(edit self) {
 
 fn Workbench.prepare_to_leave_scene(edit self) {
   @finish_adjustment()
-  @explored = @own_scene()
-  @explored_instant = @own_instant()
+  (@explored, @explored_instant) = (@own_scene(), @own_instant())
 }
 
 // The moment, and a drag of the thermostat, keep to their stages.
 fn Workbench.show(edit self, take next: Scene) {
+  proved require @adjustment is none
+
   if @thermostat is :held(held) {
     stage = next.tags.renumbered(held, @scene.tags)
     @thermostat = if next.experiment.procedure.has(stage) { :held(stage) } else { :canceled }
@@ -207,6 +208,8 @@ fn Workbench.show(edit self, take next: Scene) {
 }
 
 fn carried(moment: Instant, before: Tags, scene: Scene) -> Instant {
+  proved require 0 <= moment.stage < most_stages
+
   stage = scene.tags.renumbered(moment.stage, before)
   Instant { ..moment, stage }.within(scene.experiment.procedure)
 }
@@ -454,6 +457,21 @@ pub proof fn undo_and_redo_retrace_a_pull(start: Workbench, handle: Handle, want
     }
 }
 
+// Each edit of the procedure is one step. Undoing a removal gives the moment's stage its old
+// number.
+pub proof fn undo_and_redo_retrace_an_edit(start: Workbench, change: Edit) {
+  claim after_edit(start, change) is some(edited)
+    and after_undo(edited) is some(undone)
+    and after_redo(undone) is some(redone)
+    and if edited.scene != start.scene {
+      undone.scene == start.scene
+        and redone.scene == edited.scene
+        and if change is :remove(stage) and stage != start.instant.stage {
+          identical(undone.instant, start.instant)
+        }
+    }
+}
+
 // This holds at any depth in the history.
 pub proof fn undo_and_redo_cancel_out(start: Workbench) {
   claim if start.can_undo() {
@@ -469,6 +487,11 @@ pub proof fn undo_and_redo_cancel_out(start: Workbench) {
 // because the prover doesn't assume that a call returns.
 fn after_pull(take bench: Workbench, handle: Handle, wanted: Int) -> Workbench? {
   bench.pull(handle, wanted)
+  bench
+}
+
+fn after_edit(take bench: Workbench, change: Edit) -> Workbench? {
+  bench.revise(change)
   bench
 }
 
