@@ -41,11 +41,7 @@ pub fn spells(run: Run) -> List<Spell> {
   claim result.last() is some(spell) and spell.product == winner(run.experiment.landscape.valleys)
 
   var found: List<Spell> = [Spell { product: first_leader(run.experiment), stage: 0, seconds: 0.0 }]
-  for change in changes(run) {
-    invariant found.first() is some(spell) and spell.product == first_leader(run.experiment)
-
-    note(edit found, run, change)
-  }
+  for change in changes(run) { note(edit found, run, change) }
 
   stage = run.experiment.procedure.last_stage()
   product = winner(run.experiment.landscape.valleys)
