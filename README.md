@@ -13,7 +13,7 @@ It's written in Stet, whose pages are experimental, and it has only been tried i
 
 - **Drag** a hill, a valley or a catalyst up or down, and set the temperature. With a keyboard, Tab to a handle and use the arrows, Page Up, Page Down, Home and End. Escape cancels a drag of a handle or of the temperature, and Ctrl+Z undoes a change.
 - **Play** the run, or drag across the chart, to see the flask at any moment. A hundred dots follow it over the hills.
-- **The procedure** carries one flask, of pure R, A or B, through up to four stages. Each has its own temperature, and has the catalysts in or out. The last runs on to equilibrium, and each other lasts from 1 to 999 ms, seconds, minutes, hours, days or years. Choose a stage to pause at its end, and the thermostat then sets that stage.
+- **The procedure** carries one flask, of pure R, A or B, through up to four stages. Each has its own temperature, and has the catalysts in or out. The last runs on to equilibrium, and each other lasts from 1 to 999 ms, seconds, minutes, hours, days or years. Choose a stage to pause at its end, and the thermostat then sets that stage. A link spells it out after the heights, as in `~R~-80_in_1_hours~40_in`.
 - **Explore** has seven examples. **Challenges** has six puzzles, with one stage from R, that lock some of the controls, and one of them is impossible. The browser remembers which you've solved.
 - The address holds your own landscape and procedure, from 0.3 seconds after each change, so it outlasts a reload and can be shared. It goes on holding that during a challenge. Copy link copies whichever are on show.
 
@@ -51,27 +51,42 @@ Each rule says what's proved of it, for every input, and where the proof stops. 
 
 - Proved: the three printed figures, read as text, have no minus sign and add up to 100.0%, whatever the floats behind them (mixture.stet).
 - Proved, if the floats are amounts that a flask could hold: the smaller product is never shown ahead, and a tie is shown as a tie. Each product is within 0.07 of a percentage point of its float, and the reactant within 0.1001.
-- Only tested: that the floats are such amounts, and are the right ones, and that the views show those three figures. The chart's curves aren't rounded this way, and are tested to add up to its height within 0.016%.
+- Only tested: that the floats are such amounts, and are the right ones, and that the views, including the list of stages, show those three figures. The chart's curves aren't rounded this way, and are tested to add up to its height within 0.016%.
+
+**Each stage begins with exactly the mixture that the one before ended with, and editing a stage never changes an earlier stage's amounts.**
+
+- Proved: no code can make a run in which a stage starts from anything else, to the last bit. Two runs on one landscape whose procedures agree up to a stage have the same amounts at every time before it (experiment.stet).
+- Proved: setting a stage's temperature, length or catalysts, or removing it, leaves the start and the earlier stages alone. Adding a stage or removing the last also changes the length of the one before it (procedure.stet). The page's state makes just those edits, and one Undo takes back an edit in the list (workbench.stet).
+- Only tested: that the full hills count where the catalysts are out, what the later stages are after an edit, which lengths are refused, and that the chart's lines join.
+
+**The equilibrium mixture depends only on the valleys and the last stage's temperature.**
+
+- Proved: any two runs that share those end with the same amounts (instant.stet).
+
+**The moment keeps to its stage, and the thermostat sets one stage alone.**
+
+- Proved: the moment is always within a stage that exists. After an edit it's at the same time in the same stage, or at that stage's end if it was cut off, or at equilibrium if its stage was removed or one was added. Undoing the removal of another stage gives its stage the old number again. The thermostat changes nothing but the temperature of the stage that's held, or else of the moment's (instant.stet, workbench.stet).
+- Only tested: that the moment and a drag keep to their stages through any other Undo or Redo.
 
 **Changing only a hill never changes the equilibrium mixture or its winner.**
 
-- Proved: two setups with the same valleys and temperature have the same mixture and winner (verdict.stet). The flask at the end of the time axis holds that mixture, and the last stretch of the chart's band is that winner's, or a tie (timeline.stet).
+- Proved: two landscapes with the same valleys, at the same temperature, have the same mixture and winner (verdict.stet). The flask at the end of the time axis holds that mixture, and the last stretch of the chart's band is that winner's, or a tie (timeline.stet).
 - Proved of the page's own state, whatever was done before: moving a hill or a catalyst by key or by dragging keeps them. So does canceling that drag, or Undo straight after the move. At any depth in the history, Redo reverses an Undo, and Undo a Redo (workbench.stet). This relies on what Stet's undo library claims of itself.
-- Only tested: that each of several Undos goes back to exactly the right setup, and that the headline, the medal and the band as it's drawn name that winner.
+- Only tested: that each of several Undos goes back to exactly the right landscape and procedure, and that the headline, the medal and the band as it's drawn name that winner.
 
 **An explanation gives each amount to the product that has it, in the run that's on show.** It names that product, and says last what would happen with no catalyst.
 
-- Only tested: among 800 landscapes, the words for each overtaking are read back and held to the plain model below (story.tests).
+- Only tested: among 800 landscapes, the words for each overtaking are read back and held to the plain model below. So is what a leader is said to reach, among more than 800 procedures (story.tests).
 
 **Nothing on the chart hides another substance.** Lines that run together take turns in front, so that their colors alternate, and markers that would touch stand side by side. Both stay at their true heights. A dashed line merges with the solid line of its own color, where a catalyst makes no difference.
 
 - Proved: two markers whose amounts are within 11 percentage points are given different places in the same row (markers.stet).
-- Only tested, in ten landscapes: that this keeps them apart on the screen, and that each line's color is on top somewhere in every tenth of the axis (chart.tests).
+- Only tested, in ten landscapes with one stage: that this keeps them apart on the screen, and that each line's color is on top somewhere in every tenth of the axis (chart.tests).
 
-**A visit to Challenges leaves your own landscape and moment as they were.** Choosing Explore brings back both, paused. If it's Undo or Redo that takes you out of a challenge, the time stays as it is, as with any Undo.
+**A visit to Challenges leaves your own landscape, procedure and moment as they were.** Choosing Explore brings them back, paused. If it's Undo or Redo that takes you out of a challenge, the challenge's time is kept, in stage 1, as far as that stage reaches.
 
-- Proved: opening a challenge, playing it, and stepping into one by Undo or Redo all keep the landscape and the moment that Explore last showed, and choosing Explore brings them back. Neither Undo nor Redo changes the moment (workbench.stet).
-- Only tested: that the run is then paused, and that the address holds that landscape.
+- Proved: opening a challenge, playing it, and stepping into one by Undo or Redo all keep the landscape, the procedure and the moment that Explore last showed, and choosing Explore brings them back (workbench.stet).
+- Only tested: that the run is then paused, and that the address holds that landscape and procedure.
 
 **No handle covers a rate or a figure on the axis.**
 
@@ -79,24 +94,24 @@ Each rule says what's proved of it, for every input, and where the proof stops. 
 
 **A canceled drag changes nothing.** So a drag that reaches a challenge's answer only counts when it's let go. If Undo or a second finger cuts into a drag of the temperature, Escape only takes back what came after that.
 
-- Proved: after any uninterrupted drag of a handle or the temperature, then Escape, and then any further moves, the landscape and the temperature are as they were, and so is whether there's anything to undo or redo. With no drag under way, Escape changes nothing (workbench.stet).
+- Proved: after any uninterrupted drag of a handle or the temperature, then Escape, and then any further moves, the landscape and the procedure are as they were, and so is whether there's anything to undo or redo. With no drag under way, Escape changes nothing (workbench.stet).
 - Only tested: which steps Undo and Redo then reach, that the slider's thumb goes back and stays there, and that a challenge isn't ticked off.
 
 These are proved too:
 
-- The product that's named as the early leader has the lower way over, and the winner has the deeper valley. A catalyst takes as much off the climb back as off the climb forward (verdict.stet).
-- Pulling one handle moves no other, apart from a hill's own catalyst, and leaves the temperature alone. Setting the temperature moves no handle (workbench.stet).
-- In a challenge, whatever is locked stays as it began, even through Undo and Redo. So B always wins in the impossible one (workbench.stet).
-- A link reads back as it was written (link.stet).
+- From R, the product that's named as the early leader has the lower way over in the first stage, and the winner has the deeper valley. A catalyst takes as much off the climb back as off the climb forward (race.stet, verdict.stet).
+- Pulling one handle moves no other, apart from a hill's own catalyst, and leaves the procedure alone. Setting the temperature moves no handle (workbench.stet).
+- A challenge has one stage from R, with the catalysts in, and whatever is locked stays as it began, even through Undo and Redo. So B always wins in the impossible one (workbench.stet).
+- A link reads back as it was written, procedure and all (link.stet).
 - No dot is made or lost (swarm.stet). With reduced motion the dots are set out afresh, and that there are a hundred is then checked at run time.
 
 These are only tested:
 
 - The rates and the equilibrium's formula, against figures that were worked out separately.
-- The amounts over time, the equilibrium, the high points, who's ahead at each time and the wait for equilibrium, against a plain model that has its own rates and steps the rate equations (plain_chemistry.tests). That's done on generated landscapes, on evenly spread ones, and at the extremes. The same landscapes check that the curves end at the equilibrium, and agree with the named leader, the winner and the time of overtaking.
-- Long sessions of drags, keys, heat, Escape, Undo, Redo, examples and challenges, against a plain list of versions (plain_bench.tests).
+- The amounts over time, the equilibrium, the high points, who's ahead at each time and the wait for equilibrium, against a plain model that has its own rates and steps the rate equations (plain_chemistry.tests). That's done on generated landscapes, on evenly spread ones, and at the extremes. The same landscapes check that the curves end at the equilibrium, and agree with the named leader, the winner and the time of overtaking. The amounts, who's ahead, the first overtaking and the wait are also checked through thousands of procedures, from each start.
+- Long sessions of drags, keys, heat, Escape, Undo, Redo, examples, challenges and edits of the procedure, against a plain list of versions (plain_bench.tests).
 - That the other five challenges can be solved.
-- All that the page draws, says and does. Page tests read back the figures, curves, heaps and explanations, and try dragging, touch, keys, interrupted gestures, scrolling, Undo, locks and a phone's layout. Three of them hold the page to the plain models, over 24 landscapes and two long sessions (bench.tests).
+- All that the page draws, says and does. Page tests read back the figures, curves, heaps and explanations, and try dragging, touch, keys, interrupted gestures, scrolling, Undo, locks and a phone's layout. Four of them hold the page to the plain models, over 24 landscapes and three long sessions (bench.tests).
 
 site/test/focus_rings.py checks, from screenshots, that both sliders' focus rings are whole. It needs Python 3.
 
@@ -108,10 +123,10 @@ It's all in site/src, where each file's tests and styles are beside it.
 
 | | |
 |-|-|
-| Chemistry | landscape, kinetics, mixture, verdict |
+| Chemistry | landscape, kinetics, mixture, procedure, experiment, instant, verdict, race |
 | Words | figures, story, adjustment, examples, challenges, link |
 | Geometry | terrain, timeline, markers, swarm |
-| State | workbench, bench, playback, address |
-| Views | app, toolbar, lessons, quest, diagram, handles, molecules, coach, thermostat, chart, flask, results, rates |
+| State | workbench, tags, bench, playback, address |
+| Views | app, toolbar, lessons, quest, diagram, handles, molecules, coach, thermostat, chart, flask, stages, results, rates |
 
-The page uses Stet's look, icons, tabs, toasts, tooltips, shortcuts, data table and undo. It leaves extra/gestures, which is for panning and zooming a whole picture, and widgets/range_slider, which has two thumbs where these sliders need one.
+The page uses Stet's look, icons, tabs, toasts, tooltips, shortcuts, data table and undo. It leaves extra/gestures, which is for panning and zooming a whole picture, and widgets/range_slider, which has two thumbs where these sliders need one. The stages are a list of small forms in a fixed order, with nothing to sort or filter, so they don't use the data table.
