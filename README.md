@@ -12,6 +12,7 @@ It's written in Stet, whose pages are experimental, and it has only been tried i
 ## Using it
 
 - **Drag** a hill, a valley or a catalyst up or down, and set the temperature. With a keyboard, Tab to a handle and use the arrows, Page Up, Page Down, Home and End. Escape cancels a drag of a handle or of the temperature, and Ctrl+Z undoes a change.
+- **Swap hills** and **Swap valleys**, under the diagram in Explore, trade A's height for B's. Each catalyst goes with its hill, in or out, and nothing else moves. The hint says whether the equilibrium moved, and each swap is one step of Undo.
 - **Play** the run, or drag across the chart, to see the flask at any moment. A hundred dots follow it over the hills.
 - **The procedure** carries one flask, of pure R, A or B, through up to four stages. Each has its own temperature, and has the catalysts in or out. The last runs on to equilibrium, and each other lasts from 1 to 999 ms, seconds, minutes, hours, days or years. Choose a stage to pause at its end, and the thermostat then sets that stage. A link spells it out after the heights, as in `~R~-80_in_1_hours~40_in`.
 - **Explore** has seven examples. **Challenges** has six puzzles, with one stage from R, that lock some of the controls, and one of them is impossible. The browser remembers which you've solved.
@@ -25,6 +26,9 @@ Where the brief is silent:
 
 - A handle stops at its limit, and doesn't push its neighbor along. A hill may be level with a valley.
 - A catalyst follows its hill, and lowers it by less if it would otherwise go below a valley.
+- A swap that would put a hill or a catalyst below a valley beside it is refused, even if that catalyst is out. Nothing changes, there's nothing to undo, and the hint says which two heights are in the way. Moving a height to make room would mean that a second swap didn't bring the landscape back.
+- Two hills are only alike, so that swapping them does nothing, if their catalysts are alike too.
+- A swap ends any drag of a handle, even if it swaps nothing.
 - The early leader is the product with the lower climb in the first stage, or the one that the flask starts as, and the winner is the one with the deeper valley. Either can be a tie. If R is deeper than both, the page still names the winner, and says that neither product is favorable.
 - The band over the chart shows a tie while the products are within a thousandth of each other's amount, unless one is just passing the other. A lead that's too brief to see gets room for its letter. What an early leader is said to reach is the most that it has before it's overtaken.
 - A touch that's interrupted, or turns into a scroll, changes nothing. If the browser takes the mouse away during a drag, the handle stays where it had got to.
@@ -35,7 +39,7 @@ Where the brief is silent:
 - Removing the last stage lets the one before it run on to equilibrium.
 - If the run plays on into another stage during a drag of the temperature, the thermostat shows the stage that's being dragged until it's let go. If Undo takes that stage away, the drag sets nothing.
 - A catalyst that's out can still be moved, and still stops a valley from rising above it.
-- Each stage gets an equal stretch of the chart, and of the time that Play takes.
+- Each stage gets an equal stretch of the chart, and of the time that Play takes. If there are several, a stage's label says "no catalyst" where a catalyst is set and that stage has it out.
 - Amounts are shown to a tenth of a percent, and rounded so that they total 100%. Tied products are always shown equal, and the reactant takes up the error of both, which is at most a tenth.
 
 ## The rules, and how they're checked
