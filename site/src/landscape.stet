@@ -179,3 +179,15 @@ fn Landscape.with_hill(self, product: Product, hill: Hill) -> Landscape {
     Landscape { ..self, hill_b: hill }
   }
 }
+
+// Two heights that can trade places: A's and B's.
+pub type Pair = hills | valleys
+
+// Returns none if a hill or its catalyst would be below a valley beside it. No height is moved to
+// make room, since a second swap wouldn't move it back.
+pub fn Landscape.swapped(self, pair: Pair) -> Landscape? {
+  match pair {
+    :hills => Landscape.of(@valleys, @hill_b, @hill_a)
+    :valleys => Landscape.of(Valleys { ..@valleys, a: @valleys.b, b: @valleys.a }, @hill_a, @hill_b)
+  }
+}

@@ -36,3 +36,18 @@ test "a landscape with a sunken hill or a raised pass is refused" {
   expect Landscape.of(valleys, Hill.plain(10), Hill { peak: 40, pass: -1 }) is none
   expect Landscape.of(valleys, Hill { peak: 20, pass: 21 }, Hill.plain(0)) is none
 }
+
+test "a swap trades one pair of heights, and a catalyst goes with its hill" {
+  expect sample().swapped(:hills)
+    == Landscape.of(sample().valleys, Hill { peak: 80, pass: 50 }, Hill.plain(65))
+  expect sample().swapped(:valleys)
+    == Landscape.of(Valleys { a: -30, reactant: 0, b: 10 }, sample().hill_a, sample().hill_b)
+}
+
+test "a swap may leave a hill or a catalyst level with a valley, but no lower" (pair: Pair) {
+  plain = sample().without_catalysts()
+  for handle in [Handle.hill(:b), :catalyst(:b)] {
+    expect plain.moved(handle, 10).swapped(pair) is not none
+    expect plain.moved(handle, 9).swapped(pair) is none
+  }
+}
