@@ -1,13 +1,14 @@
 // A change that someone has made with one control, and the words that say what it did.
 import ./experiment { Experiment }
+import ./figures { signed }
 import ./kinetics { Setup }
-import ./landscape { Handle, Product, highest_energy, lowest_energy }
+import ./landscape { Handle, Landscape, Pair, Product, highest_energy, lowest_energy }
 import ./story { advantage }
 import ./verdict { ending }
 
-pub type Control = handle(Handle) | temperature(stage: Int)
+pub type Control = handle(Handle) | temperature(stage: Int) | swap(Pair)
 
-// One drag, or one run of key presses on the same control.
+// One drag, one run of key presses on the same control, or one swap.
 pub data Adjustment {
   control: Control,
   before: Experiment,
@@ -15,11 +16,19 @@ pub data Adjustment {
   overshoot: Int = 0,
 }
 
+// Whether the control was kept from doing all that was asked of it.
+pub fn Adjustment.is_stopped(self) -> Bool {
+  if @control is :swap(pair) { @before.landscape.swapped(pair) is none } else { @overshoot != 0 }
+}
+
 // A handle's change is told as it's felt in the stage that's on show.
 pub fn Adjustment.describe(self, after: Experiment, stage: Int) -> Text {
   handle = match @control {
     :handle(pulled) => pulled
     :temperature(heated) => return temperature_change(@before, after, heated)
+    :swap(_) if @is_stopped() => return why_not_swapped(after.landscape)
+    :swap(:hills) => return hills_swap(@before, after)
+    :swap(:valleys) => return valleys_swap(@before, after)
   }
 
   if @overshoot != 0 { return why_it_stopped(handle, @overshoot > 0, after, stage) }
@@ -110,6 +119,38 @@ fn temperature_change(before: Experiment, after: Experiment, stage: Int) -> Text
   }
 
   "{it_is} {rise.abs()} °C {pace}, the highest climb most of all, {outcome}."
+}
+
+// Either swap would put the higher product's valley beside the other product's hill.
+fn why_not_swapped(landscape: Landscape) -> Text {
+  high = if landscape.valleys.a > landscape.valleys.b { Product.a } else { Product.b }
+  is_hill_too_low = landscape.hill(high.rival()).peak < landscape.valleys.energy(high.substance)
+  part = if is_hill_too_low { "hill" } else { "catalyst" }
+  "Nothing was swapped, since that would put a {part} below the valley beside it. "
+    + "First raise {part} {high.rival().letter}, or lower valley {high.letter}."
+}
+
+fn hills_swap(before: Experiment, after: Experiment) -> Text {
+  if after == before {
+    return "The two hills are already alike, so nothing has moved."
+  }
+
+  landscape = after.landscape
+  catalysts = if landscape.has_catalyst() { ", and any catalyst went with its hill" } else { "" }
+  "The hills are swapped{catalysts}. Hill A is now {signed(landscape.hill_a.peak)}, "
+    + "and hill B is {signed(landscape.hill_b.peak)}. The equilibrium hasn't moved."
+}
+
+fn valleys_swap(before: Experiment, after: Experiment) -> Text {
+  if after == before {
+    return "The two valleys are already alike, so nothing has moved."
+  }
+
+  was = ending(before.last_setup()).mixture.percent(:a)
+  now = ending(after.last_setup()).mixture.percent(:a)
+  share = if was == now { ", by too little to show" } else { ": A went from {was} to {now}" }
+  "The valleys are swapped. Neither product forms from R any faster or slower, "
+    + "but the equilibrium has moved{share}."
 }
 
 fn shift(rise: Int) -> Text {

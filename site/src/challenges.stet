@@ -10,15 +10,16 @@ import ./mixture { Mixture }
 import ./story
 import ./verdict { early_leader, winner }
 
-pub type Tools = valleys | hills | catalysts | temperature | everything
+pub type Tools = valleys | hills | catalysts | temperature | all_but_swaps | everything
 
 pub table allows(tools: Tools, control: Control) -> Bool {
-  :everything          | _                     => true
-  :valleys             | :handle(:valley(_))   => true
-  :hills               | :handle(:hill(_))     => true
-  :hills or :catalysts | :handle(:catalyst(_)) => true
-  :temperature         | :temperature(_)       => true
-  _                    | _                     => false
+  :everything          | _                             => true
+  :all_but_swaps       | :handle(_) or :temperature(_) => true
+  :valleys             | :handle(:valley(_))           => true
+  :hills               | :handle(:hill(_))             => true
+  :hills or :catalysts | :handle(:catalyst(_))         => true
+  :temperature         | :temperature(_)               => true
+  _                    | _                             => false
 }
 
 pub table Challenge | title: Str        | tools: Tools {
@@ -27,7 +28,7 @@ pub table Challenge | title: Str        | tools: Tools {
   sprint            | "A sprint"        | :catalysts
   freeze            | "Freeze the race" | :temperature
   compromise        | "Just right"      | :temperature
-  swap              | "Trade places"    | :everything
+  swap              | "Trade places"    | :all_but_swaps
 }
 
 // Outside a challenge, nothing is locked.

@@ -183,6 +183,14 @@ fn Landscape.with_hill(self, product: Product, hill: Hill) -> Landscape {
 // Two heights that can trade places: A's and B's.
 pub type Pair = hills | valleys
 
+// Whether two landscapes are the same, but for one pair. The catalysts count as part of the hills.
+pub spec fn differ_only_in_pair(pair: Pair, one: Landscape, other: Landscape) -> Bool {
+  one.valleys.reactant == other.valleys.reactant and match pair {
+    :hills => one.valleys == other.valleys
+    :valleys => one.hill_a == other.hill_a and one.hill_b == other.hill_b
+  }
+}
+
 // Returns none if a hill or its catalyst would be below a valley beside it. No height is moved to
 // make room, since a second swap wouldn't move it back.
 pub fn Landscape.swapped(self, pair: Pair) -> Landscape? {

@@ -5,7 +5,7 @@ import ./challenges { Challenge }
 import ./examples { Example }
 import ./experiment { Experiment }
 import ./kinetics { Celsius }
-import ./landscape { Handle, Substance }
+import ./landscape { Handle, Pair, Substance }
 import ./procedure { Edit, Length, TimeUnit }
 
 pub type Finger = first | second
@@ -26,6 +26,7 @@ pub type Gesture =
   | open_example(Example)
   | open_challenge(Challenge)
   | leave_challenges
+  | swap(Pair)
   | revise(Edit)
   | choose(stage: u8)
 
@@ -108,6 +109,16 @@ fn Version.pulled(self, handle: Handle, wanted: Int) -> Version {
   }
 
   Version { ..self, heights }
+}
+
+fn Version.swapped(self, pair: Pair) -> Version {
+  [a, peak_a, pass_a, r, peak_b, pass_b, b] = @heights
+  heights: [Int; 7] = match pair {
+    :hills => [a, peak_b, pass_b, r, peak_a, pass_a, b]
+    :valleys => [b, peak_a, pass_a, r, peak_b, pass_b, a]
+  }
+
+  if keeps_the_rules(heights) { Version { ..self, heights } } else { self }
 }
 
 // Every version that Undo and Redo can reach, and which of them is on show.
@@ -201,6 +212,7 @@ pub fn PlainBench.perform(edit self, gesture: Gesture) {
       @open(copy @explored)
       @moment = @explored_moment
     }
+    :swap(pair) => if @now().challenge is none { @open(@now().swapped(pair)) }
     :revise(change) => if @now().challenge is none { @revise(change) }
     :choose(stage) => @moment = (@now().ids.get(stage) else -1, F64.infinity())
   }
@@ -300,6 +312,17 @@ pub fn session(seed: Int, length: Int) -> List<Gesture> {
   }
 
   gestures
+}
+
+// The same gestures, with swaps among them.
+pub fn with_swaps(seed: Int, gestures: [Gesture]) -> List<Gesture> {
+  var rng = random.new(seed + 2), mixed = List<Gesture>()
+  for gesture in gestures {
+    mixed.push(gesture)
+    while rng.below(6) == 0 { mixed.push(:swap(Pair.all[rng.below(2)])) }
+  }
+
+  mixed
 }
 
 // A session in which the procedure is edited too, and the thermostat is used more.

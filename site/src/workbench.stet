@@ -7,7 +7,7 @@ import ./examples { Example }
 import ./experiment { Experiment }
 import ./instant { Instant, very_end, very_start }
 import ./kinetics { Celsius, Setup }
-import ./landscape { Handle, Product, differ_only_at }
+import ./landscape { Handle, Pair, Product, differ_only_at, differ_only_in_pair }
 import ./procedure { Edit, differ_only_in_heat, most_stages }
 import ./tags { Tags }
 import ./verdict { ending }
@@ -36,7 +36,7 @@ spec fn differ_only_by(tools: Tools, one: Setup, other: Setup) -> Bool {
       and x.hill_a.peak == y.hill_a.peak
       and x.hill_b.peak == y.hill_b.peak
     :temperature => x == y
-    :everything => true
+    :all_but_swaps | :everything => true
   }
 }
 
@@ -117,6 +117,7 @@ pub type Workbench {
     pull,
     drag,
     set_temperature,
+    swap,
     revise,
     cancel_drag,
     lose,
@@ -135,6 +136,8 @@ spec fn differ_only_in(control: Control, one: Experiment, other: Experiment) -> 
       one.procedure == other.procedure and differ_only_at(handle, one.landscape, other.landscape)
     :temperature(stage) => one.landscape == other.landscape
       and differ_only_in_heat(stage, one.procedure, other.procedure)
+    :swap(pair) =>
+      one.procedure == other.procedure and differ_only_in_pair(pair, one.landscape, other.landscape)
   }
 }
 
@@ -366,6 +369,15 @@ pub fn Workbench.pull(edit self, handle: Handle, wanted: Int) {
   @adjustment = Adjustment { control: :handle(handle), before, overshoot }
 }
 
+// A swap that comes to nothing is still an adjustment, so that the page can say why.
+pub fn Workbench.swap(edit self, pair: Pair) {
+  if not @scene.allows(:swap(pair)) { return }
+  @begin(:swap(pair))
+  if @scene.experiment.landscape.swapped(pair) is some(swapped) {
+    @scene.experiment.landscape = swapped
+  }
+}
+
 // The energy says how high the pointer is. Only its changes matter, so it may have any zero.
 pub fn Workbench.grab(edit self, handle: Handle, pointer: Int, energy: F64) {
   claim if @scene.allows(:handle(handle)) { @held() == handle }
@@ -516,7 +528,7 @@ pub fn after_canceled_drag(
   moves: [Move],
   later_moves: [Move],
 ) -> Workbench {
-  require bench.thermostat == :free, bench.scene.allows(control)
+  require bench.thermostat == :free, bench.scene.allows(control), control is not :swap(_)
   require if control is :temperature(stage) { stage == bench.instant.stage }
 
   claim result.scene == old bench.scene

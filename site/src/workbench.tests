@@ -1,4 +1,6 @@
-import ./plain_bench { Gesture, PlainBench, Version, session, staged_session, version_of }
+import ./plain_bench {
+  Gesture, PlainBench, Version, session, staged_session, version_of, with_swaps,
+}
 
 // Where the pointer takes hold, which needn't be at the handle's height.
 const grabbed_at = 12.25
@@ -20,6 +22,7 @@ fn perform(edit bench: Workbench, gesture: Gesture) {
     :open_example(example) => bench.open_example(example)
     :open_challenge(challenge) => bench.open_challenge(challenge)
     :leave_challenges => bench.leave_challenges()
+    :swap(pair) => bench.swap(pair)
     :revise(change) => bench.revise(change)
     :choose(stage) => bench.set_instant(Instant.end_of(stage, bench.scene.experiment.procedure))
   }
@@ -58,6 +61,10 @@ test "it agrees while the procedure is edited" (seed: u16) {
   check_against_model(staged_session(seed, 300))
 }
 
+test "it agrees among swaps" (seed: u16) {
+  check_against_model(with_swaps(seed, session(seed, 100) + staged_session(seed, 150)))
+}
+
 test "leaving the challenges changes nothing if none is open" {
   check_against_model([:open_example(:shortcut), :leave_challenges])
 }
@@ -68,9 +75,9 @@ test "a session that leaves the valleys and the heat alone never changes the end
   seed: u16,
 ) {
   var bench = Workbench(example.experiment())
-  for gesture in session(seed, 300) {
+  for gesture in with_swaps(seed, session(seed, 300)) {
     match gesture {
-      :key(:valley(_), _) | :grab(:valley(_), _) | :heat(_) => continue
+      :key(:valley(_), _) | :grab(:valley(_), _) | :swap(:valleys) | :heat(_) => continue
       :open_example(_) | :open_challenge(_) => continue
       else => perform(edit bench, gesture)
     }
