@@ -13,6 +13,7 @@ import ./playback
 import ./rates { Rates }
 import ./results { Headline, Results }
 import ./stages { Stages }
+import ./swaps { Swaps }
 import ./thermostat { Thermostat }
 import ./toolbar { Toolbar }
 
@@ -36,6 +37,7 @@ view Page() {
     <div class="workspace">
       <section class="panel" aria-label="The landscape">
         <Diagram/>
+        if bench.challenge is none { <Swaps/> }
         <Coach/>
         <Thermostat/>
       </section>

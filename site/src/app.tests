@@ -100,9 +100,9 @@ test "four stages fit a phone, with the list and the chart's labels all clear" {
   }
 }
 
-test "with four stages, a laptop shows the diagram, thermostat, chart and flask together" {
+test "with four stages, a laptop shows the diagram, swaps, thermostat, chart and flask together" {
   tab = open_still(quench)
   tab.resize(1366, 768)
-  boxes = tab.bounding_boxes(css("#stage, .thermostat, figure, .flask"))
-  expect boxes.size == 4 and boxes.all(box => box.y >= 0.0 and box.y + box.height <= 768.0)
+  boxes = tab.bounding_boxes(css("#stage, .swaps button, .thermostat, figure, .flask"))
+  expect boxes.size == 6 and boxes.all(box => box.y >= 0.0 and box.y + box.height <= 768.0)
 }

@@ -5,7 +5,7 @@ import ./examples { Example }
 import ./experiment { Experiment, Run }
 import ./instant { Instant }
 import ./kinetics { Celsius }
-import ./landscape { Handle }
+import ./landscape { Handle, Pair }
 import ./procedure { Edit }
 import ./timeline { Timeline }
 import ./workbench { Workbench }
@@ -46,6 +46,7 @@ pub fn open_challenge(challenge: Challenge) { @state.open_challenge(challenge) }
 pub fn leave_challenges() { @state.leave_challenges() }
 pub fn set_instant(instant: Instant) { @state.set_instant(instant) }
 pub fn revise(change: Edit) { @state.revise(change) }
+pub fn swap(pair: Pair) { @state.swap(pair) }
 pub fn undo() { @state.undo() }
 pub fn redo() { @state.redo() }
 pub fn grab_thermostat() { @state.grab_thermostat() }

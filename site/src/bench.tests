@@ -5,7 +5,9 @@ import ./kinetics { Setup }
 import ./helpers { scattered_setups }
 import ./link
 import ./page_helpers { open_still }
-import ./plain_bench { Gesture, PlainBench, Version, handles, session, staged_session, version_of }
+import ./plain_bench {
+  Gesture, PlainBench, Version, handles, session, staged_session, version_of, with_swaps,
+}
 import ./plain_chemistry { Amounts, plain_equilibrium, plain_stages }
 import ./procedure { Length }
 
@@ -149,7 +151,7 @@ test "the address always holds one's own landscape, among examples, challenges, 
   tab = open_tab("/?hills=-20_65_65_0_80_80_-30_25")
   tab.set_frame_rate(1)
   var model = PlainBench()
-  for drawn in session(2, 200) {
+  for drawn in with_swaps(2, session(2, 200)) {
     // The Challenges tab opens the first that's unsolved, and this session solves none.
     gesture = if drawn is :open_challenge(_) { Gesture.open_challenge(:upset) } else { drawn }
     is_exploring = model.now().challenge is none
@@ -160,6 +162,7 @@ test "the address always holds one's own landscape, among examples, challenges, 
         tab.type("Temperature", "{celsius}")
       :undo => tab.press("ctrl+z")
       :redo => tab.press("ctrl+y")
+      :swap(pair) if is_exploring => tab.click("Swap {pair.name}")
       :open_example(example) if is_exploring => tab.click(example.title)
       :open_challenge(_) if is_exploring => tab.click("Challenges")
       :leave_challenges if not is_exploring => tab.click("Explore")
@@ -178,7 +181,7 @@ test "the list agrees with the plain models among edits of the procedure, Undo a
   tab = open_still("/")
   var model = PlainBench()
   model.perform(:choose(0))
-  for drawn in staged_session(3, 360) {
+  for drawn in with_swaps(3, staged_session(3, 360)) {
     stages = model.now().stages
     var gesture = drawn
     match drawn {
@@ -195,6 +198,7 @@ test "the list agrees with the plain models among edits of the procedure, Undo a
       }
       :choose(i) if i < stages.size => tab.click("Stage {i + 1}")
       :heat(celsius) if celsius != model.celsius() => tab.type("Temperature", "{celsius}")
+      :swap(pair) => tab.click("Swap {pair.name}")
       :key(handle, -10) => tab.press_in(label_of(handle), "pagedown")
       :undo => tab.press("ctrl+z")
       :redo => tab.press("ctrl+y")

@@ -3,7 +3,7 @@ import icons { Icon }
 import ./bench
 
 pub view Coach() {
-  live is_stopped = (bench.adjustment?.overshoot else 0) != 0
+  live is_stopped = bench.adjustment?.is_stopped() else false
 
   <div class="coach" class.stopped={@is_stopped}>
     <Icon name={if @is_stopped { icons.hand } else { icons.lightbulb }}/>
