@@ -3,6 +3,9 @@ import ./page_helpers { open_still, quench }
 
 with test_tabs
 
+// Four stages with the longest labels.
+const longest: Text = "/?hills=-50_100_100_-50_100_0_-50~A~{"-80_out_999_minutes~".repeat(3)}-80_in"
+
 test "the page fits a phone, even with its longest figures" {
   tab = open_tab("/?hills=-50_100_100_-50_100_0_-50_-80")
   tab.resize(360, 740)
@@ -85,7 +88,6 @@ test "clicking about at random breaks nothing" {
 test "four stages fit a phone, with the list and the chart's labels all clear" {
   set_time_limit(120s)
   tab = open_still("/")
-  longest = "/?hills=-50_100_100_-50_100_0_-50~A~{"-80_out_999_minutes~".repeat(3)}-80_in"
   for (link, width) in [(quench, 390), (longest, 360)] {
     tab.resize(width, 740)
     tab.visit(link)
@@ -100,9 +102,13 @@ test "four stages fit a phone, with the list and the chart's labels all clear" {
   }
 }
 
-test "with four stages, a laptop shows the diagram, swaps, thermostat, chart and flask together" {
-  tab = open_still(quench)
+test "with up to four stages, a laptop shows the diagram, swaps, thermostat, chart and flask together" {
+  set_time_limit(120s)
+  tab = open_still("/")
   tab.resize(1366, 768)
-  boxes = tab.bounding_boxes(css("#stage, .swaps button, .thermostat, figure, .flask"))
-  expect boxes.size == 6 and boxes.all(box => box.y >= 0.0 and box.y + box.height <= 768.0)
+  for link in ["/", quench, longest] {
+    tab.visit(link)
+    boxes = tab.bounding_boxes(css("#stage, .swaps button, .thermostat, figure, .flask"))
+    expect boxes.size == 6 and boxes.all(box => box.y >= 0.0 and box.y + box.height <= 768.0)
+  }
 }

@@ -76,10 +76,15 @@ view Grid() {
 view StageLabels() {
   <div class="stretches">
     for stage in 0..bench.procedure.size() {
+      conditions = bench.procedure.conditions(stage)
+      is_out = bench.experiment.landscape.has_catalyst() and not conditions.has_catalysts
       <div>
         <b>"Stage {stage + 1} "</b>
         if bench.procedure.length(stage) is some(length) { <span>"{length.text()},"</span> " " }
-        <span>"{signed(bench.procedure.conditions(stage).celsius)} °C"</span>
+        <span>
+          "{signed(conditions.celsius)} °C" if is_out { "," }
+        </span>
+        if is_out { " " <span>"no catalyst"</span> }
       </div>
     }
   </div>

@@ -185,6 +185,17 @@ test "each stage has a labeled stretch, and the lines join where they meet" {
   expect plotted(tab, ".of-a .curve", 100).is_near(12.78, 0.02)
 }
 
+test "a stage's label says so if a catalyst is set, and that stage has it out" {
+  tab = open_still("/?hills=-30_75_75_0_85_55_-20~R~25_out_400_ms~25_in")
+  labels = css(".stretches div")
+  tab.click("Stage 1")
+  expect tab.texts(labels) == ["Stage 1 400 ms, 25 °C, no catalyst", "Stage 2 25 °C"]
+  tab.click("Catalysts in stage 2")
+  expect tab.texts(labels) == ["Stage 1 400 ms, 25 °C, no catalyst", "Stage 2 25 °C, no catalyst"]
+  tab.press_in("Catalyst B", "end")
+  expect tab.texts(labels) == ["Stage 1 400 ms, 25 °C", "Stage 2 25 °C"]
+}
+
 test "the dashed lines go through the same stages, and only show if a catalyst is ever in" {
   tab = open_still("/?hills=-30_75_75_0_85_55_-20~R~25_in_400_ms~25_out")
   expect plotted(tab, ".of-a .uncatalyzed", 50).is_near(16.5, 0.05)
