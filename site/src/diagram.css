@@ -24,6 +24,10 @@ svg, .heat, .frost {
 
 path { vector-effect: non-scaling-stroke }
 
+/* The picture may end partway through a pixel, so the ground spills over, or the sky would show. */
+svg { overflow: visible }
+.ground { stroke-width: 2px }
+
 .summit { stop-color: light-dark(#e4ecc9, #5b7560) }
 .meadow { stop-color: light-dark(#bdd6ab, #35513f) }
 .bedrock { stop-color: var(--bedrock) }

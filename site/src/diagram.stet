@@ -52,7 +52,7 @@ view Scenery() {
       <path class="cut-away" d={terrain.ground(@landscape.without_catalysts())}/>
       <path class="uncatalyzed" d={terrain.skyline(@landscape.without_catalysts())}/>
     }
-    <path fill="url(#soil)" d={terrain.ground(@landscape)}/>
+    <path class="ground" fill="url(#soil)" stroke="url(#soil)" d={terrain.ground(@landscape)}/>
     for energy in marked_energies { <path class="contour" d="M0,{terrain.y_of(energy)} H100"/> }
     <path class="skyline" d={terrain.skyline(@landscape)}/>
   </svg>

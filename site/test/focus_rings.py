@@ -2,11 +2,9 @@
 # A slider's focus ring has to be whole. A page test can't see an outline, so this takes a picture
 # with the focus and one without, and expects them to differ all the way round a circle.
 import math
-import os
-import struct
-import subprocess
 import sys
-import zlib
+
+from screenshots import read_rows, take_pictures
 
 # The slider, its value, and the window's width.
 CASES = [
@@ -15,33 +13,6 @@ CASES = [
     for value in values
     for width in [1366, 390]
 ]
-
-
-def read_rows(name):
-    """Each row of a screenshot, as the bytes of its red channel."""
-    with open(f"tmp/screenshots/{name}.png", "rb") as file:
-        data = file.read()
-    width, _, _, color_type = struct.unpack(">IIBB", data[16:26])
-    channels = {2: 3, 6: 4}[color_type]
-    at, packed = 8, b""
-    while at < len(data):
-        size, kind = struct.unpack(">I4s", data[at : at + 8])
-        if kind == b"IDAT":
-            packed += data[at + 8 : at + 8 + size]
-        at += size + 12
-
-    raw, stride, rows = zlib.decompress(packed), 1 + width * channels, [bytes(width)]
-    for start in range(0, len(raw), stride):
-        method, row = raw[start], bytearray(raw[start + 1 : start + stride : channels])
-        left = corner = 0
-        for x, up in enumerate(rows[-1]):
-            guess = (0, left, up, (left + up) // 2, left)[method]
-            if method == 4 and up != corner:
-                guess = min(left, up, corner, key=lambda it: abs(left + up - corner - it))
-            left = row[x] = (row[x] + guess) % 256
-            corner = up
-        rows.append(row)
-    return rows[1:]
 
 
 def is_ring_whole(number):
@@ -62,7 +33,6 @@ def is_ring_whole(number):
     return all(any(abs(complex(*pixel) - point) < 0.9 for pixel in ring) for point in circle)
 
 
-os.chdir(os.path.join(os.path.dirname(os.path.abspath(__file__)), "..", ".."))
 steps = [
     f'tab = open_tab("/"); tab.resize({width}, 1250); tab.type("Time", "200"); '
     f'tab.type("{slider}", "{value}"); tab.click(css("h1")); tab.set_reduced_motion(true); '
@@ -70,8 +40,7 @@ steps = [
     f'tab.press_in("{slider}", "escape"); tab.screenshot("ring-{number}-on")\n'
     for number, (slider, value, width) in enumerate(CASES)
 ]
-subprocess.run(["stet", "eval", "site/src/app.stet"], input="".join(steps), text=True, check=True,
-               stdout=subprocess.DEVNULL)
+take_pictures(steps)
 cut = [case for number, case in enumerate(CASES) if not is_ring_whole(number)]
 if cut:
     sys.exit(f"These focus rings aren't whole: {cut}")
