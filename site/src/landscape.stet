@@ -194,6 +194,14 @@ pub spec fn differ_only_in_pair(pair: Pair, one: Landscape, other: Landscape) ->
 // Returns none if a hill or its catalyst would be below a valley beside it. No height is moved to
 // make room, since a second swap wouldn't move it back.
 pub fn Landscape.swapped(self, pair: Pair) -> Landscape? {
+  claim (result is none) == (@hill_b.pass < @valleys.a or @hill_a.pass < @valleys.b)
+  claim if result is some(after) {
+    differ_only_in_pair(pair, self, after) and match pair {
+      :hills => after.hill_a == @hill_b and after.hill_b == @hill_a
+      :valleys => after.valleys.a == @valleys.b and after.valleys.b == @valleys.a
+    }
+  }
+
   match pair {
     :hills => Landscape.of(@valleys, @hill_b, @hill_a)
     :valleys => Landscape.of(Valleys { ..@valleys, a: @valleys.b, b: @valleys.a }, @hill_a, @hill_b)

@@ -6,7 +6,7 @@ import ./challenges { Challenge, Tools }
 import ./examples { Example }
 import ./experiment { Experiment }
 import ./instant { Instant, very_end, very_start }
-import ./kinetics { Celsius, Setup }
+import ./kinetics { Celsius, Setup, Step }
 import ./landscape { Handle, Pair, Product, differ_only_at, differ_only_in_pair }
 import ./procedure { Edit, differ_only_in_heat, most_stages }
 import ./tags { Tags }
@@ -145,6 +145,18 @@ spec fn is_on_a_hill(handle: Handle?) -> Bool { handle is some(:hill(_) | :catal
 
 spec fn end_alike(one: Scene, other: Scene) -> Bool {
   ending(one.experiment.last_setup()) == ending(other.experiment.last_setup())
+}
+
+// Whether each product forms from R at exactly the same rate in both, in every stage.
+spec fn form_as_fast(one: Experiment, other: Experiment) -> Bool {
+  one.procedure.size() == other.procedure.size() and every stage in 0..one.procedure.size() {
+    every product: Product {
+      identical(
+        one.setup(stage).rate(Step { product, direction: :forward }),
+        other.setup(stage).rate(Step { product, direction: :forward }),
+      )
+    }
+  }
 }
 
 // For an experiment that the page is opened with, which leaves nothing to undo.
@@ -371,6 +383,26 @@ pub fn Workbench.pull(edit self, handle: Handle, wanted: Int) {
 
 // A swap that comes to nothing is still an adjustment, so that the page can say why.
 pub fn Workbench.swap(edit self, pair: Pair) {
+  spec before = old @scene.experiment
+  claim if old @scene.challenge() is none {
+    @scene == Scene {
+      ..old @scene,
+      experiment: Experiment {
+        ..before,
+        landscape: before.landscape.swapped(pair) else before.landscape,
+      },
+    }
+  } else {
+    identical(self, old self)
+  }
+
+  claim if @scene == old @scene {
+    @can_undo() == old @can_undo() and @can_redo() == old @can_redo()
+  }
+
+  claim if pair == :hills { end_alike(old @scene, @scene) }
+  claim if pair == :valleys { form_as_fast(before, @scene.experiment) }
+
   if not @scene.allows(:swap(pair)) { return }
   @begin(:swap(pair))
   if @scene.experiment.landscape.swapped(pair) is some(swapped) {
@@ -484,6 +516,21 @@ pub proof fn undo_and_redo_retrace_an_edit(start: Workbench, change: Edit) {
     }
 }
 
+// Each swap is one step, even straight after another.
+pub proof fn undo_and_redo_retrace_a_swap(start: Workbench, pair: Pair) {
+  claim after_swap(start, pair) is some(swapped)
+    and after_undo(swapped) is some(undone)
+    and after_redo(undone) is some(redone)
+    and if swapped.scene != start.scene {
+      undone.scene == start.scene and redone.scene == swapped.scene
+    }
+}
+
+// That's so whether or not the first one is refused.
+pub proof fn the_same_swap_twice_changes_nothing(start: Workbench, pair: Pair) {
+  claim after_swap(start, pair) is some(once) and after_swap(once, pair)?.scene == start.scene
+}
+
 // This holds at any depth in the history.
 pub proof fn undo_and_redo_cancel_out(start: Workbench) {
   claim if start.can_undo() {
@@ -504,6 +551,11 @@ fn after_pull(take bench: Workbench, handle: Handle, wanted: Int) -> Workbench? 
 
 fn after_edit(take bench: Workbench, change: Edit) -> Workbench? {
   bench.revise(change)
+  bench
+}
+
+fn after_swap(take bench: Workbench, pair: Pair) -> Workbench? {
+  bench.swap(pair)
   bench
 }
 
