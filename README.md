@@ -29,6 +29,7 @@ Where the brief is silent:
 - A swap that would put a hill or a catalyst below a valley beside it is refused, even if that catalyst is out. Nothing changes, there's nothing to undo, and the hint says which two heights are in the way. Moving a height to make room would mean that a second swap didn't bring the landscape back.
 - Two hills are only alike, so that swapping them does nothing, if their catalysts are alike too.
 - A swap ends any drag of a handle, even if it swaps nothing.
+- The dots hop to their new valleys after a swap, as they do after a drag. If the run is playing, and has already passed the end of the new time axis, it finishes there and then.
 - The early leader is the product with the lower climb in the first stage, or the one that the flask starts as, and the winner is the one with the deeper valley. Either can be a tie. If R is deeper than both, the page still names the winner, and says that neither product is favorable.
 - The band over the chart shows a tie while the products are within a thousandth of each other's amount, unless one is just passing the other. A lead that's too brief to see gets room for its letter. What an early leader is said to reach is the most that it has before it's overtaken.
 - A touch that's interrupted, or turns into a scroll, changes nothing. If the browser takes the mouse away during a drag, the handle stays where it had got to.
@@ -48,7 +49,7 @@ Each rule says what's proved of it, for every input, and where the proof stops. 
 
 **A hill is never below either valley beside it.**
 
-- Proved: no code can make a landscape that breaks this, with or without a catalyst, even from an edited link. Every landscape that keeps the rule is accepted, and a handle can reach every height that keeps it (landscape.stet). A higher energy has a higher place in the picture (terrain.stet).
+- Proved: no code can make a landscape that breaks this, with or without a catalyst, even by a swap or from an edited link. Every landscape that keeps the rule is accepted, and a handle can reach every height that keeps it (landscape.stet). A higher energy has a higher place in the picture (terrain.stet).
 - Only tested: that the handles and the ground are drawn at those places.
 
 **The displayed amounts are never negative, and total exactly 100%.**
@@ -77,6 +78,12 @@ Each rule says what's proved of it, for every input, and where the proof stops. 
 - Proved: two landscapes with the same valleys, at the same temperature, have the same mixture and winner (verdict.stet). The flask at the end of the time axis holds that mixture, and the last stretch of the chart's band is that winner's, or a tie (timeline.stet).
 - Proved of the page's own state, whatever was done before: moving a hill or a catalyst by key or by dragging keeps them. So does canceling that drag, or Undo straight after the move. At any depth in the history, Redo reverses an Undo, and Undo a Redo (workbench.stet). This relies on what Stet's undo library claims of itself.
 - Only tested: that each of several Undos goes back to exactly the right landscape and procedure, and that the headline, the medal and the band as it's drawn name that winner.
+
+**The same swap twice in a row gives back exactly the landscape that you began with, and swapping the valleys never changes how fast either product forms from R.**
+
+- Proved: a swap trades its two heights, each catalyst with its hill, and moves no other. It's refused only if a hill or a catalyst would be below a valley (landscape.stet).
+- Proved of the page's own state, whatever was done before: two of the same swap bring back the landscape. Swapping the valleys keeps the rate constants of R → A and R → B in every stage, to the last bit, and swapping the hills keeps the equilibrium mixture and its winner. The procedure and the moment stay. One Undo takes a swap back, and Redo repeats it. One that changes nothing doesn't alter whether there's anything to undo or redo, and in a challenge a swap does nothing (workbench.stet).
+- Only tested: what the hint says, that the run plays on, that the address and Copy link follow, and where the buttons are (swaps.tests, adjustment.tests).
 
 **An explanation gives each amount to the product that has it, in the run that's on show.** It names that product, and says last what would happen with no catalyst.
 
@@ -113,11 +120,11 @@ These are only tested:
 
 - The rates and the equilibrium's formula, against figures that were worked out separately.
 - The amounts over time, the equilibrium, the high points, who's ahead at each time and the wait for equilibrium, against a plain model that has its own rates and steps the rate equations (plain_chemistry.tests). That's done on generated landscapes, on evenly spread ones, and at the extremes. The same landscapes check that the curves end at the equilibrium, and agree with the named leader, the winner and the time of overtaking. The amounts, who's ahead, the first overtaking and the wait are also checked through thousands of procedures, from each start.
-- Long sessions of drags, keys, heat, Escape, Undo, Redo, examples, challenges and edits of the procedure, against a plain list of versions (plain_bench.tests).
+- Long sessions of drags, keys, heat, Escape, Undo, Redo, examples, challenges, swaps and edits of the procedure, against a plain list of versions (plain_bench.tests).
 - That the other five challenges can be solved.
 - All that the page draws, says and does. Page tests read back the figures, curves, heaps and explanations, and try dragging, touch, keys, interrupted gestures, scrolling, Undo, locks and a phone's layout. Four of them hold the page to the plain models, over 24 landscapes and three long sessions (bench.tests).
 
-site/test/focus_rings.py checks, from screenshots, that both sliders' focus rings are whole. It needs Python 3.
+site/test/focus_rings.py checks, from screenshots, that both sliders' focus rings are whole, and seamless_ground.py that no line runs across the ground. They need Python 3.
 
 The page runs as JavaScript, so site/test/as_javascript.sh runs every test that has no page again as JavaScript, in Node. That can't compile a test that generates a `Setup`, so generate a `Sketch` instead (helpers.tests).
 
@@ -131,6 +138,6 @@ It's all in site/src, where each file's tests and styles are beside it.
 | Words | figures, story, adjustment, examples, challenges, link |
 | Geometry | terrain, timeline, markers, swarm |
 | State | workbench, tags, bench, playback, address |
-| Views | app, toolbar, lessons, quest, diagram, handles, molecules, coach, thermostat, chart, flask, stages, results, rates |
+| Views | app, toolbar, lessons, quest, diagram, handles, molecules, swaps, coach, thermostat, chart, flask, stages, results, rates |
 
 The page uses Stet's look, icons, tabs, toasts, tooltips, shortcuts, data table and undo. It leaves extra/gestures, which is for panning and zooming a whole picture, and widgets/range_slider, which has two thumbs where these sliders need one. The stages are a list of small forms in a fixed order, with nothing to sort or filter, so they don't use the data table.
