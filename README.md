@@ -45,44 +45,50 @@ Where the brief is silent:
 
 ## The rules, and how they're checked
 
-Each rule says what's proved of it, for every input, and where the proof stops. No proof says what a view draws, or which of the workbench's methods a handler calls. Those are tested, by reading the page back.
+Each rule says what's proved of it, for every input, and what's only tested. The proofs all have these limits:
+
+- They don't say that the chemistry is right. The formulas for the rates, the amounts over time and the equilibrium are only tested.
+- They stop short of the screen. What's drawn, and that a click, a key or a drag makes the change that it should, are only tested.
+- Those about Undo and Redo rely on what Stet's undo library claims of itself. It keeps the last 1,000 steps.
 
 **A hill is never below either valley beside it.**
 
 - Proved: no code can make a landscape that breaks this, with or without a catalyst, even by a swap or from an edited link. Every landscape that keeps the rule is accepted, and a handle can reach every height that keeps it (landscape.stet). A higher energy has a higher place in the picture (terrain.stet).
-- Only tested: that the handles and the ground are drawn at those places.
+- Only tested: that the handles and the ground are drawn at those places, and that a handle follows the pointer.
 
 **The displayed amounts are never negative, and total exactly 100%.**
 
-- Proved: the three printed figures, read as text, have no minus sign and add up to 100.0%, whatever the floats behind them (mixture.stet).
-- Proved, if the floats are amounts that a flask could hold: the smaller product is never shown ahead, and a tie is shown as a tie. Each product is within 0.07 of a percentage point of its float, and the reactant within 0.1001.
-- Only tested: that the floats are such amounts, and are the right ones, and that the views, including the list of stages, show those three figures. The chart's curves aren't rounded this way, and are tested to add up to its height within 0.016%.
+- Proved: the three printed figures, read as text, have no minus sign and add up to 100.0%, whatever the unrounded amounts are (mixture.stet).
+- Proved, if the unrounded amounts are ones that a flask could hold: the smaller product is never shown ahead, and an exact tie is shown as a tie. Rounding moves a product by at most 0.07 of a percentage point, and the reactant by at most 0.1001.
+- Only tested: that the unrounded amounts are always such, and that the flask, the cards and the list of stages show those three figures. The chart's curves aren't rounded this way, and are tested to add up to its height within 0.016%.
 
 **Each stage begins with exactly the mixture that the one before ended with, and editing a stage never changes an earlier stage's amounts.**
 
 - Proved: no code can make a run in which a stage starts from anything else, to the last bit. Two runs on one landscape whose procedures agree up to a stage have the same amounts at every time before it (experiment.stet).
-- Proved: setting a stage's temperature, length or catalysts, or removing it, leaves the start and the earlier stages alone. Adding a stage or removing the last also changes the length of the one before it (procedure.stet). The page's state makes just those edits, and one Undo takes back an edit in the list (workbench.stet).
+- Proved: setting a stage's temperature, length or catalysts, or removing it, leaves the start and the earlier stages alone. Adding a stage or removing the last also changes the length of the one before it (procedure.stet). An edit in the list of stages leaves the landscape alone, and one Undo takes it back (workbench.stet).
 - Only tested: that the full hills count where the catalysts are out, what the later stages are after an edit, which lengths are refused, and that the chart's lines join.
 
 **The equilibrium mixture depends only on the valleys and the last stage's temperature.**
 
-- Proved: any two runs that share those end with the same amounts (instant.stet).
+- Proved: any two runs that share those have the same amounts "At equilibrium" (instant.stet).
+- Only tested: that the amounts over time really settle there. The equilibrium has a formula of its own, and isn't read off the curves.
 
 **The moment keeps to its stage, and the thermostat sets one stage alone.**
 
-- Proved: the moment is always within a stage that exists. After an edit it's at the same time in the same stage, or at that stage's end if it was cut off, or at equilibrium if its stage was removed or one was added. Undoing the removal of another stage gives its stage the old number again. The thermostat changes nothing but the temperature of the stage that's held, or else of the moment's (instant.stet, workbench.stet).
+- Proved: the moment is always within a stage that exists. After an edit it's at the same time in the same stage, or at that stage's end if it was cut off, or at equilibrium if its stage was removed or one was added. Undoing the removal of another stage gives its stage the old number again. The thermostat changes nothing but one stage's temperature. That's the stage in which its drag began, or with no drag, the stage on show (instant.stet, workbench.stet).
 - Only tested: that the moment and a drag keep to their stages through any other Undo or Redo.
 
 **Changing only a hill never changes the equilibrium mixture or its winner.**
 
-- Proved: two landscapes with the same valleys, at the same temperature, have the same mixture and winner (verdict.stet). The flask at the end of the time axis holds that mixture, and the last stretch of the chart's band is that winner's, or a tie (timeline.stet).
-- Proved of the page's own state, whatever was done before: moving a hill or a catalyst by key or by dragging keeps them. So does canceling that drag, or Undo straight after the move. At any depth in the history, Redo reverses an Undo, and Undo a Redo (workbench.stet). This relies on what Stet's undo library claims of itself.
+- Proved: two landscapes with the same valleys, at the same temperature, have the same equilibrium mixture and winner (verdict.stet). The flask at the end of the time axis holds that mixture. The chart's band ends with that winner, or with a tie if the valleys are level (timeline.stet).
+- Proved, whatever was done before: moving a hill or a catalyst, by key or by dragging, keeps the mixture and the winner. So does canceling that drag, or Undo straight after the move. Redo always reverses an Undo, and Undo a Redo (workbench.stet).
 - Only tested: that each of several Undos goes back to exactly the right landscape and procedure, and that the headline, the medal and the band as it's drawn name that winner.
 
 **The same swap twice in a row gives back exactly the landscape that you began with, and swapping the valleys never changes how fast either product forms from R.**
 
 - Proved: a swap trades its two heights, each catalyst with its hill, and moves no other. It's refused only if a hill or a catalyst would be below a valley (landscape.stet).
-- Proved of the page's own state, whatever was done before: two of the same swap bring back the landscape. Swapping the valleys keeps the rate constants of R → A and R → B in every stage, to the last bit, and swapping the hills keeps the equilibrium mixture and its winner. The procedure and the moment stay. One Undo takes a swap back, and Redo repeats it. One that changes nothing doesn't alter whether there's anything to undo or redo, and in a challenge a swap does nothing (workbench.stet).
+- Proved, whatever was done before: two of the same swap bring back the landscape. Swapping the valleys keeps the rate constants of R → A and R → B in every stage, and swapping the hills keeps the equilibrium mixture and its winner. The procedure and the moment stay (workbench.stet).
+- Proved: one Undo takes a swap back, and Redo repeats it. A swap that changes nothing doesn't alter whether there's anything to undo or redo. In a challenge, a swap does nothing (workbench.stet).
 - Only tested: what the hint says, that the run plays on, that the address and Copy link follow, and where the buttons are (swaps.tests, adjustment.tests).
 
 **An explanation gives each amount to the product that has it, in the run that's on show.** It names that product, and says last what would happen with no catalyst.
@@ -91,7 +97,7 @@ Each rule says what's proved of it, for every input, and where the proof stops. 
 
 **Nothing on the chart hides another substance.** Lines that run together take turns in front, so that their colors alternate, and markers that would touch stand side by side. Both stay at their true heights. A dashed line merges with the solid line of its own color, where a catalyst makes no difference.
 
-- Proved: two markers whose amounts are within 11 percentage points are given different places in the same row (markers.stet).
+- Proved: two markers whose amounts are less than 11 percentage points apart are placed side by side (markers.stet).
 - Only tested, in ten landscapes with one stage: that this keeps them apart on the screen, and that each line's color is on top somewhere in every tenth of the axis (chart.tests).
 
 **A visit to Challenges leaves your own landscape, procedure and moment as they were.** Choosing Explore brings them back, paused. If it's Undo or Redo that takes you out of a challenge, the challenge's time is kept, in stage 1, as far as that stage reaches.
@@ -103,9 +109,9 @@ Each rule says what's proved of it, for every input, and where the proof stops. 
 
 - Only tested: at every tenth height, at ten widths from 320 to 1920 pixels (handles.tests).
 
-**A canceled drag changes nothing.** So a drag that reaches a challenge's answer only counts when it's let go. If Undo or a second finger cuts into a drag of the temperature, Escape only takes back what came after that.
+**A canceled drag changes nothing.** So a drag that reaches a challenge's answer only counts when it's let go, though it then counts even if it has gone past the answer. If Undo or a second finger cuts into a drag of the temperature, Escape only takes back what came after that.
 
-- Proved: after any uninterrupted drag of a handle or the temperature, then Escape, and then any further moves, the landscape and the procedure are as they were, and so is whether there's anything to undo or redo. With no drag under way, Escape changes nothing (workbench.stet).
+- Proved: if nothing else cuts into a drag of a handle or the temperature, Escape puts back the landscape and the procedure, however the pointer moves before or after. Whether there's anything to undo or redo is as it was too. With no drag under way, Escape changes nothing (workbench.stet).
 - Only tested: which steps Undo and Redo then reach, that the slider's thumb goes back and stays there, and that a challenge isn't ticked off.
 
 These are proved too:
@@ -114,7 +120,7 @@ These are proved too:
 - Pulling one handle moves no other, apart from a hill's own catalyst, and leaves the procedure alone. Setting the temperature moves no handle (workbench.stet).
 - A challenge has one stage from R, with the catalysts in, and whatever is locked stays as it began, even through Undo and Redo. So B always wins in the impossible one (workbench.stet).
 - A link reads back as it was written, procedure and all (link.stet).
-- No dot is made or lost (swarm.stet). With reduced motion the dots are set out afresh, and that there are a hundred is then checked at run time.
+- No dot is made or lost (swarm.stet). When the dots are set out afresh, for a new start or with reduced motion, the page checks each time that there are a hundred.
 
 These are only tested:
 
