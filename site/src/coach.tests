@@ -1,5 +1,5 @@
 import test_tabs { BrowserTab, css, open_tab }
-import ./page_helpers { open_still, press_times, quench }
+import ./page_helpers { flask, open_still, press_times, quench }
 
 with test_tabs
 
@@ -86,6 +86,33 @@ test "a handle's change is told for the stage on show" {
   expect says(tab).ends_with("which hasn't moved, so nothing changes in stage 2.")
   tab.press_in("Valley R", "pagedown")
   expect says(tab).contains("both products form from R 56 times slower in stage 2.")
+}
+
+const handed_another = "Stage 2's rates are the same, but it's handed a different mixture. "
+  + "The change came from earlier in the procedure."
+
+test "a catalyst that's out of the stage on show still changes what that stage is handed" {
+  tab = open_still("/?hills=-20_65_65_0_80_55_-30~R~25_in_1_hours~25_out_1_hours~25_in")
+  tab.click("Stage 2")
+  expect flask(tab) == "Stage 2, after 1 hour: 1.7% 0.0% 98.3%"
+  tab.press_in("Catalyst B", "end")
+  expect flask(tab) == "Stage 2, after 1 hour: 87.2% 0.0% 12.8%" and says(tab) == handed_another
+}
+
+test "so does a hill that only an earlier stage has to climb" {
+  tab = open_still("/?hills=-20_65_65_0_80_0_-30~R~25_out_1_hours~25_in_1_seconds~25_in")
+  tab.click("Stage 2")
+  expect flask(tab) == "Stage 2, after 1 second: 92.5% 0.0% 7.5%"
+  press_times(tab, "Hill B", "pagedown", 2)
+  expect flask(tab) == "Stage 2, after 1 second: 1.7% 0.0% 98.3%" and says(tab) == handed_another
+}
+
+test "a catalyst that only comes in later changes nothing in the stage on show" {
+  tab = open_still("/?hills=-20_65_65_0_80_55_-30~R~25_out_1_hours~25_in_1_hours~25_in")
+  tab.click("Stage 1")
+  tab.press_in("Catalyst B", "end")
+  expect flask(tab) == "Stage 1, after 1 hour: 93.2% 0.0% 6.8%"
+  expect says(tab) == "The catalysts are out, so nothing changes in stage 1."
 }
 
 test "the longest message doesn't push the thermostat down" {
