@@ -1,4 +1,11 @@
+import random
+import ./experiment { Run }
+import ./helpers { all_sorts_of_experiments }
+import ./instant { Instant }
+import ./kinetics { Direction, Step }
 import ./link
+import ./mixture { Mixture, Yields }
+import ./plain_bench { handles }
 
 fn words_for(pair: Pair, hills: Str) -> Text {
   before = link.read(hills) else panic("that isn't a link")
@@ -36,4 +43,72 @@ test "a swap that's refused names the two heights that are in its way" (pair: Pa
   expect words_for(pair, "-20_50_49_0_80_80_50~R~25_out")
     == "Nothing was swapped, since that would put a catalyst below the valley beside it. "
       + "First raise catalyst A, or lower valley B."
+}
+
+fn rates_in(chosen: Experiment, stage: Int) -> List<F64> {
+  Product.all.flat_map(product => Direction.all.map(direction => {
+    chosen.setup(stage).rate(Step { product, direction })
+  }))
+}
+
+// The unrounded amounts at a stage's start, soon after it, and at its end.
+fn amounts_in(chosen: Experiment, stage: Int) -> List<Yields> {
+  moments = [
+    Instant { stage, elapsed: :start },
+    Instant { stage, elapsed: :after(1e-4) },
+    Instant.end_of(stage, chosen.procedure),
+  ]
+
+  moments.map(moment => moment.yields(Run(chosen)))
+}
+
+// Each control, and what one use of it makes of the experiment.
+fn changes_to(before: Experiment, edit rng: random.Rng) -> List<(Control, Experiment)> {
+  var changes = List<(Control, Experiment)>()
+  for handle in handles {
+    (low, high) = before.landscape.reach(handle)
+    changes.push((:handle(handle), before.moved(handle, low + rng.below(high - low + 1))))
+  }
+
+  for pair in Pair.all {
+    landscape = before.landscape.swapped(pair) else before.landscape
+    changes.push((:swap(pair), Experiment { ..before, landscape }))
+  }
+
+  stage = rng.below(before.procedure.size())
+  procedure = before.procedure.heated(stage, rng.below(281) - 80)
+  changes.push((:temperature(stage), Experiment { ..before, procedure }))
+  changes
+}
+
+type Effect = new_rates | new_mixture | faintly_new_mixture | no_effect
+
+fn effect_in(stage: Int, before: Experiment, after: Experiment) -> Effect {
+  (was, now) = (amounts_in(before, stage), amounts_in(after, stage))
+  if rates_in(before, stage) != rates_in(after, stage) { return :new_rates }
+  if Mixture(was[0]) != Mixture(now[0]) { return :new_mixture }
+  if was != now { :faintly_new_mixture } else { :no_effect }
+}
+
+test "whatever is moved, the hint is true of the rates and the amounts in the stage on show" {
+  var rng = random.new(4), seen = List<Effect>()
+  for before in all_sorts_of_experiments(300) {
+    for (control, after) in changes_to(before, edit rng) {
+      for stage in 0..before.procedure.size() {
+        words = Adjustment { control, before }.describe(after, stage)
+        effect = effect_in(stage, before, after)
+        if words.lower_ascii().contains("nothing") { expect effect == :no_effect }
+        if control is not :handle(_) or after == before { continue }
+
+        seen.push(effect)
+        is_inherited = effect is :new_mixture | :faintly_new_mixture
+        expect words.contains("nothing changes") == (effect == :no_effect)
+        expect words.contains("Stage {stage + 1}'s rates are the same") == is_inherited
+        expect words.contains("earlier in the procedure") == is_inherited
+        expect words.contains("handed a different mixture") == (effect == :new_mixture)
+      }
+    }
+  }
+
+  for effect in Effect.all { expect seen.count(it => it == effect) >= 50 }
 }
