@@ -1,8 +1,9 @@
 // A change that someone has made with one control, and the words that say what it did.
-import ./experiment { Experiment }
+import ./experiment { Experiment, Run }
 import ./figures { signed }
 import ./kinetics { Setup }
 import ./landscape { Handle, Landscape, Pair, Product, highest_energy, lowest_energy }
+import ./mixture { Mixture }
 import ./story { advantage }
 import ./verdict { ending }
 
@@ -76,9 +77,16 @@ fn why_it_stopped(handle: Handle, is_pulled_up: Bool, chosen: Experiment, stage:
 fn pass_change(product: Product, before: Experiment, after: Experiment, stage: Int) -> Text {
   (was, now, here) = (before.setup(stage), after.setup(stage), after.procedure.in_stage(stage))
   rise = now.landscape.hill(product).pass - was.landscape.hill(product).pass
+  (old_start, new_start) = (Run(before).courses[stage].start, Run(after).courses[stage].start)
   if rise != 0 {
     "The way over hill {product.letter} is {shift(rise)}{here}, so forward and backward are both "
       + "{speedup(now, -rise)}. The equilibrium hasn't moved."
+  } else if Mixture(new_start) != Mixture(old_start) {
+    "Stage {stage + 1}'s rates are the same, but it's handed a different mixture. "
+      + "The change came from earlier in the procedure."
+  } else if new_start != old_start {
+    "Stage {stage + 1}'s rates are the same. The mixture that it's handed from earlier in the "
+      + "procedure has changed, but by too little to show."
   } else if after.procedure.conditions(stage).has_catalysts {
     "Molecules take the catalyst's way over, which hasn't moved, so nothing changes{here}."
   } else {

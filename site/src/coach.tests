@@ -83,7 +83,9 @@ test "a handle's change is told for the stage on show" {
     "The way over hill B is 10 kJ/mol lower in stage 1, so forward and backward are both 510 times"
   )
   tab.click("Stage 2")
-  expect says(tab).ends_with("which hasn't moved, so nothing changes in stage 2.")
+  expect says(tab)
+    == "Stage 2's rates are the same. The mixture that it's handed from earlier in the procedure "
+      + "has changed, but by too little to show."
   tab.press_in("Valley R", "pagedown")
   expect says(tab).contains("both products form from R 56 times slower in stage 2.")
 }
@@ -113,6 +115,13 @@ test "a catalyst that only comes in later changes nothing in the stage on show" 
   tab.press_in("Catalyst B", "end")
   expect flask(tab) == "Stage 1, after 1 hour: 93.2% 0.0% 6.8%"
   expect says(tab) == "The catalysts are out, so nothing changes in stage 1."
+}
+
+test "nor does a hill that only a later stage has to climb" {
+  tab = open_still("/?hills=-20_65_65_0_80_0_-30~R~25_in_1_hours~25_in_1_hours~25_out")
+  tab.click("Stage 2")
+  tab.press_in("Hill B", "pagedown")
+  expect says(tab).ends_with("which hasn't moved, so nothing changes in stage 2.")
 }
 
 test "the longest message doesn't push the thermostat down" {
