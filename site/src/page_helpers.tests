@@ -44,3 +44,9 @@ pub fn set_length(tab: BrowserTab, number: Int, count: Int, unit: Str) {
   tab.press("enter")
   tab.type("Unit of stage {number}", unit)
 }
+
+// The middle of the thumb, which is 20 pixels wide, goes from −80 at one end to 200 at the other.
+pub fn point_at_celsius(tab: BrowserTab, celsius: Int) {
+  travel = tab.bounding_box("Temperature").width - 20.0
+  tab.point_at("Temperature", 10.0 + travel * F64(celsius + 80) / 280.0, 12.0)
+}

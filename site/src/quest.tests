@@ -1,5 +1,5 @@
 import test_tabs { BrowserTab, css, open_blank_tab, open_tab }
-import ./page_helpers { flask, heights, press_times }
+import ./page_helpers { flask, heights, point_at_celsius, press_times }
 
 with test_tabs
 
@@ -114,6 +114,55 @@ test "a drag that's canceled doesn't solve a challenge" {
   tab.press("escape")
   tab.pointer_up()
   expect reply(tab).starts_with("Watch out") and not tab.is_visible("Solved: An upset")
+}
+
+fn slide(tab: BrowserTab, from: Int, to: Int) {
+  point_at_celsius(tab, from)
+  tab.pointer_down()
+  for step in 1..=20 { point_at_celsius(tab, from + (to - from) * step / 20) }
+  tab.pointer_up()
+}
+
+fn standing(tab: BrowserTab) -> Text { tab.texts(css(".standing")).join("") }
+
+test "a drag that ends too cold earns no tick, and one that's been earned stays" {
+  set_time_limit(120s)
+  tab = open_challenge("Freeze the race")
+  slide(tab, 120, -80)
+  expect standing(tab) == "There's 3.8% A after 1 hour."
+  expect not tab.is_visible("Solved: Freeze the race")
+  tab.reload()
+  tab.click("Challenges")
+  tab.click("Freeze the race")
+  slide(tab, 120, -30)
+  expect standing(tab) == "There's 99.9% A after 1 hour."
+  expect reply(tab).starts_with("Solved! That's kinetic control")
+  expect tab.is_visible("Solved: Freeze the race")
+  slide(tab, -30, -80)
+  expect reply(tab).starts_with("Watch out") and tab.is_visible("Solved: Freeze the race")
+}
+
+test "a drag that ends too hot earns no tick" {
+  set_time_limit(120s)
+  tab = open_challenge("Just right")
+  slide(tab, 25, 200)
+  expect standing(tab) == "There's 92.7% B after 1 hour."
+  expect not tab.is_visible("Solved: Just right")
+  slide(tab, 200, 85)
+  expect standing(tab) == "There's 96.6% B after 1 hour." and tab.is_visible("Solved: Just right")
+}
+
+test "a valley that's dragged past the answer and back earns no tick" {
+  tab = open_challenge("An upset")
+  (stage, knob) = (tab.bounding_box(css("#stage")), tab.bounding_box("Valley A"))
+  (x, y) = (knob.x - stage.x + 20.0, knob.y - stage.y + 10.0)
+  tab.point_at(css("#stage"), x, y)
+  tab.pointer_down()
+  tab.point_at(css("#stage"), x, y + stage.height * 20.0 / 200.0)
+  expect heights(tab) == "−40 65 0 80 −30" and reply(tab).starts_with("Solved!")
+  tab.point_at(css("#stage"), x, y + stage.height * 5.0 / 200.0)
+  tab.pointer_up()
+  expect heights(tab) == "−25 65 0 80 −30" and not tab.is_visible("Solved: An upset")
 }
 
 type Ending = escape | interruption | release | release_after_going_back

@@ -1,5 +1,5 @@
 import test_tabs { BrowserTab, css, open_blank_tab, open_tab, wait }
-import ./page_helpers { flask, open_still, quench }
+import ./page_helpers { flask, open_still, point_at_celsius, quench }
 
 with test_tabs
 
@@ -29,16 +29,10 @@ test "a finger that taps the thermostat, or slides along it, sets it" {
   expect tab.value("Temperature") == "-80"
 }
 
-// The middle of the thumb, which is 20 pixels wide, goes from −80 at one end to 200 at the other.
-fn point(tab: BrowserTab, celsius: Int) {
-  travel = tab.bounding_box("Temperature").width - 20.0
-  tab.point_at("Temperature", 10.0 + travel * F64(celsius + 80) / 280.0, 12.0)
-}
-
 fn drag(tab: BrowserTab, from: Int, to: Int) {
-  point(tab, from)
+  point_at_celsius(tab, from)
   tab.pointer_down()
-  point(tab, to)
+  point_at_celsius(tab, to)
 }
 
 // Where the thumb is, and what's written beside it.
@@ -53,7 +47,7 @@ test "Escape cancels a drag of the temperature, but not one that's over" {
   expect reading(tab) == "120: 120 °C"
   tab.press("escape")
   expect reading(tab) == "25: 25 °C"
-  point(tab, 160)
+  point_at_celsius(tab, 160)
   expect reading(tab) == "25: 25 °C"
   tab.pointer_up()
   expect reading(tab) == "25: 25 °C" and tab.is_disabled("Undo")
@@ -136,7 +130,7 @@ test "a drag stays with the stage where it began, while the run plays on into th
     wait(1500ms)
     expect flask(tab).starts_with("Stage 3,") and reading(tab) == "120: 120 °C"
     expect tab.texts(css(".thermostat .badge")) == ["Stage 2"]
-    point(tab, 160)
+    point_at_celsius(tab, 160)
     if is_canceled { tab.press("escape") }
     tab.pointer_up()
     expect tab.texts(css(".stage .celsius")) == ["−80 °C", second, "−80 °C", "−80 °C"]
