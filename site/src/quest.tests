@@ -1,5 +1,6 @@
+import random
 import test_tabs { BrowserTab, css, open_blank_tab, open_tab }
-import ./page_helpers { flask, heights, point_at_celsius, press_times }
+import ./page_helpers { flask, heights, open_still, point_at_celsius, press_times }
 
 with test_tabs
 
@@ -172,7 +173,7 @@ fn all_that_lasts(tab: BrowserTab) -> List<Text> {
   tab.texts(css(".lessons, .handle, .reading, .flask, .results")) + [saved, tab.address()]
 }
 
-test "a drag through a challenge's answer counts once it's let go, and leaves no trace if canceled" {
+test "a drag counts if it's let go at a challenge's answer, and leaves no trace if canceled" {
   set_time_limit(120s)
   for (title, control, from, to) in [
     ("An upset", "Valley A", (20.0, 10.0), (20.0, 50.0)),
@@ -204,10 +205,51 @@ test "a drag through a challenge's answer counts once it's let go, and leaves no
       if ending is :escape | :interruption {
         expect all_that_lasts(tab) == before
       } else {
-        expect tab.is_visible("Solved: {title}")
+        expect tab.is_visible("Solved: {title}") == (ending == :release)
       }
 
       tab.close()
     }
+  }
+}
+
+test "wherever a drag has been, it earns a tick just if it ends at an answer" {
+  set_time_limit(300s)
+  tab = open_still("/")
+  tab.click("Challenges")
+  var rng = random.new(5)
+
+  // Each control is dragged to places that are up to so many pixels across and down.
+  for (title, control, across, down) in [
+    ("An upset", "Valley A", 0.0, 45.0),
+    ("A sprint", "Catalyst B", 0.0, 110.0),
+    ("Freeze the race", "Temperature", -260.0, 0.0),
+    ("Just right", "Temperature", 170.0, 0.0),
+    ("Trade places", "Hill B", 0.0, 60.0),
+  ] {
+    var outcomes = Set<Bool>(), has_gone_past = false
+    for _ in 0..8 {
+      tab.click(css(".choices button", showing: title))
+      if title == "Trade places" { tab.press_in("Valley A", "home") }
+      tab.store(:local, "reaction-energy-hills", `{"solved":[]}`)
+      (box, origin) = (tab.bounding_box(control), tab.bounding_box(css("h1")))
+      (x, y) = (box.x + box.width / 2.0 - origin.x, box.y + box.height / 2.0 - origin.y)
+      tab.hover(control)
+      tab.pointer_down()
+      var answers = List<Bool>()
+      for _ in 0..3 {
+        part = rng.float()
+        tab.point_at(css("h1"), x + across * part, y + down * part)
+        answers.push(reply(tab).starts_with("Solved!"))
+        expect not tab.is_visible("Solved: {title}")
+      }
+
+      tab.pointer_up()
+      expect tab.is_visible("Solved: {title}") == answers[2]
+      outcomes.add(answers[2])
+      if answers.has(true) and not answers[2] { has_gone_past = true }
+    }
+
+    expect outcomes.size == 2 and has_gone_past
   }
 }
