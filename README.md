@@ -113,7 +113,11 @@ Each rule says what's proved of it, for every input, and what's only tested. The
 
 - Only tested: at every tenth height, at ten widths from 320 to 1920 pixels (handles.tests).
 
-**A canceled drag changes nothing.** So a drag that reaches a challenge's answer only counts when it's let go, though it then counts even if it has gone past the answer. If Undo or a second finger cuts into a drag of the temperature, Escape only takes back what came after that.
+**A drag ticks a challenge off only if the goal is met where that drag ends.** "Solved!" may show on the way. A key counts at once, and a tick is never taken away.
+
+- Only tested: with drags to drawn places, in each challenge that can be solved (quest.tests).
+
+**A canceled drag changes nothing.** If Undo or a second finger cuts into a drag of the temperature, Escape only takes back what came after that.
 
 - Proved: if nothing else cuts into a drag of a handle or the temperature, Escape puts back the landscape and the procedure, however the pointer moves before or after. Whether there's anything to undo or redo is as it was too. With no drag under way, Escape changes nothing (workbench.stet).
 - Only tested: which steps Undo and Redo then reach, that the slider's thumb goes back and stays there, and that a challenge isn't ticked off.

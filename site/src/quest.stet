@@ -30,7 +30,6 @@ pub fn open(challenge: Challenge) {
 
 pub view Quest(challenge: Challenge) {
   var has_doubted = false
-  var is_to_record = false
 
   live is_done = if challenge.is_possible() {
     challenge.goal().is_met(bench.setup)
@@ -38,18 +37,11 @@ pub view Quest(challenge: Challenge) {
     @has_doubted
   }
 
-  task notice {
-    run while @is_done
-
-    @is_to_record = true
-  }
-
-  // A drag only counts once it's over. One that was canceled leaves no adjustment behind.
+  // Only the place where a drag ends counts.
   task record {
-    run while @is_to_record and not bench.is_dragging
+    run while @is_done and not bench.is_dragging
 
-    if @is_done or bench.adjustment is not none { record_solved(challenge) }
-    @is_to_record = false
+    record_solved(challenge)
   }
 
   <div class="quest" class.done={@is_done}>
