@@ -50,3 +50,26 @@ pub fn point_at_celsius(tab: BrowserTab, celsius: Int) {
   travel = tab.bounding_box("Temperature").width - 20.0
   tab.point_at("Temperature", 10.0 + travel * F64(celsius + 80) / 280.0, 12.0)
 }
+
+// Opens the page on a phone, with reduced motion.
+pub fn open_on_phone(address: Str, height: Int = 800) -> BrowserTab {
+  tab = open_blank_tab()
+  tab.add_touch_screen()
+  tab.set_reduced_motion(true)
+  tab.resize(390, height)
+  tab.visit(address)
+  tab
+}
+
+// Puts a finger on the middle of something, or so many pixels to the right of that.
+pub fn touch(tab: BrowserTab, target: Str, across: F64 = 0.0, finger: Int = 1) {
+  box = tab.bounding_box(target)
+  tab.finger_down(target, box.width / 2.0 + across, box.height / 2.0, finger: finger)
+}
+
+// Slides a finger to a place that's measured from the middle of something, as that is now.
+pub fn slide_finger(tab: BrowserTab, target: Str, across: F64, down: F64, finger: Int = 1) {
+  (box, main) = (tab.bounding_box(target), tab.bounding_box(css("main")))
+  (x, y) = (box.x + box.width / 2.0 - main.x, box.y + box.height / 2.0 - main.y)
+  tab.finger_move(css("main"), x + across, y + down, finger: finger)
+}

@@ -1,5 +1,8 @@
 import test_tabs { BrowserTab, css, open_tab, wait }
-import ./page_helpers { flask, open_still, press_times, quench, set_length, stage_ends }
+import ./page_helpers {
+  flask, heights, open_on_phone, open_still, press_times, quench, set_length, slide_finger,
+  stage_ends, touch,
+}
 
 with test_tabs
 
@@ -113,6 +116,23 @@ test "the procedure can be edited with the keys, which never lose their place" {
   expect tab.value("Length of stage 2") == "1" and stage_ends(tab).size == 3
   tab.press("ctrl+shift+z")
   expect tab.value("Length of stage 2") == "5" and tab.is_focused("Length of stage 2")
+}
+
+fn first_length(tab: BrowserTab) -> Text { tab.texts(css(".stretches span"))[0] }
+
+test "a finger can drag a hill straight after a length is typed, and each is a step of its own" {
+  tab = open_on_phone("/")
+  tab.click("Cold, then warm")
+  tab.type("Length of stage 1", "5")
+  tab.scroll_by("Length of stage 1", 0.0, -2000.0)
+  touch(tab, "Hill A")
+  slide_finger(tab, "Hill A", 0.0, -40.0)
+  tab.finger_up()
+  expect first_length(tab) == "5 hours," and heights(tab) == "−45 68 0 47 −50"
+  tab.tap("Undo")
+  expect first_length(tab) == "5 hours," and heights(tab) == "−45 45 0 47 −50"
+  tab.tap("Undo")
+  expect first_length(tab) == "1 hour," and tab.value("Length of stage 1") == "1"
 }
 
 fn speaks_of_starting_as_r(tab: BrowserTab) -> List<Text> {
