@@ -135,6 +135,47 @@ test "a finger can drag a hill straight after a length is typed, and each is a s
   expect first_length(tab) == "1 hour," and tab.value("Length of stage 1") == "1"
 }
 
+// What's on show after a drag that follows the typing of a length, and after each of two Undos.
+fn after_typing(tab: BrowserTab, keys: [Str], target: Str, is_interrupted: Bool) -> List<Text> {
+  tab.visit("/?hills=-45_45_45_0_47_47_-50~R~-80_in_1_hours~40_in")
+  tab.type("Length of stage 1", "5")
+  for key in keys { tab.press(key) }
+  is_handle = ["Valley", "Hill", "Catalyst"].any(word => target.starts_with(word))
+  touch(tab, target)
+  if is_handle {
+    slide_finger(tab, target, 0.0, if target.starts_with("Valley") { -20.0 } else { 20.0 })
+  } else {
+    slide_finger(tab, target, -40.0, 0.0)
+  }
+
+  if is_interrupted { tab.cancel_touch() } else { tab.finger_up() }
+  var shown = List<Text>()
+  for _ in 0..3 {
+    shown.push(tab.texts(css(".handle, .reading, .stretches, .flask")).join(" "))
+    if tab.is_enabled("Undo") { tab.tap("Undo") }
+  }
+
+  shown
+}
+
+test "whatever a finger lands on, a length that's been typed counts as if Enter had been pressed" {
+  set_time_limit(300s)
+  tab = open_on_phone("/", height: 2000)
+  for target in [
+    "Valley A", "Hill A", "Catalyst A", "Valley R", "Hill B", "Catalyst B", "Valley B",
+    "Temperature", "Time", css(".plot"),
+  ] {
+    (kept, interrupted) =
+      (after_typing(tab, ["enter"], target, false), after_typing(tab, [], target, true))
+
+    expect after_typing(tab, [], target, false) == kept
+
+    // An interruption takes back the drag, and leaves the length.
+    expect interrupted[0].contains("5 hours") and interrupted[0] != kept[0]
+    expect interrupted[1].contains("1 hour") and interrupted[2] == interrupted[1]
+  }
+}
+
 fn speaks_of_starting_as_r(tab: BrowserTab) -> List<Text> {
   phrases: List<Text> = [
     "forms first", "starts as R", "starts here", "times as fast", "kinetic product",
