@@ -36,7 +36,7 @@ Where the brief is silent:
 - Escape puts a handle or the temperature back to where its drag began. The rest of that drag does nothing, and there's nothing to undo for it. With no drag under way, Escape does nothing.
 - A reload during a challenge returns to Explore, with your own landscape.
 - The chosen time is in neither the address nor Undo. It keeps to its stage, even if that gets a new number, and stays where it is if the stage grows longer. Equilibrium belongs to the last stage, so if Undo or Redo puts another after that, the moment goes to its own stage's new end.
-- A length counts once you press Enter or leave its field. One that's refused is replaced by the length that the stage still has. Its number and its unit are separate edits for Undo.
+- A length counts once you press Enter or leave its field, as you do by putting a finger on a handle, a slider or the chart. It's then a step of Undo before that drag, and stays if the touch is interrupted. One that's refused is replaced by the length that the stage still has. Its number and its unit are separate edits for Undo.
 - Removing the last stage lets the one before it run on to equilibrium.
 - If the run plays on into another stage during a drag of the temperature, the thermostat shows the stage that's being dragged until it's let go. If Undo takes that stage away, the drag sets nothing.
 - A catalyst that's out can still be moved, and still stops a valley from rising above it.

@@ -1,4 +1,5 @@
 // The list of stages, in which the procedure is edited.
+import browser
 import icons { Icon }
 import ./bench
 import ./figures { signed }
@@ -110,6 +111,17 @@ view Stage(stage: Int) {
   </li>
 }
 
+const draggable = "[role=slider], input[type=range], .column, .plot"
+
+// A mouse leaves a field before it takes hold of anything. A finger has to be made to, or what's
+// typed would be left waiting, or would arrive once the drag has begun, and end it.
+fn leave_before_any_drag(field: HTMLElement) {
+  document.on_pointerdown(
+    event => if event.target?.as<Element>()?.closest(draggable) is not none { field.blur() },
+    capture: true,
+  )
+}
+
 view LengthFields(stage: Int, length: Length) {
   var is_refused = false
 
@@ -131,6 +143,7 @@ view LengthFields(stage: Int, length: Length) {
       autocomplete="off"
       aria-label="Length of stage {stage + 1}"
       value="{length.count}"
+      on.mount={leave_before_any_drag(element)}
       on.change={enter(value)}
       on.keydown={if value == "{length.count}" { toolbar.press_key_in_idle_field(event) }}
     />
