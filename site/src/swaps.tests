@@ -1,4 +1,5 @@
 import test_tabs { BrowserTab, css, open_blank_tab, open_tab, wait }
+import ./examples { Example }
 import ./page_helpers { flask, heights, open_still, quench, stage_ends }
 
 with test_tabs
@@ -167,6 +168,25 @@ test "no swap's message pushes the thermostat down" {
       for label in ["Swap hills", "Swap valleys"] {
         tab.click(label)
         expect tab.bounding_box(css(".coach")).height.is_near(room, 0.1)
+      }
+    }
+  }
+}
+
+test "on a tablet, a second click in the same place swaps back" {
+  set_time_limit(120s)
+  tab = open_still("/")
+  for width in [768, 800, 820] {
+    tab.resize(width, 900)
+    for example in Example.all {
+      tab.click(example.title)
+      (first, places) = (heights(tab), tab.bounding_boxes(css("#stage, .swaps button")))
+      tab.hover("Swap hills")
+      for is_back in [false, true] {
+        tab.pointer_down()
+        tab.pointer_up()
+        expect tab.bounding_boxes(css("#stage, .swaps button")) == places
+        expect (heights(tab) == first) == is_back
       }
     }
   }
