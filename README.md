@@ -113,6 +113,10 @@ Each rule says what's proved of it, for every input, and what's only tested. The
 
 - Only tested: at every tenth height, at ten widths from 320 to 1920 pixels (handles.tests).
 
+**A swap, or a change of a height or the temperature, leaves the diagram and the Swap buttons where they are.** The words above them always have room for their longest form, in a challenge too. A page that's scrolled to its foot doesn't get shorter until it's scrolled back.
+
+- Only tested: in each example and challenge, at 14 widths from 320 to 1366 pixels, with a mouse and with a touch screen (diagram.tests). The tests' browser draws no scroll bars, so that those don't come and go was checked by hand.
+
 **A drag ticks a challenge off only if the goal is met where that drag ends.** "Solved!" may show on the way. A key counts at once, and a tick is never taken away.
 
 - Only tested: with drags to drawn places, in each challenge that can be solved (quest.tests).
@@ -152,6 +156,6 @@ It's all in site/src, where each file's tests and styles are beside it.
 | Words | figures, story, adjustment, examples, challenges, link |
 | Geometry | terrain, timeline, markers, swarm |
 | State | workbench, tags, bench, playback, address |
-| Views | app, toolbar, lessons, quest, diagram, handles, molecules, swaps, coach, thermostat, chart, flask, stages, results, rates |
+| Views | app, toolbar, lessons, quest, room, diagram, handles, molecules, swaps, coach, thermostat, chart, flask, stages, results, rates |
 
 The page uses Stet's look, icons, tabs, toasts, tooltips, shortcuts, data table and undo. It leaves extra/gestures, which is for panning and zooming a whole picture, and widgets/range_slider, which has two thumbs where these sliders need one. The stages are a list of small forms in a fixed order, with nothing to sort or filter, so they don't use the data table.

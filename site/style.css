@@ -13,6 +13,9 @@
 .of-b { --tone: light-dark(#2456d6, #86b2ff) }
 .of-reactant { --tone: light-dark(#535c68, #c2c8d0) }
 
+/* A scroll bar that came and went with the page's length would shift the diagram sideways. */
+html { overflow-y: scroll }
+
 html, body { background: light-dark(#f6f3ea, #131512) }
 
 .panel {

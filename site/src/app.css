@@ -1,6 +1,7 @@
 main {
   display: grid;
   grid-template-columns: minmax(0, 1fr);
+  align-content: start;
   gap: 0.9rem;
   max-width: 88rem;
   margin-inline: auto;

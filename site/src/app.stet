@@ -1,4 +1,5 @@
 // Reaction Energy Hills: the frame of the page.
+import browser
 import site
 import widgets/toasts
 import widgets/tooltips
@@ -24,8 +25,24 @@ task open {
   playback.introduce()
 }
 
+// A page that got shorter while it was scrolled to its foot would slide down the window, diagram
+// and all. So it stays long enough to reach the window's bottom.
+var least_height = 0.0
+
+fn keep_length(main: HTMLElement) {
+  window.on_resize(_ => @least_height = 0.0)
+  window.on_scroll(_ => {
+    box = main.get_bounding_client_rect()
+    @least_height = min(box.height, F64(window.inner_height) - box.top)
+  })
+}
+
 view Page() {
-  <main on.keydown={toolbar.press_key(event)}>
+  <main
+    style.min-height="{@least_height}px"
+    on.mount={keep_length(element)}
+    on.keydown={toolbar.press_key(event)}
+  >
     <header>
       <hgroup>
         <h1>"Reaction Energy Hills"</h1>

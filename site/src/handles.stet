@@ -23,8 +23,7 @@ fn id_of(handle: Handle) -> HtmlName {
   }
 }
 
-// This goes by the pointer's place in the window, so a drag isn't upset if the words above the
-// diagram change and push it down.
+// This goes by the pointer's place in the window, so a drag isn't upset if the page scrolls.
 fn energy_under(event: PointerEvent) -> F64 {
   stage = page.rect("#stage") else panic("handles are only drawn on the stage")
   terrain.energy_at(100.0 * event.client_y / stage.height)

@@ -26,9 +26,11 @@
   color: var(--primary-foreground);
 }
 
-.moral { margin: 0 }
+/* A tick fits in its button's padding, since a longer row might gain a scroll bar. */
+.challenges button { gap: 0.25rem; padding-inline: 1.25rem }
+.challenges button:has(.sr-only) { padding-inline: 0.625rem }
+.challenges :global(svg) { width: 1rem; height: 1rem; margin: 0 }
 
 @media (width < 44rem) {
   .lessons { grid-template-columns: minmax(0, 1fr) }
-  .moral { min-height: 3lh }
 }

@@ -6,6 +6,7 @@ import ./challenges { Challenge }
 import ./examples { Example, moral }
 import ./playback
 import ./quest { Quest }
+import ./room { Room, Wording }
 
 table Mode   | title: Str {
   explore    | "Explore"
@@ -51,6 +52,9 @@ pub view Lessons() {
   </div>
 }
 
+const changed = "Before your changes: "
+const morals = Example.all.map(example => Wording { plain: "{changed}{moral(example)}" })
+
 view Examples() {
   <div class="choices">
     for example in Example.all {
@@ -62,21 +66,21 @@ view Examples() {
       </button>
     }
   </div>
-  <p class="moral">
+  <Room class="moral" wordings={morals}>
     if bench.origin is :example(example) {
       if bench.experiment != example.experiment() {
-        <span class="muted">"Before your changes: "</span>
+        <span class="muted">{changed}</span>
       }
       {moral(example)}
     } else {
       kind = if bench.procedure.is_plain() { "landscape" } else { "experiment" }
       "This is a custom {kind}. Change it as you like, or choose an example."
     }
-  </p>
+  </Room>
 }
 
 view Challenges(current: Challenge) {
-  <div class="choices">
+  <div class="choices challenges">
     for challenge in Challenge.all {
       <button aria-pressed={challenge == current} on.click={quest.open(challenge)}>
         if quest.is_solved(challenge) {

@@ -53,7 +53,7 @@ pub fn point_at_celsius(tab: BrowserTab, celsius: Int) {
 
 // Opens the page on a phone, with reduced motion.
 pub fn open_on_phone(address: Str, height: Int = 800) -> BrowserTab {
-  tab = open_blank_tab()
+  tab = open_blank_tab(browser: "phone")
   tab.add_touch_screen()
   tab.set_reduced_motion(true)
   tab.resize(390, height)

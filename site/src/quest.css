@@ -1,6 +1,7 @@
+/* Each part has the same size whatever it says, so that the diagram below holds still. */
 .quest {
   display: grid;
-  grid-template-columns: auto 1fr auto;
+  grid-template-columns: auto 1fr 9em;
   align-items: center;
   gap: 0.4rem 0.7rem;
   padding: 0.45rem 0.6rem 0.45rem 1rem;
@@ -14,10 +15,20 @@
 .done .reply b { color: var(--success) }
 p { margin: 0 }
 
+.standing { display: inline-block; width: 19em; white-space: nowrap }
+.next { display: flex; justify-content: end; align-items: center; min-height: 2rem }
+
+@media (pointer: coarse) {
+  .next { min-height: 2.75rem }
+}
+
 @media (width < 44rem) {
-  /* The room for a reply is kept, so that the diagram doesn't jump when a challenge is solved. */
   .quest { grid-template-columns: auto 1fr }
-  .standing { display: block }
-  .reply { min-height: 3lh; margin-top: 0.3rem }
-  .quest > :last-child { grid-column: 2; justify-self: start }
+  .standing { display: block; width: auto; white-space: normal }
+  .reply { margin-top: 0.3rem }
+  .next { grid-column: 2; justify-content: start }
+}
+
+@media (width < 23rem) {
+  .standing { min-height: 2lh }
 }

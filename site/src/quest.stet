@@ -5,6 +5,7 @@ import storage
 import ./bench
 import ./challenges { Challenge, answer_to_doubt, brief, lesson }
 import ./playback
+import ./room { Room, Wording }
 
 // Challenges are saved by name, so that one can be retired without losing the rest.
 data Progress { solved: List<Text> = [] }
@@ -28,6 +29,9 @@ pub fn open(challenge: Challenge) {
   playback.stop_at(challenge.goal().instant())
 }
 
+const solved = "Solved! "
+const warning = "Watch out: one of these challenges is impossible."
+
 pub view Quest(challenge: Challenge) {
   var has_doubted = false
 
@@ -36,6 +40,12 @@ pub view Quest(challenge: Challenge) {
   } else {
     @has_doubted
   }
+
+  live replies = [
+    Wording { bold: solved, plain: lesson(challenge) },
+    Wording { plain: answer_to_doubt(challenge) },
+    Wording { plain: warning },
+  ]
 
   // Only the place where a drag ends counts.
   task record {
@@ -51,23 +61,25 @@ pub view Quest(challenge: Challenge) {
         <b>"{brief(challenge)} "</b>
         <span class="standing">{challenge.goal().standing(bench.setup)}</span>
       </p>
-      <p class="reply">
+      <Room class="reply" wordings={@replies}>
         if @is_done {
-          <b>"Solved! "</b>
+          <b>{solved}</b>
           {lesson(challenge)}
         } else if @has_doubted {
           {answer_to_doubt(challenge)}
         } else {
-          <span class="muted">"Watch out: one of these challenges is impossible."</span>
+          <span class="muted">{warning}</span>
         }
-      </p>
+      </Room>
     </div>
-    if not @is_done {
-      <button on.click={@has_doubted = true}>"It can't be done"</button>
-    } else if first_unsolved() is some(next) {
-      <button class="primary" on.click={open(next)}>"Next challenge"</button>
-    } else {
-      <span class="badge success">"All {Challenge.all.size} solved"</span>
-    }
+    <div class="next">
+      if not @is_done {
+        <button on.click={@has_doubted = true}>"It can't be done"</button>
+      } else if first_unsolved() is some(next) {
+        <button class="primary" on.click={open(next)}>"Next challenge"</button>
+      } else {
+        <span class="badge success">"All {Challenge.all.size} solved"</span>
+      }
+    </div>
   </div>
 }
