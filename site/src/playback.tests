@@ -1,5 +1,5 @@
 import test_tabs { css, open_blank_tab, open_tab, wait }
-import ./page_helpers { flask, open_still, press_times, quench }
+import ./page_helpers { flask, open_on_phone, open_still, press_times, quench, touch }
 
 with test_tabs
 
@@ -93,6 +93,25 @@ test "a finger that scrolls from the chart lets the run play on, and one that sl
   tab.finger_move(css(".plot"), tab.bounding_box(css(".plot")).width / 2.0, 104.0)
   tab.finger_up()
   expect flask(tab) == "After 10 seconds: 99.7% 0.0% 0.3%" and tab.is_visible("Play")
+}
+
+test "an interrupted touch with two fingers leaves the moment alone, and a run plays on" {
+  set_time_limit(120s)
+  tab = open_on_phone("/")
+  tab.set_frame_rate(10)
+  for is_playing in [false, true] {
+    if is_playing { tab.tap("Play") }
+    for target in [css(".plot"), "Time"] {
+      touch(tab, target, across: -25.0)
+      touch(tab, target, across: 25.0, finger: 2)
+      expect flask(tab).contains(": 99.") and tab.is_visible("Play")
+      tab.cancel_touch()
+      expect flask(tab).ends_with(
+        if is_playing { ": 0.0% 100.0% 0.0%" } else { "At equilibrium: 1.7% 0.0% 98.3%" }
+      )
+      expect tab.is_visible("Pause") == is_playing
+    }
+  }
 }
 
 test "with reduced motion, nothing plays by itself" {

@@ -1,5 +1,5 @@
 import test_tabs { BrowserTab, css, open_blank_tab, open_tab, wait }
-import ./page_helpers { flask, open_still, point_at_celsius, quench }
+import ./page_helpers { flask, open_on_phone, open_still, point_at_celsius, quench, touch }
 
 with test_tabs
 
@@ -27,6 +27,15 @@ test "a finger that taps the thermostat, or slides along it, sets it" {
   tab.finger_move("Temperature", 2.0, 14.0)
   tab.finger_up()
   expect tab.value("Temperature") == "-80"
+}
+
+test "an interrupted touch with two fingers leaves the temperature alone" {
+  tab = open_on_phone("/")
+  touch(tab, "Temperature", across: -25.0)
+  touch(tab, "Temperature", across: 25.0, finger: 2)
+  expect tab.value("Temperature") != "25"
+  tab.cancel_touch()
+  expect tab.value("Temperature") == "25" and tab.is_disabled("Undo")
 }
 
 fn drag(tab: BrowserTab, from: Int, to: Int) {
