@@ -24,7 +24,7 @@ pub live own_experiment = @state.own_scene().experiment
 pub live challenge: Challenge? = @scene.challenge()
 pub live adjustment: Adjustment? = @state.adjustment
 pub live held: Handle? = @state.held()
-pub live is_dragging = @state.is_dragging()
+pub live is_at_rest = @state.is_at_rest()
 pub live can_undo = @state.can_undo()
 pub live can_redo = @state.can_redo()
 
@@ -49,8 +49,8 @@ pub fn revise(change: Edit) { @state.revise(change) }
 pub fn swap(pair: Pair) { @state.swap(pair) }
 pub fn undo() { @state.undo() }
 pub fn redo() { @state.redo() }
-pub fn grab_thermostat() { @state.grab_thermostat() }
-pub fn let_go_of_thermostat() { @state.let_go_of_thermostat() }
+pub fn grab_thermostat(pointer: Int) { @state.grab_thermostat(pointer) }
+pub fn let_go_of_thermostat(pointer: Int) { @state.let_go_of_thermostat(pointer) }
 pub fn set_temperature(celsius: Celsius) { @state.set_temperature(celsius) }
 pub fn pull(handle: Handle, wanted: Int) { @state.pull(handle, wanted) }
 pub fn grab(handle: Handle, pointer: Int, energy: F64) { @state.grab(handle, pointer, energy) }
@@ -58,4 +58,4 @@ pub fn drag(pointer: Int, energy: F64) { @state.drag(pointer, energy) }
 pub fn let_go(pointer: Int) { @state.let_go(pointer) }
 pub fn cancel_drag() { @state.cancel_drag() }
 pub fn lose(pointer: Int) { @state.lose(pointer) }
-pub fn lose_thermostat() { @state.lose_thermostat() }
+pub fn lose_thermostat(pointer: Int) { @state.lose_thermostat(pointer) }

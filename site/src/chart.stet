@@ -10,22 +10,28 @@ const back_to_front: List<Substance> = [:reactant, :a, :b]
 pub view Chart() {
   var is_scrubbing = false
 
+  fn let_go(pointer: Int) {
+    @is_scrubbing = false
+    playback.let_go(pointer)
+  }
+
   <figure>
     <div
       class="plot"
       role="img"
       aria-label="The amounts of A, R and B over time"
       on.pointerdown={
-        playback.begin_touch()
         @is_scrubbing = event.button == 0
-        if @is_scrubbing { playback.seek(event.x / event.width) }
+        if not @is_scrubbing { return }
+        playback.grab(event.id)
+        playback.seek(event.x / event.width)
       }
       on.pointermove={if @is_scrubbing { playback.seek(event.x / event.width) }}
-      on.pointerup={@is_scrubbing = false}
-      on.lostpointercapture={@is_scrubbing = false}
+      on.pointerup={let_go(event.id)}
+      on.lostpointercapture={let_go(event.id)}
       on.pointercancel={
         @is_scrubbing = false
-        playback.lose_touch()
+        playback.lose(event.id)
       }
     >
       <Grid/>

@@ -3,6 +3,7 @@ import icons { Icon }
 import ./bench
 import ./landscape { Substance }
 import ./playback
+import ./slider { Slider }
 
 pub view Transport() {
   // There are about 200 steps, and each stage ends on one.
@@ -17,16 +18,16 @@ pub view Transport() {
     >
       <Icon name={if playback.is_playing { icons.pause } else { icons.play }}/>
     </button>
-    <input
-      type="range"
+    <Slider
       aria-label="Time"
       aria-valuetext={bench.instant.label(bench.procedure)}
       min="0"
       max={@steps}
-      value={@step}
-      on.pointerdown={playback.begin_touch()}
-      on.pointercancel={playback.lose_touch()}
-      on.input={playback.seek(F64(value) / F64(@steps))}
+      position={@step}
+      on.grab={playback.grab(value)}
+      on.let_go={playback.let_go(value)}
+      on.lose={playback.lose(value)}
+      on.slide={playback.seek(F64(value) / F64(@steps))}
     />
   </div>
 }

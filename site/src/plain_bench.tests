@@ -17,9 +17,9 @@ pub type Gesture =
   | let_go(Finger)
   | lose(Finger)
   | escape
-  | touch_thermostat
-  | let_go_of_thermostat
-  | lose_thermostat
+  | touch_thermostat(Finger)
+  | let_go_of_thermostat(Finger)
+  | lose_thermostat(Finger)
   | heat(Celsius)
   | undo
   | redo
@@ -137,6 +137,8 @@ data Run { handle: Handle?, stage_id: Int, before: Versions, finger: Finger? = n
 pub type PlainBench {
   versions: Versions,
   run: Run? = none,
+  // Each finger that's down, with the versions from before the first of its touch landed.
+  fingers: List<(Finger, Versions)> = [],
   explored: Version,
   is_thermostat_down: Bool = false,
   // Whether Escape has been pressed since it went down.
@@ -172,6 +174,7 @@ pub fn PlainBench.perform(edit self, gesture: Gesture) {
   match gesture {
     :key(handle, rise) => if @join(handle) is some(before) {
       @versions = before.followed_by(before.now().pulled(handle, @now().height(handle) + rise))
+      if @run?.finger is none { @fingers.clear() }
     }
     :heat(celsius) => if not (@is_thermostat_down and @has_escaped)
         and @join(none) is some(before) {
@@ -179,16 +182,24 @@ pub fn PlainBench.perform(edit self, gesture: Gesture) {
       next.stages[before.now().stage_with(@heated_id())].celsius = celsius
       @versions = before.followed_by(next)
     }
-    :grab(handle, finger) => @start(handle, finger)
-    :touch_thermostat => if not @now().is_locked(none) {
+    :grab(handle, finger) => if not @now().is_locked(handle) {
+      @land(finger)
+      @start(handle, finger)
+    }
+    :touch_thermostat(finger) => if not @now().is_locked(none) {
+      @land(finger)
       @is_thermostat_down = true
       @has_escaped = false
       @dragged_id = @moment.0
       @start(none, none)
     }
-    :let_go_of_thermostat => @is_thermostat_down = false
-    :lose_thermostat => {
+    :let_go_of_thermostat(finger) => {
+      @lift(finger)
+      @is_thermostat_down = false
+    }
+    :lose_thermostat(finger) => {
       if @is_heating() { @put_back() }
+      @interrupt(finger)
       @is_thermostat_down = false
     }
     :drag(finger, rise) => if @run is some(run)
@@ -197,8 +208,8 @@ pub fn PlainBench.perform(edit self, gesture: Gesture) {
       first = run.before.now()
       @versions = run.before.followed_by(first.pulled(handle, first.height(handle) + rise))
     }
-    :let_go(finger) => if edit @run is some(run) and run.finger == finger { run.finger = none }
-    :lose(finger) => if @run?.finger == finger { @put_back() }
+    :let_go(finger) => @lift(finger)
+    :lose(finger) => @interrupt(finger)
     :escape => {
       if @run?.finger is not none or (@is_thermostat_down and @is_heating()) { @put_back() }
       @has_escaped = true
@@ -247,6 +258,23 @@ fn PlainBench.revise(edit self, change: Edit) {
   if change == :add { @moment = (@latest_id, F64.infinity()) }
 }
 
+fn PlainBench.land(edit self, finger: Finger) {
+  @lift(finger)
+  before = @fingers.first()?.1 else @versions
+  @fingers.push((finger, copy before))
+}
+
+fn PlainBench.lift(edit self, finger: Finger) {
+  if edit @run is some(run) and run.finger == finger { run.finger = none }
+  @fingers.retain(it => it.0 != finger)
+}
+
+fn PlainBench.interrupt(edit self, finger: Finger) {
+  @versions = (@fingers.first_where(it => it.0 == finger) else return).1
+  @run = none
+  @fingers.clear()
+}
+
 fn PlainBench.is_heating(self) -> Bool { @run is some(run) and run.handle is none }
 
 fn PlainBench.start(edit self, handle: Handle?, finger: Finger?) {
@@ -270,6 +298,7 @@ fn PlainBench.put_back(edit self) {
 
 fn PlainBench.travel(edit self, steps: Int) {
   @run = none
+  @fingers.clear()
   @versions.at = (@versions.at + steps).clamp(0, @versions.all.size - 1)
 }
 
@@ -283,6 +312,7 @@ fn PlainBench.open(edit self, take next: Version) {
   }
 
   @run = none
+  @fingers.clear()
   @versions = @versions.followed_by(next)
 }
 
@@ -298,10 +328,10 @@ pub fn session(seed: Int, length: Int) -> List<Gesture> {
       8..=13 => :grab(handle, finger)
       14..=21 => :drag(finger, rise)
       22 => :let_go(finger)
-      23 => if rise > 0 { :let_go(finger) } else { :let_go_of_thermostat }
+      23 => if rise > 0 { :let_go(finger) } else { :let_go_of_thermostat(finger) }
       24 => :lose(finger)
       25 | 26 => :escape
-      27 => if finger == :first { :touch_thermostat } else { :lose_thermostat }
+      27 => if rise > -60 { :touch_thermostat(finger) } else { :lose_thermostat(finger) }
       28 | 29 => :heat(rng.below(281) - 80)
       30..=33 => :undo
       34..=36 => :redo
@@ -341,7 +371,7 @@ pub fn staged_session(seed: Int, length: Int) -> List<Gesture> {
       }))
       9 | 10 => :revise(:set_catalysts(stage, rng.below(2) == 0))
       11..=14 => :choose(u8(stage))
-      15 => if stage == 0 { :touch_thermostat } else { :leave_challenges }
+      15 => if stage == 0 { :touch_thermostat(:first) } else { :leave_challenges }
       16 | 17 => :heat(rng.below(281) - 80)
       18 => :undo
       else => :redo

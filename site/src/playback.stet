@@ -2,6 +2,7 @@
 import ./bench
 import ./instant { Instant, very_end, very_start }
 import ./mixture { Mixture }
+import ./touch { Touch }
 
 // The whole axis takes this long to play.
 const playing_ms = 9000.0
@@ -9,8 +10,8 @@ const playing_ms = 9000.0
 // Where the run will stop, while it's playing.
 var destination: Instant? = none
 
-// The instant and the destination from before the latest touch on a control for time.
-var before_touch: (Instant, Instant?) = (very_start, none)
+// The pointers on the controls for time, with the instant and the destination from before them.
+var touch = Touch<(Instant, Instant?)>()
 
 pub live is_playing = @destination is not none
 pub live position = bench.timeline.locate(bench.instant)
@@ -29,11 +30,14 @@ pub fn pause() { @destination = none }
 pub fn seek(position: F64) { stop_at(bench.timeline.instant_at(position)) }
 
 // The browser only says that a touch is a scroll once it has already moved the time.
-pub fn begin_touch() { @before_touch = (bench.instant, @destination) }
+pub fn grab(pointer: Int) { @touch.land(pointer, (bench.instant, @destination)) }
 
-pub fn lose_touch() {
-  bench.set_instant(@before_touch.0)
-  @destination = @before_touch.1
+pub fn let_go(pointer: Int) { @touch.lift(pointer) }
+
+pub fn lose(pointer: Int) {
+  (moment, until) = @touch.lose(pointer) else return
+  bench.set_instant(moment)
+  @destination = until
 }
 
 pub fn toggle() {

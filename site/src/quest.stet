@@ -49,7 +49,7 @@ pub view Quest(challenge: Challenge) {
 
   // Only the place where a drag ends counts.
   task record {
-    run while @is_done and not bench.is_dragging
+    run while @is_done and bench.is_at_rest
 
     record_solved(challenge)
   }

@@ -10,7 +10,7 @@
 label { display: flex; align-items: center; gap: 0.3rem; font-weight: 600 }
 .badge { margin-right: auto; font-variant-numeric: tabular-nums }
 
-input {
+.temperature {
   --track: linear-gradient(90deg, #6db6f2, #cfe3e8 30%, #f7dc9a 55%, #ec6a43);
   flex: 1;
 }
@@ -28,7 +28,7 @@ small { color: var(--muted-foreground) }
 
 @media (width < 34rem) {
   .thermostat { justify-content: space-between }
-  input { order: 1; flex-basis: 100% }
+  .temperature { order: 1; flex-basis: 100% }
 }
 
-input:disabled { opacity: 0.4; cursor: not-allowed }
+.temperature:disabled { opacity: 0.4; cursor: not-allowed }

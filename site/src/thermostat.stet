@@ -3,6 +3,7 @@ import icons { Icon }
 import ./bench
 import ./figures { signed }
 import ./kinetics { coldest, hottest, kelvin }
+import ./slider { Slider }
 
 pub view Thermostat() {
   live stage = bench.thermostat_stage
@@ -12,19 +13,18 @@ pub view Thermostat() {
   <div class="thermostat">
     <label for="temperature"><Icon name={icons.thermometer}/>"Temperature"</label>
     if bench.procedure.has_several() { <span class="badge">"Stage {@stage + 1}"</span> }
-    <input
+    <Slider
       id="temperature"
-      type="range"
+      class="temperature"
       disabled={not bench.allows(:temperature(@stage))}
       min={coldest}
       max={hottest}
-      value={@celsius}
+      position={@celsius}
       aria-valuetext="{signed(@celsius)} °C{bench.procedure.in_stage(@stage)}"
-      on.pointerdown={if event.button == 0 { bench.grab_thermostat() }}
-      on.pointerup={bench.let_go_of_thermostat()}
-      on.lostpointercapture={bench.let_go_of_thermostat()}
-      on.pointercancel={bench.lose_thermostat()}
-      on.input={bench.set_temperature(value.clamp(coldest, hottest))}
+      on.grab={bench.grab_thermostat(value)}
+      on.let_go={bench.let_go_of_thermostat(value)}
+      on.lose={bench.lose_thermostat(value)}
+      on.slide={bench.set_temperature(value.clamp(coldest, hottest))}
     />
     <span class="reading">
       <b>"{signed(@celsius)} °C"</b>

@@ -56,26 +56,27 @@ test "wherever any fingers land and slide, an interruption takes back all that t
 test "a slider doesn't follow a finger while the page scrolls" {
   set_time_limit(120s)
   tab = open_on_phone("/", height: 1500)
-  before = all_that_can_change(tab)
   for slider in ["Temperature", "Time"] {
-    for scrolled_from in [slider, css(".coach")] {
-      top = tab.bounding_box(slider).y
-      touch(tab, scrolled_from)
-      slide_finger(tab, scrolled_from, 64.0, -64.0)
-      if scrolled_from != slider {
-        touch(tab, slider, finger: 2)
-        slide_finger(tab, slider, 64.0, 0.0, finger: 2)
-        tab.finger_up(finger: 2)
-      }
+    (top, before) = (tab.bounding_box(slider).y, all_that_can_change(tab))
+    touch(tab, css(".coach"))
+    slide_finger(tab, css(".coach"), 0.0, -64.0)
+    touch(tab, slider, finger: 2)
+    slide_finger(tab, slider, 64.0, 0.0, finger: 2)
+    for finger in [2, 1] { tab.finger_up(finger: finger) }
+    scrolled_top = tab.bounding_box(slider).y
+    expect scrolled_top < top and all_that_can_change(tab) == before
 
-      tab.finger_up()
-      expect tab.bounding_box(slider).y < top and all_that_can_change(tab) == before
-    }
+    // The keys still work afterward.
+    tab.press_in(slider, "left")
+    pressed = all_that_can_change(tab)
+    expect pressed != before
+
+    // The browser may take a diagonal swipe for a scroll or for a drag, but it can't be both.
+    touch(tab, slider)
+    slide_finger(tab, slider, 64.0, -64.0)
+    tab.finger_up()
+    expect (tab.bounding_box(slider).y < scrolled_top) == (all_that_can_change(tab) == pressed)
   }
-
-  // The keys still work afterward.
-  tab.press_in("Temperature", "right")
-  expect tab.value("Temperature") == "26"
 }
 
 test "a challenge isn't ticked off until the last finger lifts" {

@@ -10,6 +10,7 @@ import ./kinetics { Celsius, Setup, Step }
 import ./landscape { Handle, Pair, Product, differ_only_at, differ_only_in_pair }
 import ./procedure { Edit, differ_only_in_heat, most_stages }
 import ./tags { Tags }
+import ./touch { Touch }
 import ./verdict { ending }
 
 must only panic explicitly
@@ -63,6 +64,9 @@ data Grip { pointer: Int, handle: Handle, offset: F64 }
 // The browser moves the thermostat's slider itself, and goes on doing so after a drag is canceled.
 type Thermostat = free | held(stage: Int) | canceled
 
+// What an interrupted touch goes back to.
+data Checkpoint { scene: Scene, history: History<Scene> }
+
 pub type Workbench {
   pub readonly scene: Scene,
   // This is a time and not a place on the axis, so "after an hour" stays so when the axis grows.
@@ -71,6 +75,9 @@ pub type Workbench {
   pub readonly adjustment: Adjustment? = none,
   grip: Grip? = none,
   thermostat: Thermostat = :free,
+  // The pointers on the handles and the thermostat. They're forgotten if another edit cuts in, so
+  // that an interruption can't take that back.
+  touch: Touch<Checkpoint> = Touch<Checkpoint>(),
   // The latest adjustment only joins the history once something else happens, as it may yet go on.
   history: History<Scene>,
   // The latest scene that wasn't a challenge, as it was when it was left, and the moment then.
@@ -83,6 +90,11 @@ pub type Workbench {
     differ_only_in(latest.control, latest.before, @scene.experiment)
   }
   claim if @grip is some(hold) { @adjustment?.control == Control.handle(hold.handle) }
+  claim if @grip is some(hold) { @touch.has(hold.pointer) }
+  // Nor can going back to before a touch undo anything but heights and temperatures.
+  claim if @touch.before is some(kept) {
+    kept.history.max_steps > 0 and differ_only_by_drags(kept.scene, @scene)
+  }
   claim if @adjustment is some(latest) { @scene.allows(latest.control) }
   claim @explored.challenge() is none
   claim @history.max_steps > 0
@@ -139,6 +151,18 @@ spec fn differ_only_in(control: Control, one: Experiment, other: Experiment) -> 
     :swap(pair) =>
       one.procedure == other.procedure and differ_only_in_pair(pair, one.landscape, other.landscape)
   }
+}
+
+spec fn differ_only_by_drags(one: Scene, other: Scene) -> Bool {
+  (x, y) = (one.experiment.procedure, other.experiment.procedure)
+  one.origin == other.origin
+    and one.tags == other.tags
+    and x.start == y.start
+    and x.size() == y.size()
+    and every stage in 0..x.size() {
+      x.length(stage) == y.length(stage)
+        and x.conditions(stage).has_catalysts == y.conditions(stage).has_catalysts
+    }
 }
 
 spec fn is_on_a_hill(handle: Handle?) -> Bool { handle is some(:hill(_) | :catalyst(_)) }
@@ -206,12 +230,13 @@ fn Workbench.finish_adjustment(edit self) {
 
 fn Workbench.prepare_to_leave_scene(edit self) {
   @finish_adjustment()
+  @touch = Touch<Checkpoint>()
   (@explored, @explored_instant) = (@own_scene(), @own_instant())
 }
 
 // The moment, and a drag of the thermostat, keep to their stages.
 fn Workbench.show(edit self, take next: Scene) {
-  proved require @adjustment is none
+  proved require @adjustment is none and not @touch.is_under_way()
 
   if @thermostat is :held(held) {
     stage = next.tags.renumbered(held, @scene.tags)
@@ -321,6 +346,11 @@ fn Workbench.begin(edit self, control: Control) {
   @adjustment = Adjustment { control, before: @scene.experiment }
 }
 
+fn Workbench.take_hold(edit self, control: Control, pointer: Int) {
+  @begin(control)
+  @touch.land(pointer, Checkpoint { scene: @scene, history: @history })
+}
+
 // Carries on with this control's adjustment, or else begins one. Returns what it began with.
 fn Workbench.resume(edit self, control: Control) -> Experiment {
   if @adjustment?.control != control { @begin(control) }
@@ -347,18 +377,19 @@ pub fn Workbench.set_temperature(edit self, celsius: Celsius) {
   @scene.experiment.procedure = @scene.experiment.procedure.heated(stage, celsius)
 }
 
-pub fn Workbench.grab_thermostat(edit self) {
+pub fn Workbench.grab_thermostat(edit self, pointer: Int) {
   claim if @scene.allows(:temperature(@instant.stage)) { @thermostat == :held(@instant.stage) }
 
   stage = @instant.stage
   if not @scene.allows(:temperature(stage)) { return }
-  @begin(:temperature(stage))
+  @take_hold(:temperature(stage), pointer)
   @thermostat = :held(stage)
 }
 
-pub fn Workbench.let_go_of_thermostat(edit self) {
-  claim identical(self, Workbench { ..old self, thermostat: :free })
+pub fn Workbench.let_go_of_thermostat(edit self, pointer: Int) {
+  claim identical(self, Workbench { ..old self, thermostat: :free, grip: @grip, touch: @touch })
 
+  @let_go(pointer)
   @thermostat = :free
 }
 
@@ -379,6 +410,7 @@ pub fn Workbench.pull(edit self, handle: Handle, wanted: Int) {
   @scene.experiment = before.moved(handle, wanted)
   overshoot = wanted.saturating_sub(@scene.experiment.landscape.height(handle))
   @adjustment = Adjustment { control: :handle(handle), before, overshoot }
+  if @grip is none { @touch = Touch<Checkpoint>() }
 }
 
 // A swap that comes to nothing is still an adjustment, so that the page can say why.
@@ -405,6 +437,7 @@ pub fn Workbench.swap(edit self, pair: Pair) {
 
   if not @scene.allows(:swap(pair)) { return }
   @begin(:swap(pair))
+  @touch = Touch<Checkpoint>()
   if @scene.experiment.landscape.swapped(pair) is some(swapped) {
     @scene.experiment.landscape = swapped
   }
@@ -415,7 +448,7 @@ pub fn Workbench.grab(edit self, handle: Handle, pointer: Int, energy: F64) {
   claim if @scene.allows(:handle(handle)) { @held() == handle }
 
   if not @scene.allows(:handle(handle)) { return }
-  @begin(:handle(handle))
+  @take_hold(:handle(handle), pointer)
   @grip = Grip { pointer, handle, offset: energy - F64(@scene.experiment.landscape.height(handle)) }
 }
 
@@ -438,10 +471,14 @@ pub fn Workbench.drag(edit self, pointer: Int, energy: F64) {
 
 pub fn Workbench.let_go(edit self, pointer: Int) {
   if @grip?.pointer == pointer { @grip = none }
+  @touch.lift(pointer)
 }
 
+// Whether every drag is over, so that no Escape or interruption can take the scene back.
+pub fn Workbench.is_at_rest(self) -> Bool { not @is_dragging() and not @touch.is_under_way() }
+
 // Whether the latest adjustment is a drag that's still under way.
-pub fn Workbench.is_dragging(self) -> Bool {
+fn Workbench.is_dragging(self) -> Bool {
   @grip is not none or (@thermostat is :held(_) and @adjustment?.control is some(:temperature(_)))
 }
 
@@ -460,26 +497,37 @@ pub fn Workbench.cancel_drag(edit self) {
   if @thermostat is :held(_) { @thermostat = :canceled }
 }
 
+// Puts back all that any pointer has done since this one's touch began.
 pub fn Workbench.lose(edit self, pointer: Int) {
-  claim if is_on_a_hill(old @held()) { end_alike(old @scene, @scene) }
-  claim if old @grip?.pointer == pointer {
-    @scene.experiment == old @adjustment?.before and @held() is none
-  } else {
-    @scene == old @scene
+  claim if is_on_a_hill(old @held())
+      and old @touch.before?.scene.experiment == old @adjustment?.before {
+    end_alike(old @scene, @scene)
   }
 
-  if @grip?.pointer == pointer { @put_back() }
+  claim if old @touch.has(pointer) {
+    @scene == old @touch.before?.scene and @held() is none
+  } else {
+    identical(self, old self)
+  }
+
+  kept = @touch.lose(pointer) else return
+  (@scene, @history) = (kept.scene, kept.history)
+  (@grip, @adjustment) = (none, none)
 }
 
-// Puts back the temperature from before the thermostat was touched.
-pub fn Workbench.lose_thermostat(edit self) {
-  claim if old @adjustment is some(latest) and latest.control is :temperature(_) {
+// A drag of the thermostat outlasts an edit that cuts into its touch. Then only what came after
+// that is put back.
+pub fn Workbench.lose_thermostat(edit self, pointer: Int) {
+  claim if old @touch.has(pointer) {
+    @scene == old @touch.before?.scene
+  } else if old @adjustment is some(latest) and latest.control is :temperature(_) {
     @scene == Scene { ..old @scene, experiment: latest.before }
   } else {
     @scene == old @scene
   }
 
   if @adjustment?.control is some(:temperature(_)) { @put_back() }
+  @lose(pointer)
   @thermostat = :free
 }
 
@@ -586,7 +634,7 @@ pub fn after_canceled_drag(
   claim result.scene == old bench.scene
   claim result.can_undo() == old bench.can_undo() and result.can_redo() == old bench.can_redo()
 
-  if control is :handle(handle) { bench.grab(handle, 0, 0.0) } else { bench.grab_thermostat() }
+  if control is :handle(handle) { bench.grab(handle, 0, 0.0) } else { bench.grab_thermostat(0) }
   spec grabbed = bench
   for move in moves {
     invariant bench.adjustment?.before == grabbed.scene.experiment

@@ -13,9 +13,9 @@ fn perform(edit bench: Workbench, gesture: Gesture) {
     :let_go(finger) => bench.let_go(Int(finger))
     :lose(finger) => bench.lose(Int(finger))
     :escape => bench.cancel_drag()
-    :touch_thermostat => bench.grab_thermostat()
-    :let_go_of_thermostat => bench.let_go_of_thermostat()
-    :lose_thermostat => bench.lose_thermostat()
+    :touch_thermostat(finger) => bench.grab_thermostat(Int(finger))
+    :let_go_of_thermostat(finger) => bench.let_go_of_thermostat(Int(finger))
+    :lose_thermostat(finger) => bench.lose_thermostat(Int(finger))
     :heat(celsius) => bench.set_temperature(celsius)
     :undo => bench.undo()
     :redo => bench.redo()
