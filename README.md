@@ -2,7 +2,7 @@
 
 A web page for chemistry students, which shows that a fast reaction isn't the same as a favorable one. A reactant R sits in a valley, with a hill between it and each of two products, A and B. Pull the hills and valleys, and watch which product forms first and which wins in the end.
 
-It's written in Stet, whose pages are experimental, and it has only been tried in Chromium. It needs no server.
+It's written in Stet, whose pages are experimental, and it has only been tried in Chromium. It needs nothing but a plain file server.
 
     stet run --watch    # serves it at http://127.0.0.1:8080, with Node 22.15 or later
     stet prove          # proves the claims
@@ -32,7 +32,7 @@ Where the brief is silent:
 - The dots hop to their new valleys after a swap, as they do after a drag. If the run is playing, and has already passed the end of the new time axis, it finishes there and then.
 - The early leader is the product with the lower climb in the first stage, or the one that the flask starts as, and the winner is the one with the deeper valley. Either can be a tie. If R is deeper than both, the page still names the winner, and says that neither product is favorable.
 - The band over the chart shows a tie while the products are within a thousandth of each other's amount, unless one is just passing the other. A lead that's too brief to see gets room for its letter. What an early leader is said to reach is the most that it has before it's overtaken.
-- A touch that's interrupted, or turns into a scroll, changes nothing. If the browser takes the mouse away during a drag, the handle stays where it had got to.
+- If the browser takes the mouse away during a drag, the handle stays where it had got to.
 - Escape puts a handle or the temperature back to where its drag began. The rest of that drag does nothing, and there's nothing to undo for it. With no drag under way, Escape does nothing.
 - A reload during a challenge returns to Explore, with your own landscape.
 - The chosen time is in neither the address nor Undo. It keeps to its stage, even if that gets a new number, and stays where it is if the stage grows longer. Equilibrium belongs to the last stage, so if Undo or Redo puts another after that, the moment goes to its own stage's new end.
@@ -81,7 +81,7 @@ Each rule says what's proved of it, for every input, and what's only tested. The
 **Changing only a hill never changes the equilibrium mixture or its winner.**
 
 - Proved: two landscapes with the same valleys, at the same temperature, have the same equilibrium mixture and winner (verdict.stet). The flask at the end of the time axis holds that mixture. The chart's band ends with that winner, or with a tie if the valleys are level (timeline.stet).
-- Proved, whatever was done before: moving a hill or a catalyst, by key or by dragging, keeps the mixture and the winner. So does canceling that drag, or Undo straight after the move. Redo always reverses an Undo, and Undo a Redo (workbench.stet).
+- Proved, whatever was done before: moving a hill or a catalyst, by key or by dragging, keeps the mixture and the winner. So does canceling that drag by Escape, or Undo straight after the move. Redo always reverses an Undo, and Undo a Redo (workbench.stet).
 - Only tested: that each of several Undos goes back to exactly the right landscape and procedure, and that the headline, the medal and the band as it's drawn name that winner.
 
 **The same swap twice in a row gives back exactly the landscape that you began with, and swapping the valleys never changes how fast either product forms from R.**
@@ -117,9 +117,14 @@ Each rule says what's proved of it, for every input, and what's only tested. The
 
 - Only tested: in each example and challenge, at 14 widths from 320 to 1366 pixels, with a mouse and with a touch screen (diagram.tests). The tests' browser draws no scroll bars, so that those don't come and go was checked by hand.
 
-**A drag ticks a challenge off only if the goal is met where that drag ends.** "Solved!" may show on the way. A key counts at once, and a tick is never taken away.
+**A drag ticks a challenge off only if the goal is met where that drag ends.** "Solved!" may show on the way. With several fingers on the handles and the thermostat, the drag ends when the last one lifts. A key counts at once, and a tick is never taken away.
 
-- Only tested: with drags to drawn places, in each challenge that can be solved (quest.tests).
+- Only tested: with drags to drawn places, in each challenge that can be solved (quest.tests), and with two fingers (touch.tests).
+
+**A touch that's interrupted, or turns into a scroll, changes nothing, however many fingers were down.** The heights and the temperatures go back to before the first finger landed on a handle or the thermostat. The moment, and whether the run is playing, go back to before the first landed on the chart or the time slider. Each of those two touches is over, and counts, once its own last finger has lifted. If another edit cuts in, such as Undo, a swap or a key on another handle, that edit and all before it stay.
+
+- Proved: whatever fingers land on the handles and the thermostat, slide and lift, so long as one is always down and nothing else cuts in, an interruption puts back the landscape and the procedure. Whether there's anything to undo or redo is as it was too (workbench.stet). What a touch keeps to go back to is from before its first finger (touch.stet).
+- Only tested: that the moment goes back and the run plays on, which steps Undo and Redo then reach, and that a slider ignores a finger while the page scrolls (touch.tests, playback.tests).
 
 **A canceled drag changes nothing.** If Undo or a second finger cuts into a drag of the temperature, Escape only takes back what came after that.
 
@@ -155,7 +160,7 @@ It's all in site/src, where each file's tests and styles are beside it.
 | Chemistry | landscape, kinetics, mixture, procedure, experiment, instant, verdict, race |
 | Words | figures, story, adjustment, examples, challenges, link |
 | Geometry | terrain, timeline, markers, swarm |
-| State | workbench, tags, bench, playback, address |
-| Views | app, toolbar, lessons, quest, room, diagram, handles, molecules, swaps, coach, thermostat, chart, flask, stages, results, rates |
+| State | workbench, tags, touch, bench, playback, address |
+| Views | app, toolbar, lessons, quest, room, diagram, handles, molecules, swaps, coach, slider, thermostat, chart, flask, stages, results, rates |
 
 The page uses Stet's look, icons, tabs, toasts, tooltips, shortcuts, data table and undo. It leaves extra/gestures, which is for panning and zooming a whole picture, and widgets/range_slider, which has two thumbs where these sliders need one. The stages are a list of small forms in a fixed order, with nothing to sort or filter, so they don't use the data table.

@@ -1,5 +1,7 @@
 # Reviews
 
+The four bugs below have since been fixed, and a challenge is now ticked off only where a drag ends. The owner has left the other points as they are.
+
 ## 2027-01-09, after "Swap the hills, or the valleys"
 
 I tried the built page in Chromium, with a mouse, keys and an emulated touch screen, from 320 to 1366 pixels wide.
