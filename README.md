@@ -95,7 +95,7 @@ Each rule says what's proved of it, for every input, and what's only tested. The
 
 - Only tested: among 800 landscapes, the words for each overtaking are read back and held to the plain model below. So is what a leader is said to reach, among more than 800 procedures (story.tests).
 
-**A hint never says that nothing changes in a stage whose rates or amounts have changed.** If a hill or a catalyst leaves the rates of the stage on show alone, but changes the mixture that it's handed, the hint says both, and that the change came from earlier. It says so too if that change is too small to show.
+**A hint never says that nothing changes in a stage whose rates or amounts have changed.** If a hill or a catalyst leaves the rates of the stage on show alone, but changes the mixture that it's handed, the hint says both, and that the change came from earlier. It says so too if that change is too small to show. A handle that's pulled past its limit says why it stopped instead.
 
 - Only tested: every control is used on more than 800 procedures, and the hint is held to each stage's rates and unrounded amounts (adjustment.tests).
 

@@ -90,17 +90,18 @@ pub type Workbench {
     differ_only_in(latest.control, latest.before, @scene.experiment)
   }
   claim if @grip is some(hold) { @adjustment?.control == Control.handle(hold.handle) }
-  claim if @grip is some(hold) { @touch.has(hold.pointer) }
-  // Nor can going back to before a touch undo anything but heights and temperatures.
-  claim if @touch.before is some(kept) {
-    kept.history.max_steps > 0 and differ_only_by_drags(kept.scene, @scene)
-  }
   claim if @adjustment is some(latest) { @scene.allows(latest.control) }
   claim @explored.challenge() is none
   claim @history.max_steps > 0
   claim @instant.is_in(@scene.experiment.procedure)
   claim @explored_instant.is_in(@explored.experiment.procedure)
   claim if @thermostat is :held(stage) { @scene.experiment.procedure.has(stage) }
+
+  // A handle's drag can always be interrupted, and that takes back only heights and temperatures.
+  claim if @grip is some(hold) { @touch.has(hold.pointer) }
+  claim if @touch.before is some(kept) {
+    kept.history.max_steps > 0 and differ_only_by_drags(kept.scene, @scene)
+  }
 
   // However a challenge is entered, and whatever is done in it, the person's own scene and moment
   // are kept.
@@ -412,6 +413,8 @@ pub fn Workbench.pull(edit self, handle: Handle, wanted: Int) {
   @scene.experiment = before.moved(handle, wanted)
   overshoot = wanted.saturating_sub(@scene.experiment.landscape.height(handle))
   @adjustment = Adjustment { control: :handle(handle), before, overshoot }
+
+  // With no grip on this handle, it's a key that has cut in.
   if @grip is none { @touch = Touch<Checkpoint>() }
 }
 
