@@ -1,4 +1,4 @@
-import test_tabs { css, open_blank_tab, open_tab, wait }
+import test_tabs { css, open_tab, wait }
 import ./page_helpers { flask, heights, open_still, quench }
 
 with test_tabs
@@ -32,9 +32,7 @@ test "a link to an example opens as that example" {
 
 test "every example shows the same from its address as from its button" {
   set_time_limit(120s)
-  tab = open_blank_tab()
-  tab.set_reduced_motion(true)
-  tab.visit("/")
+  tab = open_still("/")
   for example in Example.all {
     tab.click(example.title)
     wait(1s)

@@ -1,5 +1,5 @@
-import test_tabs { css, open_blank_tab, open_tab }
-import ./page_helpers { open_still, quench }
+import test_tabs { css, open_tab }
+import ./page_helpers { open_on_phone, open_still, quench }
 
 with test_tabs
 
@@ -27,11 +27,7 @@ test "no handle covers another, even on a flat landscape on a phone" {
 // A finger on a free handle drags it, so this is a challenge in which they're all locked.
 test "scrolling with a finger changes nothing, wherever it lands" {
   set_time_limit(120s)
-  tab = open_blank_tab()
-  tab.add_touch_screen()
-  tab.set_reduced_motion(true)
-  tab.resize(390, 1800)
-  tab.visit("/")
+  tab = open_on_phone("/", height: 1800)
   tab.set_frame_rate(10)
   tab.click("Challenges")
   tab.click("Freeze the race")
@@ -51,9 +47,7 @@ test "scrolling with a finger changes nothing, wherever it lands" {
 
 test "nothing that can be dragged follows the mouse after any end to its drag" {
   set_time_limit(120s)
-  tab = open_blank_tab()
-  tab.set_reduced_motion(true)
-  tab.visit("/")
+  tab = open_still("/")
   tab.set_frame_rate(10)
   var stuck = List<Text>()
   for target in [

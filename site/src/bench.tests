@@ -4,7 +4,7 @@ import test_tabs { BrowserTab, css, open_tab, wait }
 import ./kinetics { Setup }
 import ./helpers { scattered_setups }
 import ./link
-import ./page_helpers { open_still }
+import ./page_helpers { open_still, set_length }
 import ./plain_bench {
   Gesture, PlainBench, Version, handles, session, staged_session, version_of, with_swaps,
 }

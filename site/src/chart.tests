@@ -123,8 +123,7 @@ const ties: List<Text> = [
 
 test "every line can be seen in every tenth of the chart, whatever it runs with" {
   set_time_limit(300s)
-  tab = open_tab("/")
-  tab.set_reduced_motion(true)
+  tab = open_still("/")
   var hidden = List<Text>()
   for i, hills in ties + scattered_setups(4).map(Experiment.plain).map(link.write) {
     tab.resize([1366, 390][i % 2], 768)
@@ -148,8 +147,7 @@ test "every line can be seen in every tenth of the chart, whatever it runs with"
 
 test "the markers are always apart, each at its line's height and by the playhead" {
   set_time_limit(300s)
-  tab = open_tab("/")
-  tab.set_reduced_motion(true)
+  tab = open_still("/")
   for i, hills in ties + scattered_setups(4).map(Experiment.plain).map(link.write) {
     tab.resize([390, 1366][i % 2], 768)
     tab.visit("/?hills={hills}")

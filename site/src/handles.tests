@@ -1,5 +1,5 @@
 import test_tabs { BrowserTab, css, open_tab }
-import ./page_helpers { heights, press_times }
+import ./page_helpers { heights, open_still, press_times }
 
 with test_tabs
 
@@ -191,8 +191,7 @@ test "a catalyst at the very bottom leaves its rates in view, and can still be d
 // both sides of each change of layout.
 test "no handle covers a figure, at any height or any width" {
   set_time_limit(300s)
-  tab = open_tab("/")
-  tab.set_reduced_motion(true)
+  tab = open_still("/")
   var covered = List<Text>()
   for height in -50..=100 by 10 {
     // Hill A's catalyst is in use, and hill B's isn't.

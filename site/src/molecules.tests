@@ -1,4 +1,5 @@
-import test_tabs { BrowserTab, css, open_blank_tab, open_tab, wait }
+import test_tabs { BrowserTab, css, open_tab, wait }
+import ./page_helpers { open_still }
 
 with test_tabs
 
@@ -19,9 +20,7 @@ test "the dots hop over the hills until the heaps match the amounts" {
 }
 
 test "with reduced motion, the dots don't hop" {
-  tab = open_blank_tab()
-  tab.set_reduced_motion(true)
-  tab.visit("/")
+  tab = open_still("/")
   tab.type("Time", "60")
   wait(100ms)
   expect heaps(tab) == [33, 67, 0]

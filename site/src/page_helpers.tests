@@ -13,6 +13,22 @@ pub fn open_still(address: Str) -> BrowserTab {
   tab
 }
 
+// Opens the page on a touch screen, with reduced motion unless the run is to play. Phones with the
+// same name share what they've saved.
+pub fn open_on_phone(
+  address: Str,
+  height: Int = 800,
+  is_playing: Bool = false,
+  name: Str = "phone",
+) -> BrowserTab {
+  tab = open_blank_tab(browser: name)
+  tab.add_touch_screen()
+  tab.set_reduced_motion(not is_playing)
+  tab.resize(390, height)
+  tab.visit(address)
+  tab
+}
+
 // The figures on the valleys' and hills' handles, from left to right.
 pub fn heights(tab: BrowserTab) -> Text { tab.texts(css(".handle:not(.catalyst) span")).join(" ") }
 
@@ -49,16 +65,6 @@ pub fn set_length(tab: BrowserTab, number: Int, count: Int, unit: Str) {
 pub fn point_at_celsius(tab: BrowserTab, celsius: Int) {
   travel = tab.bounding_box("Temperature").width - 20.0
   tab.point_at("Temperature", 10.0 + travel * F64(celsius + 80) / 280.0, 12.0)
-}
-
-// Opens the page on a phone, with reduced motion.
-pub fn open_on_phone(address: Str, height: Int = 800) -> BrowserTab {
-  tab = open_blank_tab(browser: "phone")
-  tab.add_touch_screen()
-  tab.set_reduced_motion(true)
-  tab.resize(390, height)
-  tab.visit(address)
-  tab
 }
 
 // Puts a finger on the middle of something, or so many pixels to the right of that.

@@ -1,4 +1,4 @@
-import test_tabs { css, open_blank_tab, open_tab, wait }
+import test_tabs { css, open_tab, wait }
 import ./page_helpers { flask, open_on_phone, open_still, press_times, quench, touch }
 
 with test_tabs
@@ -79,10 +79,7 @@ test "dragging across the chart moves the playhead and the bar" {
 }
 
 test "a finger that scrolls from the chart lets the run play on, and one that slides along seeks" {
-  tab = open_blank_tab()
-  tab.add_touch_screen()
-  tab.resize(390, 800)
-  tab.visit("/")
+  tab = open_on_phone("/", is_playing: true)
   tab.set_frame_rate(10)
   tab.finger_down(css(".plot"), 200.0, 150.0)
   tab.finger_move(css(".plot"), 200.0, 50.0)
@@ -115,9 +112,7 @@ test "an interrupted touch with two fingers leaves the moment alone, and a run p
 }
 
 test "with reduced motion, nothing plays by itself" {
-  tab = open_blank_tab()
-  tab.set_reduced_motion(true)
-  tab.visit("/")
+  tab = open_still("/")
   expect flask(tab) == "At equilibrium: 1.7% 0.0% 98.3%" and tab.is_visible("Play")
 }
 

@@ -1,6 +1,6 @@
 import random
-import test_tabs { BrowserTab, css, open_blank_tab, open_tab }
-import ./page_helpers { flask, heights, open_still, point_at_celsius, press_times }
+import test_tabs { BrowserTab, css, open_tab }
+import ./page_helpers { flask, heights, open_on_phone, open_still, point_at_celsius, press_times }
 
 with test_tabs
 
@@ -181,10 +181,7 @@ test "a drag counts if it's let go at a challenge's answer, and leaves no trace 
     ("Freeze the race", "Temperature", (235.0, 10.0), (100.0, 10.0)),
   ] {
     for ending in Ending.all {
-      tab = open_blank_tab(browser: "{title}, {ending.name}")
-      tab.add_touch_screen()
-      tab.resize(390, 1200)
-      tab.visit("/")
+      tab = open_on_phone("/", height: 1200, is_playing: true, name: "{title}, {ending.name}")
       tab.click("Challenges")
       tab.click(title)
       before = all_that_lasts(tab)

@@ -1,6 +1,6 @@
-import test_tabs { BrowserTab, css, open_blank_tab, open_tab, wait }
+import test_tabs { BrowserTab, css, open_tab, wait }
 import ./examples { Example }
-import ./page_helpers { flask, heights, open_still, quench, stage_ends }
+import ./page_helpers { flask, heights, open_on_phone, open_still, quench, stage_ends }
 
 with test_tabs
 
@@ -134,11 +134,7 @@ test "the keys reach the buttons, and only Explore has them" {
 }
 
 test "the buttons can be tapped on a phone" {
-  tab = open_blank_tab()
-  tab.add_touch_screen()
-  tab.set_reduced_motion(true)
-  tab.resize(390, 800)
-  tab.visit("/")
+  tab = open_on_phone("/")
   tab.tap("Swap hills")
   tab.tap("Swap valleys")
   expect heights(tab) == "−30 80 0 65 −20" and not tab.overflows_horizontally(css("html"))

@@ -1,13 +1,10 @@
-import test_tabs { BrowserTab, css, open_blank_tab, open_tab, wait }
+import test_tabs { BrowserTab, css, open_tab, wait }
 import ./page_helpers { flask, open_on_phone, open_still, point_at_celsius, quench, touch }
 
 with test_tabs
 
 test "a finger that scrolls the page from the thermostat leaves the temperature alone" {
-  tab = open_blank_tab()
-  tab.add_touch_screen()
-  tab.resize(390, 800)
-  tab.visit("/")
+  tab = open_on_phone("/", is_playing: true)
   top = tab.bounding_box("Temperature").y
   tab.finger_down("Temperature", 40.0, 10.0)
   tab.finger_move("Temperature", 40.0, -120.0)
@@ -17,10 +14,7 @@ test "a finger that scrolls the page from the thermostat leaves the temperature 
 }
 
 test "a finger that taps the thermostat, or slides along it, sets it" {
-  tab = open_blank_tab()
-  tab.add_touch_screen()
-  tab.resize(390, 800)
-  tab.visit("/")
+  tab = open_on_phone("/", is_playing: true)
   tab.tap("Temperature")
   expect tab.value("Temperature") == "60"
   tab.finger_down("Temperature", 150.0, 10.0)
@@ -94,10 +88,7 @@ test "the keys work again once the browser takes the pointer from a canceled dra
 }
 
 test "Escape cancels a finger's drag too, and leaves Redo as it was" {
-  tab = open_blank_tab()
-  tab.add_touch_screen()
-  tab.resize(390, 800)
-  tab.visit("/")
+  tab = open_on_phone("/", is_playing: true)
   tab.type("Temperature", "90")
   tab.click("Undo")
   tab.finger_down("Temperature", 150.0, 10.0)
