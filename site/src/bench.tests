@@ -4,7 +4,9 @@ import test_tabs { BrowserTab, css, open_tab, wait }
 import ./kinetics { Setup }
 import ./helpers { scattered_setups }
 import ./link
-import ./page_helpers { open_still, set_length }
+import ./page_helpers {
+  handle_labels, open_still, percent_down, pixels_for, set_length, skyline_ends, text_of,
+}
 import ./plain_bench {
   Gesture, PlainBench, Version, handles, session, staged_session, version_of, with_swaps,
 }
@@ -13,21 +15,17 @@ import ./procedure { Length }
 
 with test_tabs
 
-const labels: List<Text> = [
-  "Valley A", "Hill A", "Catalyst A", "Valley R", "Hill B", "Catalyst B", "Valley B",
-]
-
-fn label_of(handle: Handle) -> Text { labels[handles.find(handle) else panic("it's listed")] }
+fn label_of(handle: Handle) -> Text {
+  handle_labels[handles.find(handle) else panic("it's listed")]
+}
 
 fn check_heights(tab: BrowserTab, version: Version) {
   [a, peak_a, pass_a, r, peak_b, pass_b, b] = version.heights
   figures = tab.texts(css(".handle:not(.catalyst) span")).map(text => text.replace("−", "-"))
   expect figures == [a, peak_a, r, peak_b, b].map(height => "{height}")
 
-  // These are the ends of the ground's lines and curves. The scale is 0 at 62%, and 100 at 12%.
-  points = (tab.attribute(css(".skyline"), "d") else "").words().filter(word => word.has(','))
-  drawn = [1, 4, 7, 8, 11, 14].map(i => (points[i].cut(',').1 else "").to_float())
-  expect drawn == [a, pass_a, r, r, pass_b, b].map(height => some(62.0 - F64(height) / 2.0))
+  drawn = skyline_ends(tab).map(point => (point.cut(',').1 else "").to_float())
+  expect drawn == [a, pass_a, r, r, pass_b, b].map(height => some(percent_down(F64(height))))
 }
 
 // The three figures, in tenths of a percent. A minus sign fails the test.
@@ -50,7 +48,7 @@ fn check_ending(tab: BrowserTab, setup: Setup) {
   expect tenths_at(tab, ".flask dd") == tenths
 
   (a, b) = (setup.landscape.valleys.a, setup.landscape.valleys.b)
-  headline = tab.texts(css(".headline")).join("")
+  headline = text_of(tab, ".headline")
   if a == b {
     expect tab.texts(css("#late .medal")) == ["Tie"] and tenths[0] == tenths[2]
     expect headline.ends_with("ends in a tie.") or headline.starts_with("It's a dead heat")
@@ -121,10 +119,8 @@ test "the page agrees with a plain model among drags, keys, heat, Escape, Undo a
         tab.pointer_down()
         is_down = true
       }
-      :drag(:first, rise) if is_down => {
-        pixels = tab.bounding_box(css("#stage")).height * F64(rise) / 200.0
-        tab.point_at(css("#stage"), mouse.0, mouse.1 - pixels)
-      }
+      :drag(:first, rise) if is_down =>
+        tab.point_at(css("#stage"), mouse.0, mouse.1 - pixels_for(tab, F64(rise)))
       :let_go(:first) if is_down => {
         tab.pointer_up()
         is_down = false

@@ -3,7 +3,7 @@ import ./experiment { Experiment }
 import ./helpers { scattered_setups }
 import ./landscape { Substance }
 import ./link
-import ./page_helpers { open_still, plotted, press_times }
+import ./page_helpers { open_still, plotted, points_of, press_times }
 import ./terrain { Point }
 
 with test_tabs
@@ -88,14 +88,6 @@ fn shows(tab: BrowserTab, substance: Substance, points: [Point]) -> Bool {
 }
 
 fn inside(pixels: F64, percent: F64) -> F64 { (pixels * percent / 100.0).clamp(0.5, pixels - 0.5) }
-
-fn points_of(tab: BrowserTab, line: Str) -> List<Point> {
-  points = tab.attribute(css(line), "points") else panic("there's no such line")
-  points.words().list().map(point => {
-    [x, y] = point.split(',').list().filter_map(it => it.to_float()) else panic("not a point")
-    Point { x, y }
-  })
-}
 
 fn are_markers_apart(tab: BrowserTab) -> Bool {
   [one, two, three] = tab.bounding_boxes(css(".playhead span")) else return false

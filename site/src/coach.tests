@@ -1,19 +1,17 @@
-import test_tabs { BrowserTab, css, open_tab }
-import ./page_helpers { flask, open_still, press_times, quench }
+import test_tabs { css, open_tab }
+import ./page_helpers { flask, open_still, press_times, quench, text_of }
 
 with test_tabs
 
-fn says(tab: BrowserTab) -> Text { tab.texts(css(".coach p")).join("") }
-
 test "a run of key presses on a hill is described as one change" {
   tab = open_tab("/")
-  expect says(tab).starts_with("Drag a hill, a valley or a catalyst up or down.")
+  expect text_of(tab, ".coach p").starts_with("Drag a hill, a valley or a catalyst up or down.")
   press_times(tab, "Hill A", "up", 5)
-  expect says(tab)
+  expect text_of(tab, ".coach p")
     == "The way over hill A is 5 kJ/mol higher, so forward and backward are both 7.5 times slower. "
       + "The equilibrium hasn't moved."
   tab.press_in("Catalyst B", "pagedown")
-  expect says(tab).starts_with(
+  expect text_of(tab, ".coach p").starts_with(
     "The way over hill B is 10 kJ/mol lower, so forward and backward are both 56 times faster."
   )
 }
@@ -21,47 +19,48 @@ test "a run of key presses on a hill is described as one change" {
 test "a product's valley changes its way back, and its share" {
   tab = open_tab("/")
   tab.press_in("Valley A", "pagedown")
-  expect says(tab)
+  expect text_of(tab, ".coach p")
     == "Valley A is 10 kJ/mol lower. A forms no faster or slower, but going back is 56 times slower. "
       + "Its share at equilibrium went from 1.7% to 50.0%."
   tab.press_in("Valley A", "pageup")
-  expect says(tab).starts_with("This valley is a product.")
+  expect text_of(tab, ".coach p").starts_with("This valley is a product.")
 }
 
 test "the reactant's valley and the temperature change both products' rates" {
   tab = open_tab("/")
   tab.press_in("Valley R", "pageup")
-  expect says(tab)
+  expect text_of(tab, ".coach p")
     .starts_with("Valley R is 10 kJ/mol higher, so both products form 56 times faster.")
   tab.type("Temperature", "-5")
-  expect says(tab).starts_with("It's 30 °C colder. Every step is slower")
+  expect text_of(tab, ".coach p").starts_with("It's 30 °C colder. Every step is slower")
   tab.type("Temperature", "65")
-  expect says(tab).starts_with("It's 40 °C warmer. Every step is faster")
+  expect text_of(tab, ".coach p").starts_with("It's 40 °C warmer. Every step is faster")
 }
 
 test "a handle that can go no further says why" {
   tab = open_tab("/")
   tab.press_in("Catalyst A", "up")
-  expect says(tab) == "A catalyst can lower a hill, but it can't raise one."
+  expect text_of(tab, ".coach p") == "A catalyst can lower a hill, but it can't raise one."
   press_times(tab, "Hill B", "pageup", 3)
-  expect says(tab) == "That's as far as this diagram goes."
+  expect text_of(tab, ".coach p") == "That's as far as this diagram goes."
   press_times(tab, "Catalyst A", "pagedown", 7)
-  expect says(tab).starts_with("A hill can't drop below a valley beside it")
+  expect text_of(tab, ".coach p").starts_with("A hill can't drop below a valley beside it")
   tab.press_in("Hill A", "down")
-  expect says(tab).starts_with("Molecules take the catalyst's way over, which hasn't moved")
+  expect text_of(tab, ".coach p")
+    .starts_with("Molecules take the catalyst's way over, which hasn't moved")
   tab.press_in("Valley R", "up")
-  expect says(tab).starts_with("A valley can't rise above the way over a hill")
+  expect text_of(tab, ".coach p").starts_with("A valley can't rise above the way over a hill")
 }
 
 test "only the last stage's temperature is said to move the equilibrium" {
   tab = open_still(quench)
   tab.type("Temperature", "0")
-  expect says(tab)
+  expect text_of(tab, ".coach p")
     == "Stage 4 is 80 °C warmer. Every step is faster, the highest climb most of all, "
       + "and depth counts for less at equilibrium."
   tab.click("Stage 2")
   tab.type("Temperature", "30")
-  expect says(tab)
+  expect text_of(tab, ".coach p")
     == "Stage 2 is 10 °C colder. Every step is slower, the highest climb most of all, "
       + "but the equilibrium goes by the last stage."
 }
@@ -70,24 +69,24 @@ test "a handle's change is told for the stage on show" {
   set_time_limit(120s)
   tab = open_still("/?hills=-20_65_65_0_80_15_-30~R~-80_out_1_ms~25_in")
   tab.press_in("Catalyst B", "pagedown")
-  expect says(tab).starts_with(
+  expect text_of(tab, ".coach p").starts_with(
     "The way over hill B is 10 kJ/mol lower in stage 2, so forward and backward are both 56 times"
   )
   tab.click("Stage 1")
-  expect says(tab) == "The catalysts are out, so nothing changes in stage 1."
+  expect text_of(tab, ".coach p") == "The catalysts are out, so nothing changes in stage 1."
   tab.press_in("Valley R", "pageup")
-  expect says(tab)
+  expect text_of(tab, ".coach p")
     .starts_with("A valley can't rise above a catalyst beside it, even one that's out.")
   tab.press_in("Hill B", "pagedown")
-  expect says(tab).starts_with(
+  expect text_of(tab, ".coach p").starts_with(
     "The way over hill B is 10 kJ/mol lower in stage 1, so forward and backward are both 510 times"
   )
   tab.click("Stage 2")
-  expect says(tab)
+  expect text_of(tab, ".coach p")
     == "Stage 2's rates are the same. The mixture that it's handed from earlier in the procedure "
       + "has changed, but by too little to show."
   tab.press_in("Valley R", "pagedown")
-  expect says(tab).contains("both products form from R 56 times slower in stage 2.")
+  expect text_of(tab, ".coach p").contains("both products form from R 56 times slower in stage 2.")
 }
 
 const handed_another = "Stage 2's rates are the same, but it's handed a different mixture. "
@@ -98,7 +97,8 @@ test "a catalyst that's out of the stage on show still changes what that stage i
   tab.click("Stage 2")
   expect flask(tab) == "Stage 2, after 1 hour: 1.7% 0.0% 98.3%"
   tab.press_in("Catalyst B", "end")
-  expect flask(tab) == "Stage 2, after 1 hour: 87.2% 0.0% 12.8%" and says(tab) == handed_another
+  expect flask(tab) == "Stage 2, after 1 hour: 87.2% 0.0% 12.8%"
+    and text_of(tab, ".coach p") == handed_another
 }
 
 test "so does a hill that only an earlier stage has to climb" {
@@ -106,7 +106,8 @@ test "so does a hill that only an earlier stage has to climb" {
   tab.click("Stage 2")
   expect flask(tab) == "Stage 2, after 1 second: 92.5% 0.0% 7.5%"
   press_times(tab, "Hill B", "pagedown", 2)
-  expect flask(tab) == "Stage 2, after 1 second: 1.7% 0.0% 98.3%" and says(tab) == handed_another
+  expect flask(tab) == "Stage 2, after 1 second: 1.7% 0.0% 98.3%"
+    and text_of(tab, ".coach p") == handed_another
 }
 
 test "a catalyst that only comes in later changes nothing in the stage on show" {
@@ -114,14 +115,14 @@ test "a catalyst that only comes in later changes nothing in the stage on show" 
   tab.click("Stage 1")
   tab.press_in("Catalyst B", "end")
   expect flask(tab) == "Stage 1, after 1 hour: 93.2% 0.0% 6.8%"
-  expect says(tab) == "The catalysts are out, so nothing changes in stage 1."
+  expect text_of(tab, ".coach p") == "The catalysts are out, so nothing changes in stage 1."
 }
 
 test "nor does a hill that only a later stage has to climb" {
   tab = open_still("/?hills=-20_65_65_0_80_0_-30~R~25_in_1_hours~25_in_1_hours~25_out")
   tab.click("Stage 2")
   tab.press_in("Hill B", "pagedown")
-  expect says(tab).ends_with("which hasn't moved, so nothing changes in stage 2.")
+  expect text_of(tab, ".coach p").ends_with("which hasn't moved, so nothing changes in stage 2.")
 }
 
 test "the longest message doesn't push the thermostat down" {
@@ -130,7 +131,7 @@ test "the longest message doesn't push the thermostat down" {
     tab.resize(width, 768)
     room = tab.bounding_box(css(".coach")).height
     tab.press_in("Valley B", "end")
-    expect says(tab).contains(
+    expect text_of(tab, ".coach p").contains(
       "B forms from R no faster or slower, but going back is 1.7×10²⁶ times faster in stage 4."
     )
     expect tab.bounding_box(css(".coach")).height.is_near(room, 0.1)

@@ -1,12 +1,7 @@
 import test_tabs { BrowserTab, css, open_tab }
-import ./page_helpers { heights, open_still, press_times }
+import ./page_helpers { heights, open_still, pixels_down, press_times, skyline_ends }
 
 with test_tabs
-
-// Where an energy is on the stage, in pixels from its top. The scale is 100 at 12% and −50 at 87%.
-fn pixels_down(tab: BrowserTab, energy: F64) -> F64 {
-  tab.bounding_box(css("#stage")).height * (0.62 - energy / 200.0)
-}
 
 fn point(tab: BrowserTab, across: F64, energy: F64) {
   x = tab.bounding_box(css("#stage")).width * across
@@ -43,10 +38,7 @@ test "the ground is drawn through every height, and the old hill stays above a c
   expect tab.count(css("#stage .uncatalyzed")) == 0
   press_times(tab, "Catalyst B", "pagedown", 3)
   expect tab.texts(css(".catalyst")) == ["catalyst", "50"]
-
-  // These are the ends of the lines and curves, without the curves' control points.
-  ends = (tab.attribute(css(".skyline"), "d") else "").words().filter(word => word.has(','))
-  expect [1, 4, 7, 8, 11, 14].map(i => ends[i]).join(" ")
+  expect skyline_ends(tab).join(" ")
     == "L18.50,72.00 32.00,29.50 45.50,62.00 L54.50,62.00 68.00,37.00 81.50,77.00"
   expect (tab.attribute(css("#stage .uncatalyzed"), "d") else "").contains(" 68.00,22.00 C")
 }

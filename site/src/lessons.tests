@@ -1,6 +1,6 @@
 import random
 import test_tabs { BrowserTab, css, open_tab, wait }
-import ./page_helpers { flask, heights }
+import ./page_helpers { flask, heights, text_of }
 
 with test_tabs
 
@@ -48,9 +48,7 @@ test "Explore brings back the moment from before the challenges, paused" {
 
 fn is_exploring(tab: BrowserTab) -> Bool { tab.is_visible(css(".moral")) }
 
-fn all_on_show(tab: BrowserTab) -> Text {
-  "{tab.texts(css(".handle, .reading")).join(" ")} {flask(tab)}"
-}
+fn all_on_show(tab: BrowserTab) -> Text { "{text_of(tab, ".handle, .reading")} {flask(tab)}" }
 
 test "however Explore is left, and whatever follows, choosing it brings back what it last showed" {
   set_time_limit(300s)

@@ -1,6 +1,8 @@
 import random
 import test_tabs { BrowserTab, css, open_tab }
-import ./page_helpers { flask, heights, open_on_phone, open_still, point_at_celsius, press_times }
+import ./page_helpers {
+  drag_temperature, flask, heights, open_on_phone, open_still, pixels_for, press_times, text_of,
+}
 
 with test_tabs
 
@@ -11,16 +13,14 @@ fn open_challenge(title: Str) -> BrowserTab {
   tab
 }
 
-fn reply(tab: BrowserTab) -> Text { tab.texts(css(".reply")).join("") }
-
 test "a solved challenge leads to the next, and is remembered" {
   tab = open_challenge("An upset")
   tab.press_in("Valley A", "pagedown")
-  expect reply(tab).starts_with("Watch out")
+  expect text_of(tab, ".reply").starts_with("Watch out")
   tab.press_in("Valley A", "down")
-  expect reply(tab) == "Solved! The deeper valley wins, however the hills stand."
+  expect text_of(tab, ".reply") == "Solved! The deeper valley wins, however the hills stand."
   tab.click("Next challenge")
-  expect heights(tab) == "−20 65 0 80 −30" and reply(tab).starts_with("Watch out")
+  expect heights(tab) == "−20 65 0 80 −30" and text_of(tab, ".reply").starts_with("Watch out")
   tab.reload()
   tab.click("Challenges")
   expect tab.is_visible("Solved: An upset")
@@ -38,11 +38,11 @@ test "the controls that a challenge forbids do nothing" {
 test "saying that it can't be done only solves the one that can't" {
   tab = open_challenge("The rematch")
   tab.click("It can't be done")
-  expect reply(tab).starts_with("Solved! A lower hill")
+  expect text_of(tab, ".reply").starts_with("Solved! A lower hill")
   tab.click("A sprint")
-  expect reply(tab).starts_with("Watch out")
+  expect text_of(tab, ".reply").starts_with("Watch out")
   tab.click("It can't be done")
-  expect reply(tab) == "It can. B needs a much lower way over than A has."
+  expect text_of(tab, ".reply") == "It can. B needs a much lower way over than A has."
   expect tab.is_visible("Solved: The rematch") and not tab.is_visible("Solved: A sprint")
 }
 
@@ -51,9 +51,10 @@ test "a challenge about a yield shows the moment at which it's judged" {
   press_times(tab, "Catalyst B", "pagedown", 2)
   press_times(tab, "Catalyst B", "down", 6)
   expect tab.texts(css(".standing")) == ["There's 98.8% B after 1 second."]
-  expect flask(tab) == "After 1 second: 1.2% 0.0% 98.8%" and reply(tab).starts_with("Watch out")
+  expect flask(tab) == "After 1 second: 1.2% 0.0% 98.8%"
+    and text_of(tab, ".reply").starts_with("Watch out")
   tab.press_in("Catalyst B", "down")
-  expect reply(tab).starts_with("Solved!")
+  expect text_of(tab, ".reply").starts_with("Solved!")
 }
 
 test "leaving the challenges brings back the landscape from before them" {
@@ -82,7 +83,7 @@ test "Undo can't carry a landscape into a challenge" {
   tab.click("Undo")
   expect tab.texts(css("[aria-pressed=true]")) == ["Winner takes all"]
   tab.click("Redo")
-  expect reply(tab).starts_with("Watch out") and not tab.is_visible("Solved: An upset")
+  expect text_of(tab, ".reply").starts_with("Watch out") and not tab.is_visible("Solved: An upset")
 }
 
 test "solving the last one ends the set" {
@@ -111,46 +112,44 @@ test "a drag that's canceled doesn't solve a challenge" {
   tab.point_at("Valley A", 20.0, 10.0)
   tab.pointer_down()
   tab.point_at("Valley A", 20.0, 50.0)
-  expect reply(tab).starts_with("Solved!")
+  expect text_of(tab, ".reply").starts_with("Solved!")
   tab.press("escape")
   tab.pointer_up()
-  expect reply(tab).starts_with("Watch out") and not tab.is_visible("Solved: An upset")
+  expect text_of(tab, ".reply").starts_with("Watch out") and not tab.is_visible("Solved: An upset")
 }
-
-fn slide(tab: BrowserTab, from: Int, to: Int) {
-  point_at_celsius(tab, from)
-  tab.pointer_down()
-  for step in 1..=20 { point_at_celsius(tab, from + (to - from) * step / 20) }
-  tab.pointer_up()
-}
-
-fn standing(tab: BrowserTab) -> Text { tab.texts(css(".standing")).join("") }
 
 test "a drag that ends too cold earns no tick, and one that's been earned stays" {
   set_time_limit(120s)
   tab = open_challenge("Freeze the race")
-  slide(tab, 120, -80)
-  expect standing(tab) == "There's 3.8% A after 1 hour."
+  drag_temperature(tab, 120, -80, steps: 20)
+  tab.pointer_up()
+  expect text_of(tab, ".standing") == "There's 3.8% A after 1 hour."
   expect not tab.is_visible("Solved: Freeze the race")
   tab.reload()
   tab.click("Challenges")
   tab.click("Freeze the race")
-  slide(tab, 120, -30)
-  expect standing(tab) == "There's 99.9% A after 1 hour."
-  expect reply(tab).starts_with("Solved! That's kinetic control")
+  drag_temperature(tab, 120, -30, steps: 20)
+  tab.pointer_up()
+  expect text_of(tab, ".standing") == "There's 99.9% A after 1 hour."
+  expect text_of(tab, ".reply").starts_with("Solved! That's kinetic control")
   expect tab.is_visible("Solved: Freeze the race")
-  slide(tab, -30, -80)
-  expect reply(tab).starts_with("Watch out") and tab.is_visible("Solved: Freeze the race")
+  drag_temperature(tab, -30, -80, steps: 20)
+  tab.pointer_up()
+  expect text_of(tab, ".reply").starts_with("Watch out")
+    and tab.is_visible("Solved: Freeze the race")
 }
 
 test "a drag that ends too hot earns no tick" {
   set_time_limit(120s)
   tab = open_challenge("Just right")
-  slide(tab, 25, 200)
-  expect standing(tab) == "There's 92.7% B after 1 hour."
+  drag_temperature(tab, 25, 200, steps: 20)
+  tab.pointer_up()
+  expect text_of(tab, ".standing") == "There's 92.7% B after 1 hour."
   expect not tab.is_visible("Solved: Just right")
-  slide(tab, 200, 85)
-  expect standing(tab) == "There's 96.6% B after 1 hour." and tab.is_visible("Solved: Just right")
+  drag_temperature(tab, 200, 85, steps: 20)
+  tab.pointer_up()
+  expect text_of(tab, ".standing") == "There's 96.6% B after 1 hour."
+    and tab.is_visible("Solved: Just right")
 }
 
 test "a valley that's dragged past the answer and back earns no tick" {
@@ -159,9 +158,9 @@ test "a valley that's dragged past the answer and back earns no tick" {
   (x, y) = (knob.x - stage.x + 20.0, knob.y - stage.y + 10.0)
   tab.point_at(css("#stage"), x, y)
   tab.pointer_down()
-  tab.point_at(css("#stage"), x, y + stage.height * 20.0 / 200.0)
-  expect heights(tab) == "−40 65 0 80 −30" and reply(tab).starts_with("Solved!")
-  tab.point_at(css("#stage"), x, y + stage.height * 5.0 / 200.0)
+  tab.point_at(css("#stage"), x, y + pixels_for(tab, 20.0))
+  expect heights(tab) == "−40 65 0 80 −30" and text_of(tab, ".reply").starts_with("Solved!")
+  tab.point_at(css("#stage"), x, y + pixels_for(tab, 5.0))
   tab.pointer_up()
   expect heights(tab) == "−25 65 0 80 −30" and not tab.is_visible("Solved: An upset")
 }
@@ -191,11 +190,11 @@ test "a drag counts if it's let go at a challenge's answer, and leaves no trace 
       (x, y) = (box.x - origin.x, box.y - origin.y)
       tab.finger_down(control, from.0, from.1)
       tab.finger_move(css("h1"), x + to.0, y + to.1)
-      expect reply(tab).starts_with("Solved!")
+      expect text_of(tab, ".reply").starts_with("Solved!")
       if ending == :escape { tab.press("escape") }
       if ending == :release_after_going_back {
         tab.finger_move(css("h1"), x + from.0, y + from.1)
-        expect reply(tab).starts_with("Watch out")
+        expect text_of(tab, ".reply").starts_with("Watch out")
       }
 
       if ending == :interruption { tab.cancel_touch() } else { tab.finger_up() }
@@ -237,7 +236,7 @@ test "wherever a drag has been, it earns a tick just if it ends at an answer" {
       for _ in 0..3 {
         part = rng.float()
         tab.point_at(css("h1"), x + across * part, y + down * part)
-        answers.push(reply(tab).starts_with("Solved!"))
+        answers.push(text_of(tab, ".reply").starts_with("Solved!"))
         expect not tab.is_visible("Solved: {title}")
       }
 

@@ -1,7 +1,7 @@
 import test_tabs { BrowserTab, css, open_tab, wait }
 import ./page_helpers {
-  flask, heights, open_on_phone, open_still, press_times, quench, set_length, slide_finger,
-  stage_ends, touch,
+  flask, handle_labels, heights, open_on_phone, open_still, press_times, quench, set_length,
+  slide_finger, stage_ends, text_of, touch,
 }
 
 with test_tabs
@@ -140,9 +140,8 @@ fn after_typing(tab: BrowserTab, keys: [Str], target: Str, is_interrupted: Bool)
   tab.visit("/?hills=-45_45_45_0_47_47_-50~R~-80_in_1_hours~40_in")
   tab.type("Length of stage 1", "5")
   for key in keys { tab.press(key) }
-  is_handle = ["Valley", "Hill", "Catalyst"].any(word => target.starts_with(word))
   touch(tab, target)
-  if is_handle {
+  if handle_labels.has(target) {
     slide_finger(tab, target, 0.0, if target.starts_with("Valley") { -20.0 } else { 20.0 })
   } else {
     slide_finger(tab, target, -40.0, 0.0)
@@ -151,7 +150,7 @@ fn after_typing(tab: BrowserTab, keys: [Str], target: Str, is_interrupted: Bool)
   if is_interrupted { tab.cancel_touch() } else { tab.finger_up() }
   var shown = List<Text>()
   for _ in 0..3 {
-    shown.push(tab.texts(css(".handle, .reading, .stretches, .flask")).join(" "))
+    shown.push(text_of(tab, ".handle, .reading, .stretches, .flask"))
     if tab.is_enabled("Undo") { tab.tap("Undo") }
   }
 
@@ -161,10 +160,7 @@ fn after_typing(tab: BrowserTab, keys: [Str], target: Str, is_interrupted: Bool)
 test "whatever a finger lands on, a length that's been typed counts as if Enter had been pressed" {
   set_time_limit(300s)
   tab = open_on_phone("/", height: 2000)
-  for target in [
-    "Valley A", "Hill A", "Catalyst A", "Valley R", "Hill B", "Catalyst B", "Valley B",
-    "Temperature", "Time", css(".plot"),
-  ] {
+  for target in handle_labels + ["Temperature", "Time", css(".plot")] {
     (kept, interrupted) =
       (after_typing(tab, ["enter"], target, false), after_typing(tab, [], target, true))
 

@@ -1,10 +1,8 @@
 import test_tabs { BrowserTab, css, open_tab, wait }
 import ./examples { Example }
-import ./page_helpers { flask, heights, open_on_phone, open_still, quench, stage_ends }
+import ./page_helpers { flask, heights, open_on_phone, open_still, quench, stage_ends, text_of }
 
 with test_tabs
-
-fn text_of(tab: BrowserTab, selector: Str) -> Text { tab.texts(css(selector)).join(" ") }
 
 fn equilibrium(tab: BrowserTab) -> Text { text_of(tab, "#late li") }
 

@@ -1,5 +1,7 @@
 import test_tabs { BrowserTab, css, open_tab, wait }
-import ./page_helpers { flask, open_on_phone, open_still, point_at_celsius, quench, touch }
+import ./page_helpers {
+  drag_temperature, flask, open_on_phone, open_still, point_at_celsius, quench, text_of, touch,
+}
 
 with test_tabs
 
@@ -32,21 +34,13 @@ test "an interrupted touch with two fingers leaves the temperature alone" {
   expect tab.value("Temperature") == "25" and tab.is_disabled("Undo")
 }
 
-fn drag(tab: BrowserTab, from: Int, to: Int) {
-  point_at_celsius(tab, from)
-  tab.pointer_down()
-  point_at_celsius(tab, to)
-}
-
 // Where the thumb is, and what's written beside it.
-fn reading(tab: BrowserTab) -> Text {
-  "{tab.value("Temperature")}: {tab.texts(css(".reading b")).join("")}"
-}
+fn reading(tab: BrowserTab) -> Text { "{tab.value("Temperature")}: {text_of(tab, ".reading b")}" }
 
 test "Escape cancels a drag of the temperature, but not one that's over" {
   tab = open_tab("/")
   tab.resize(1366, 768)
-  drag(tab, 25, 120)
+  drag_temperature(tab, 25, 120)
   expect reading(tab) == "120: 120 °C"
   tab.press("escape")
   expect reading(tab) == "25: 25 °C"
@@ -55,7 +49,7 @@ test "Escape cancels a drag of the temperature, but not one that's over" {
   tab.pointer_up()
   expect reading(tab) == "25: 25 °C" and tab.is_disabled("Undo")
 
-  drag(tab, 25, 120)
+  drag_temperature(tab, 25, 120)
   tab.pointer_up()
   tab.press("escape")
   expect reading(tab) == "120: 120 °C"
@@ -67,7 +61,7 @@ test "a drag that's let go away from the slider is over, whether or not it was c
   tab = open_tab("/")
   tab.resize(1366, 768)
   for (is_canceled, after_key) in [(true, "26: 26 °C"), (false, "121: 121 °C")] {
-    drag(tab, 60, 120)
+    drag_temperature(tab, 60, 120)
     if is_canceled { tab.press("escape") }
     tab.point_at("Temperature", 10.0 + (tab.bounding_box("Temperature").width - 20.0) / 1.4, -200.0)
     tab.pointer_up()
@@ -80,7 +74,7 @@ test "a drag that's let go away from the slider is over, whether or not it was c
 test "the keys work again once the browser takes the pointer from a canceled drag" {
   tab = open_tab("/")
   tab.resize(1366, 768)
-  drag(tab, 25, 120)
+  drag_temperature(tab, 25, 120)
   tab.press("escape")
   tab.fire_event("Temperature", "lostpointercapture")
   tab.press("right")
@@ -107,7 +101,7 @@ test "a drag is over if Undo locks the thermostat in the middle of it" {
   tab.resize(1366, 768)
   tab.click("Challenges")
   tab.click("Explore")
-  drag(tab, 25, 120)
+  drag_temperature(tab, 25, 120)
   tab.press("escape")
   tab.press("ctrl+z")
   expect tab.is_disabled("Temperature")
@@ -126,7 +120,7 @@ test "a drag stays with the stage where it began, while the run plays on into th
   for (is_canceled, second) in [(true, "40 °C"), (false, "160 °C")] {
     tab.type("Time", "90")
     tab.click("Play")
-    drag(tab, 40, 120)
+    drag_temperature(tab, 40, 120)
     wait(1500ms)
     expect flask(tab).starts_with("Stage 3,") and reading(tab) == "120: 120 °C"
     expect tab.texts(css(".thermostat .badge")) == ["Stage 2"]
