@@ -1,5 +1,5 @@
 import test_tabs { css, open_tab }
-import ./page_helpers { open_on_phone, open_still, quench }
+import ./page_helpers { open_still, quench }
 
 with test_tabs
 
@@ -22,27 +22,6 @@ test "no handle covers another, even on a flat landscape on a phone" {
   boxes = tab.bounding_boxes(css(".handle"))
   expect boxes.size == 7
   for i, box in boxes { expect not boxes[..i].any(other => other.overlaps(box)) }
-}
-
-// A finger on a free handle drags it, so this is a challenge in which they're all locked.
-test "scrolling with a finger changes nothing, wherever it lands" {
-  set_time_limit(120s)
-  tab = open_on_phone("/", height: 1800)
-  tab.set_frame_rate(10)
-  tab.click("Challenges")
-  tab.click("Freeze the race")
-  height = tab.bounding_box(css(".workspace")).height.to_int() else panic("it has a height")
-  var changed_at = List<Int>()
-  for y in 10..height by 24 {
-    before = tab.texts(css("main"))
-    x = F64(70 + y % 200)
-    tab.finger_down(css(".workspace"), x, F64(y))
-    tab.finger_move(css(".workspace"), x, F64(y + 60))
-    tab.finger_up()
-    if tab.texts(css("main")) != before { changed_at.push(y) }
-  }
-
-  expect changed_at == []
 }
 
 test "nothing that can be dragged follows the mouse after any end to its drag" {

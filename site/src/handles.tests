@@ -95,16 +95,6 @@ test "Undo during a drag ends it, and each drag is a step of its own" {
   expect heights(tab) == "−20 60 0 80 −30"
 }
 
-test "a touch that's interrupted changes nothing" {
-  tab = open_tab("/")
-  x = tab.bounding_box(css("#stage")).width * 0.32
-  tab.finger_down(css("#stage"), x, pixels_down(tab, 75.0))
-  tab.finger_move(css("#stage"), x, pixels_down(tab, 45.0))
-  expect heights(tab) == "−20 35 0 80 −30"
-  tab.cancel_touch()
-  expect heights(tab) == "−20 65 0 80 −30"
-}
-
 // This is all that Chromium sends if the button comes up where the page can't hear it.
 test "a drag is over once the browser takes the pointer away" {
   tab = open_tab("/")

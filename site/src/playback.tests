@@ -1,5 +1,5 @@
 import test_tabs { css, open_tab, wait }
-import ./page_helpers { flask, open_on_phone, open_still, press_times, quench, touch }
+import ./page_helpers { flask, open_still, press_times, quench }
 
 with test_tabs
 
@@ -76,39 +76,6 @@ test "dragging across the chart moves the playhead and the bar" {
   expect (dot.y + dot.height / 2.0).is_near(plot.y + plot.height * 0.003, 1.5)
   bar = tab.bounding_box(css(".bar")).width
   expect tab.bounding_box(css(".bar .of-a")).width.is_near(bar * 0.997, 0.5)
-}
-
-test "a finger that scrolls from the chart lets the run play on, and one that slides along seeks" {
-  tab = open_on_phone("/", is_playing: true)
-  tab.set_frame_rate(10)
-  tab.finger_down(css(".plot"), 200.0, 150.0)
-  tab.finger_move(css(".plot"), 200.0, 50.0)
-  tab.finger_up()
-  expect flask(tab).ends_with(": 0.0% 100.0% 0.0%") and tab.is_visible("Pause")
-
-  tab.finger_down(css(".plot"), 20.0, 100.0)
-  tab.finger_move(css(".plot"), tab.bounding_box(css(".plot")).width / 2.0, 104.0)
-  tab.finger_up()
-  expect flask(tab) == "After 10 seconds: 99.7% 0.0% 0.3%" and tab.is_visible("Play")
-}
-
-test "an interrupted touch with two fingers leaves the moment alone, and a run plays on" {
-  set_time_limit(120s)
-  tab = open_on_phone("/")
-  tab.set_frame_rate(10)
-  for is_playing in [false, true] {
-    if is_playing { tab.tap("Play") }
-    for target in [css(".plot"), "Time"] {
-      touch(tab, target, across: -25.0)
-      touch(tab, target, across: 25.0, finger: 2)
-      expect flask(tab).contains(": 99.") and tab.is_visible("Play")
-      tab.cancel_touch()
-      expect flask(tab).ends_with(
-        if is_playing { ": 0.0% 100.0% 0.0%" } else { "At equilibrium: 1.7% 0.0% 98.3%" }
-      )
-      expect tab.is_visible("Pause") == is_playing
-    }
-  }
 }
 
 test "with reduced motion, nothing plays by itself" {

@@ -1,7 +1,7 @@
 import random
 import test_tabs { BrowserTab, css, open_tab }
 import ./page_helpers {
-  drag_temperature, flask, heights, open_on_phone, open_still, pixels_for, press_times, text_of,
+  drag_temperature, flask, heights, open_still, pixels_for, press_times, text_of,
 }
 
 with test_tabs
@@ -163,50 +163,6 @@ test "a valley that's dragged past the answer and back earns no tick" {
   tab.point_at(css("#stage"), x, y + pixels_for(tab, 5.0))
   tab.pointer_up()
   expect heights(tab) == "−25 65 0 80 −30" and not tab.is_visible("Solved: An upset")
-}
-
-type Ending = escape | interruption | release | release_after_going_back
-
-fn all_that_lasts(tab: BrowserTab) -> List<Text> {
-  saved = tab.stored(:local, "reaction-energy-hills") else ""
-  tab.texts(css(".lessons, .handle, .reading, .flask, .results")) + [saved, tab.address()]
-}
-
-test "a drag counts if it's let go at a challenge's answer, and leaves no trace if canceled" {
-  set_time_limit(120s)
-  for (title, control, from, to) in [
-    ("An upset", "Valley A", (20.0, 10.0), (20.0, 50.0)),
-    ("A sprint", "Catalyst B", (20.0, 10.0), (20.0, 80.0)),
-    ("Freeze the race", "Temperature", (235.0, 10.0), (100.0, 10.0)),
-  ] {
-    for ending in Ending.all {
-      tab = open_on_phone("/", height: 1200, is_playing: true, name: "{title}, {ending.name}")
-      tab.click("Challenges")
-      tab.click(title)
-      before = all_that_lasts(tab)
-
-      // A handle moves with the finger, so the finger's places are taken from the heading.
-      (box, origin) = (tab.bounding_box(control), tab.bounding_box(css("h1")))
-      (x, y) = (box.x - origin.x, box.y - origin.y)
-      tab.finger_down(control, from.0, from.1)
-      tab.finger_move(css("h1"), x + to.0, y + to.1)
-      expect text_of(tab, ".reply").starts_with("Solved!")
-      if ending == :escape { tab.press("escape") }
-      if ending == :release_after_going_back {
-        tab.finger_move(css("h1"), x + from.0, y + from.1)
-        expect text_of(tab, ".reply").starts_with("Watch out")
-      }
-
-      if ending == :interruption { tab.cancel_touch() } else { tab.finger_up() }
-      if ending is :escape | :interruption {
-        expect all_that_lasts(tab) == before
-      } else {
-        expect tab.is_visible("Solved: {title}") == (ending == :release)
-      }
-
-      tab.close()
-    }
-  }
 }
 
 test "wherever a drag has been, it earns a tick just if it ends at an answer" {

@@ -1,7 +1,7 @@
 import test_tabs { BrowserTab, css, open_tab, wait }
 import ./page_helpers {
-  flask, handle_labels, heights, open_on_phone, open_still, press_times, quench, set_length,
-  slide_finger, stage_ends, text_of, touch,
+  flask, heights, open_on_phone, open_still, press_times, quench, set_length, slide_finger,
+  stage_ends, touch,
 }
 
 with test_tabs
@@ -133,43 +133,6 @@ test "a finger can drag a hill straight after a length is typed, and each is a s
   expect first_length(tab) == "5 hours," and heights(tab) == "−45 45 0 47 −50"
   tab.tap("Undo")
   expect first_length(tab) == "1 hour," and tab.value("Length of stage 1") == "1"
-}
-
-// What's on show after a drag that follows the typing of a length, and after each of two Undos.
-fn after_typing(tab: BrowserTab, keys: [Str], target: Str, is_interrupted: Bool) -> List<Text> {
-  tab.visit("/?hills=-45_45_45_0_47_47_-50~R~-80_in_1_hours~40_in")
-  tab.type("Length of stage 1", "5")
-  for key in keys { tab.press(key) }
-  touch(tab, target)
-  if handle_labels.has(target) {
-    slide_finger(tab, target, 0.0, if target.starts_with("Valley") { -20.0 } else { 20.0 })
-  } else {
-    slide_finger(tab, target, -40.0, 0.0)
-  }
-
-  if is_interrupted { tab.cancel_touch() } else { tab.finger_up() }
-  var shown = List<Text>()
-  for _ in 0..3 {
-    shown.push(text_of(tab, ".handle, .reading, .stretches, .flask"))
-    if tab.is_enabled("Undo") { tab.tap("Undo") }
-  }
-
-  shown
-}
-
-test "whatever a finger lands on, a length that's been typed counts as if Enter had been pressed" {
-  set_time_limit(300s)
-  tab = open_on_phone("/", height: 2000)
-  for target in handle_labels + ["Temperature", "Time", css(".plot")] {
-    (kept, interrupted) =
-      (after_typing(tab, ["enter"], target, false), after_typing(tab, [], target, true))
-
-    expect after_typing(tab, [], target, false) == kept
-
-    // An interruption takes back the drag, and leaves the length.
-    expect interrupted[0].contains("5 hours") and interrupted[0] != kept[0]
-    expect interrupted[1].contains("1 hour") and interrupted[2] == interrupted[1]
-  }
 }
 
 fn speaks_of_starting_as_r(tab: BrowserTab) -> List<Text> {

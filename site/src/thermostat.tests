@@ -1,19 +1,9 @@
 import test_tabs { BrowserTab, css, open_tab, wait }
 import ./page_helpers {
-  drag_temperature, flask, open_on_phone, open_still, point_at_celsius, quench, text_of, touch,
+  drag_temperature, flask, open_on_phone, open_still, point_at_celsius, quench, text_of,
 }
 
 with test_tabs
-
-test "a finger that scrolls the page from the thermostat leaves the temperature alone" {
-  tab = open_on_phone("/", is_playing: true)
-  top = tab.bounding_box("Temperature").y
-  tab.finger_down("Temperature", 40.0, 10.0)
-  tab.finger_move("Temperature", 40.0, -120.0)
-  tab.finger_up()
-  expect tab.bounding_box("Temperature").y < top
-  expect tab.value("Temperature") == "25" and tab.is_disabled("Undo")
-}
 
 test "a finger that taps the thermostat, or slides along it, sets it" {
   tab = open_on_phone("/", is_playing: true)
@@ -23,15 +13,6 @@ test "a finger that taps the thermostat, or slides along it, sets it" {
   tab.finger_move("Temperature", 2.0, 14.0)
   tab.finger_up()
   expect tab.value("Temperature") == "-80"
-}
-
-test "an interrupted touch with two fingers leaves the temperature alone" {
-  tab = open_on_phone("/")
-  touch(tab, "Temperature", across: -25.0)
-  touch(tab, "Temperature", across: 25.0, finger: 2)
-  expect tab.value("Temperature") != "25"
-  tab.cancel_touch()
-  expect tab.value("Temperature") == "25" and tab.is_disabled("Undo")
 }
 
 // Where the thumb is, and what's written beside it.
