@@ -1,7 +1,23 @@
 import test_tabs { css, open_tab }
-import ./page_helpers { flask, open_still, press_times, quench, text_of }
+import ./page_helpers { drag_temperature, flask, heights, open_still, press_times, quench, text_of }
 
 with test_tabs
+
+test "a click on a control says what it's for, and neither that nor Ctrl+Up or Alt+Up moves it" {
+  tab = open_still("/")
+  tab.click("Hill A")
+  expect text_of(tab, ".coach p")
+    == "This hill is a transition state. Molecules have to climb it, coming or going."
+  tab.click("Catalyst B")
+  expect text_of(tab, ".coach p")
+    == "Pull this down to add a catalyst, which opens a lower way over the hill."
+  drag_temperature(tab, 25, 25)
+  tab.pointer_up()
+  expect text_of(tab, ".coach p")
+    == "The warmer it is, the more molecules have the energy to climb a hill."
+  for key in ["ctrl+up", "alt+up"] { tab.press_in("Hill A", key) }
+  expect heights(tab) == "−20 65 0 80 −30" and tab.is_disabled("Undo")
+}
 
 test "a run of key presses on a hill is described as one change" {
   tab = open_tab("/")
@@ -24,6 +40,14 @@ test "a product's valley changes its way back, and its share" {
       + "Its share at equilibrium went from 1.7% to 50.0%."
   tab.press_in("Valley A", "pageup")
   expect text_of(tab, ".coach p").starts_with("This valley is a product.")
+}
+
+test "a share that's too small to show either way is said to be the same" {
+  tab = open_still("/?hills=10_65_65_0_80_80_-30_25")
+  tab.press_in("Valley A", "pageup")
+  expect text_of(tab, ".coach p")
+    == "Valley A is 10 kJ/mol higher. A forms no faster or slower, but going back is 56 times faster. "
+      + "Its share at equilibrium is still 0.0%."
 }
 
 test "the reactant's valley and the temperature change both products' rates" {
@@ -87,6 +111,18 @@ test "a handle's change is told for the stage on show" {
       + "has changed, but by too little to show."
   tab.press_in("Valley R", "pagedown")
   expect text_of(tab, ".coach p").contains("both products form from R 56 times slower in stage 2.")
+}
+
+test "a linked experiment is introduced by its start, and a catalyst that's out says so" {
+  tab = open_still("/?hills=-20_65_65_0_80_55_-30~A~25_out_90_minutes~25_in")
+  expect text_of(tab, ".moral").starts_with("This is a custom experiment.")
+  expect text_of(tab, ".coach p")
+    .ends_with("Every molecule starts as A, and has both hills to cross to become B.")
+  tab.click("Stage 1")
+  expect flask(tab) == "Stage 1, after 90 minutes: 90.4% 0.0% 9.6%"
+  tab.click("Catalyst B")
+  expect text_of(tab, ".coach p")
+    == "The catalysts are out in stage 1. This sets the way over the hill for when they're in."
 }
 
 const handed_another = "Stage 2's rates are the same, but it's handed a different mixture. "

@@ -78,6 +78,20 @@ test "dragging across the chart moves the playhead and the bar" {
   expect tab.bounding_box(css(".bar .of-a")).width.is_near(bar * 0.997, 0.5)
 }
 
+test "Escape leaves a drag across the chart alone, and there's nothing to undo for it" {
+  tab = open_still("/")
+  tab.resize(1366, 768)
+  width = tab.bounding_box(css(".plot")).width
+  tab.point_at(css(".plot"), 5.0, 50.0)
+  tab.pointer_down()
+  tab.point_at(css(".plot"), width / 2.0, 50.0)
+  tab.press("escape")
+  expect flask(tab) == "After 10 seconds: 99.7% 0.0% 0.3%"
+  tab.point_at(css(".plot"), width * 0.75, 50.0)
+  tab.pointer_up()
+  expect flask(tab) == "After 8.8 hours: 55.4% 0.0% 44.6%" and tab.is_disabled("Undo")
+}
+
 test "with reduced motion, nothing plays by itself" {
   tab = open_still("/")
   expect flask(tab) == "At equilibrium: 1.7% 0.0% 98.3%" and tab.is_visible("Play")

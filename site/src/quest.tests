@@ -98,6 +98,14 @@ test "solving the last one ends the set" {
   expect tab.is_visible("All 6 solved")
 }
 
+test "Trade places is saved under the name that it has always had" {
+  tab = open_challenge("Trade places")
+  expect text_of(tab, ".coach p") == "Whatever this challenge doesn't allow is locked."
+  for handle in ["Valley A", "Catalyst B"] { tab.press_in(handle, "home") }
+  expect tab.is_visible("Solved: Trade places")
+  expect tab.stored(:local, "reaction-energy-hills") == `{"solved":["swap"]}`
+}
+
 test "two tabs that solve different challenges keep each other's progress" {
   (first, second) = (open_challenge("An upset"), open_challenge("The rematch"))
   first.press_in("Valley A", "home")

@@ -38,6 +38,21 @@ test "Escape cancels a drag of the temperature, but not one that's over" {
   expect reading(tab) == "25: 25 °C" and tab.is_disabled("Undo")
 }
 
+test "if Undo cuts into a drag, Escape takes back what came after, and leaves Redo" {
+  tab = open_still("/")
+  tab.resize(1366, 768)
+  drag_temperature(tab, 25, 120)
+  tab.press("ctrl+z")
+  expect reading(tab) == "25: 25 °C"
+  point_at_celsius(tab, 160)
+  expect reading(tab) == "160: 160 °C"
+  tab.press("escape")
+  tab.pointer_up()
+  expect reading(tab) == "25: 25 °C" and tab.is_disabled("Undo")
+  tab.click("Redo")
+  expect reading(tab) == "120: 120 °C"
+}
+
 test "a drag that's let go away from the slider is over, whether or not it was canceled" {
   tab = open_tab("/")
   tab.resize(1366, 768)

@@ -2,7 +2,8 @@
 import random
 import test_tabs { BrowserTab, css, open_tab }
 import ./page_helpers {
-  flask, handle_labels, heights, open_on_phone, pixels_down, slide_finger, text_of, touch,
+  flask, handle_labels, heights, open_on_phone, pixels_down, pixels_for, slide_finger, text_of,
+  touch,
 }
 
 with test_tabs
@@ -51,6 +52,47 @@ test "an interrupted touch with two fingers leaves the moment alone, and a run p
       expect tab.is_visible("Pause") == is_playing
     }
   }
+}
+
+// Drags hill A down to 45, and keeps the finger down.
+fn hold_hill_a_at_45() -> BrowserTab {
+  tab = open_on_phone("/", height: 1500)
+  touch(tab, "Hill A")
+  slide_finger(tab, "Hill A", 0.0, pixels_for(tab, 20.0))
+  expect heights(tab) == "−20 45 0 80 −30"
+  tab
+}
+
+test "a finger on a handle and one on the chart are two touches, and each counts once it lifts" {
+  set_time_limit(120s)
+  for lifted in [1, 2] {
+    tab = hold_hill_a_at_45()
+    touch(tab, css(".plot"), finger: 2)
+    chosen = flask(tab)
+    expect chosen.starts_with("After ")
+    tab.finger_up(finger: lifted)
+    tab.cancel_touch()
+    if lifted == 1 {
+      expect heights(tab) == "−20 45 0 80 −30" and tab.is_enabled("Undo")
+      expect text_of(tab, ".flask h3") == "At equilibrium"
+    } else {
+      expect heights(tab) == "−20 65 0 80 −30" and tab.is_disabled("Undo")
+      expect chosen.starts_with("{text_of(tab, ".flask h3")}:")
+    }
+
+    tab.close()
+  }
+}
+
+test "an interruption leaves a key that cut into its touch, and the drag before that" {
+  tab = hold_hill_a_at_45()
+  tab.press_in("Hill B", "up")
+  tab.cancel_touch()
+  expect heights(tab) == "−20 45 0 81 −30"
+  tab.click("Undo")
+  expect heights(tab) == "−20 45 0 80 −30"
+  tab.click("Undo")
+  expect heights(tab) == "−20 65 0 80 −30"
 }
 
 // A finger on the hint can only scroll. The rest are grouped by whether they're for the time.
