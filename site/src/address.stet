@@ -1,5 +1,5 @@
 // Keeps the person's own experiment in the address, so that it outlasts a reload and can be shared.
-// It's kept nowhere else, so a challenge's setup never takes its place.
+// It's kept nowhere else, so a challenge's experiment never takes its place.
 import browser
 import router
 import widgets/toasts
@@ -7,7 +7,7 @@ import ./bench
 import ./examples { Example }
 import ./link
 
-pub fn open_linked_setup() {
+pub fn open_linked_experiment() {
   text = router.query("hills") else return
   if link.read(text) is some(linked) {
     bench.start_from(linked)
@@ -18,7 +18,7 @@ pub fn open_linked_setup() {
   }
 }
 
-task follow_setup {
+task follow_experiment {
   restart on bench.own_experiment
 
   // Browsers limit how often the address can change, so wait for a drag to rest.

@@ -21,7 +21,7 @@ import ./toolbar { Toolbar }
 const config = site.Config { base: "./" }
 
 task open {
-  address.open_linked_setup()
+  address.open_linked_experiment()
   playback.introduce()
 }
 

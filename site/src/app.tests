@@ -81,7 +81,7 @@ test "with up to four stages, a laptop shows the diagram, swaps, thermostat, cha
   tab.resize(1366, 768)
   for link in ["/", quench, longest] {
     tab.visit(link)
-    boxes = tab.bounding_boxes(css("#stage, .swaps button, .thermostat, figure, .flask"))
+    boxes = tab.bounding_boxes(css("#diagram, .swaps button, .thermostat, figure, .flask"))
     expect boxes.size == 6 and boxes.all(box => box.y >= 0.0 and box.y + box.height <= 768.0)
   }
 }

@@ -113,14 +113,14 @@ test "the page agrees with a plain model among drags, keys, heat, Escape, Undo a
           model.perform(:let_go(:first))
         }
 
-        (stage, knob) = (tab.bounding_box(css("#stage")), tab.bounding_box(label_of(handle)))
-        mouse = (knob.x + knob.width / 2.0 - stage.x, knob.y + knob.height / 2.0 - stage.y)
-        tab.point_at(css("#stage"), mouse.0, mouse.1)
+        (picture, knob) = (tab.bounding_box(css("#diagram")), tab.bounding_box(label_of(handle)))
+        mouse = (knob.x + knob.width / 2.0 - picture.x, knob.y + knob.height / 2.0 - picture.y)
+        tab.point_at(css("#diagram"), mouse.0, mouse.1)
         tab.pointer_down()
         is_down = true
       }
       :drag(:first, rise) if is_down =>
-        tab.point_at(css("#stage"), mouse.0, mouse.1 - pixels_for(tab, F64(rise)))
+        tab.point_at(css("#diagram"), mouse.0, mouse.1 - pixels_for(tab, F64(rise)))
       :let_go(:first) if is_down => {
         tab.pointer_up()
         is_down = false

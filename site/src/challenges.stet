@@ -22,13 +22,14 @@ pub table allows(tools: Tools, control: Control) -> Bool {
   _                    | _                             => false
 }
 
-pub table Challenge | title: Str        | tools: Tools {
-  upset             | "An upset"        | :valleys
-  rematch           | "The rematch"     | :hills
-  sprint            | "A sprint"        | :catalysts
-  freeze            | "Freeze the race" | :temperature
-  compromise        | "Just right"      | :temperature
-  swap              | "Trade places"    | :all_but_swaps
+// Students' browsers hold the saved names, so those can't change.
+pub table Challenge | title: Str        | tools: Tools   | saved_name: Str {
+  upset             | "An upset"        | :valleys       | "upset"
+  rematch           | "The rematch"     | :hills         | "rematch"
+  sprint            | "A sprint"        | :catalysts     | "sprint"
+  freeze            | "Freeze the race" | :temperature   | "freeze"
+  compromise        | "Just right"      | :temperature   | "compromise"
+  trade_places      | "Trade places"    | :all_but_swaps | "swap"
 }
 
 // Outside a challenge, nothing is locked.
@@ -47,7 +48,7 @@ pub fn Challenge.goal(self) -> Goal {
     :sprint => :yields(:b, 99, 1.0)
     :freeze => :yields(:a, 99, 3600.0)
     :compromise => :yields(:b, 96, 3600.0)
-    :swap => :b_leads_and_a_wins
+    :trade_places => :b_leads_and_a_wins
   }
 }
 
@@ -91,29 +92,29 @@ pub proof fn the_rematch_is_impossible(setup: Setup, handle: Handle, height: Int
 }
 
 pub table brief(challenge: Challenge) -> Str {
-  :upset      => "Make A win at equilibrium, using only the valleys."
-  :rematch    => "Make A win at equilibrium, using only the hills and catalysts."
-  :sprint     => "Have at least 99% B after one second, using only the catalysts."
-  :freeze     => "Have at least 99% A after one hour, using only the temperature."
-  :compromise => "Have at least 96% B after one hour, using only the temperature."
-  :swap       => "Make B form first and A win in the end, in any way that you like."
+  :upset        => "Make A win at equilibrium, using only the valleys."
+  :rematch      => "Make A win at equilibrium, using only the hills and catalysts."
+  :sprint       => "Have at least 99% B after one second, using only the catalysts."
+  :freeze       => "Have at least 99% A after one hour, using only the temperature."
+  :compromise   => "Have at least 96% B after one hour, using only the temperature."
+  :trade_places => "Make B form first and A win in the end, in any way that you like."
 }
 
 // What's said to someone who thinks that it can't be done.
 pub table answer_to_doubt(challenge: Challenge) -> Str {
-  :upset      => "It can. Which valley is deeper?"
-  :rematch    => "A lower hill speeds up the way back as much as the way forward, so no hill can change the winner."
-  :sprint     => "It can. B needs a much lower way over than A has."
-  :freeze     => "It can. Too warm, and A finds its way back out. Too cold, and it never forms."
-  :compromise => "It can. Too cold, and A stays trapped. Too hot, and the equilibrium has less B."
-  :swap       => "It can. The hills choose who's first, and the valleys choose who wins."
+  :upset        => "It can. Which valley is deeper?"
+  :rematch      => "A lower hill speeds up the way back as much as the way forward, so no hill can change the winner."
+  :sprint       => "It can. B needs a much lower way over than A has."
+  :freeze       => "It can. Too warm, and A finds its way back out. Too cold, and it never forms."
+  :compromise   => "It can. Too cold, and A stays trapped. Too hot, and the equilibrium has less B."
+  :trade_places => "It can. The hills choose who's first, and the valleys choose who wins."
 }
 
 pub table lesson(challenge: Challenge) -> Str {
-  :upset      => "The deeper valley wins, however the hills stand."
-  :rematch    => answer_to_doubt(:rematch)
-  :sprint     => "That's more B than equilibrium allows, so it can't last. Press Play, and it settles back to 98.3%."
-  :freeze     => "That's kinetic control: warm enough to cross the low hill, and too cold to climb back."
-  :compromise => "That's thermodynamic control: warm enough to reach equilibrium, but not so hot as to spoil it."
-  :swap       => "Fast and favorable are separate choices. One is made by the hills, and the other by the valleys."
+  :upset        => "The deeper valley wins, however the hills stand."
+  :rematch      => answer_to_doubt(:rematch)
+  :sprint       => "That's more B than equilibrium allows, so it can't last. Press Play, and it settles back to 98.3%."
+  :freeze       => "That's kinetic control: warm enough to cross the low hill, and too cold to climb back."
+  :compromise   => "That's thermodynamic control: warm enough to reach equilibrium, but not so hot as to spoil it."
+  :trade_places => "Fast and favorable are separate choices. One is made by the hills, and the other by the valleys."
 }

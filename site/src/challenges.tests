@@ -23,8 +23,9 @@ test "the sprint needs B's pass to be 12 below A's" {
 }
 
 test "trading places takes both a hill and a valley" {
-  expect not solves(:swap, [(:hill(:b), 60)]) and not solves(:swap, [(:valley(:a), -40)])
-  expect solves(:swap, [(:hill(:b), 60), (:valley(:a), -40)])
+  expect not solves(:trade_places, [(:hill(:b), 60)])
+    and not solves(:trade_places, [(:valley(:a), -40)])
+  expect solves(:trade_places, [(:hill(:b), 60), (:valley(:a), -40)])
 }
 
 fn temperatures_that_solve(challenge: Challenge) -> (Int?, Int?) {

@@ -1,5 +1,5 @@
 /* The rates are in a band of bedrock under the picture, where no handle can cover them. */
-#stage {
+#diagram {
   --axis-width: 2.1rem;
   --bedrock: light-dark(#9dbd9c, #1f3329);
   position: relative;
@@ -69,11 +69,11 @@ svg { overflow: visible }
 .axis-name { top: 0.35rem; font-weight: 600 }
 
 @media (width < 60rem) {
-  #stage { height: clamp(22rem, 50vw, 25rem) }
+  #diagram { height: clamp(22rem, 50vw, 25rem) }
 }
 
 @media (width < 34rem) {
-  #stage { --axis-width: 1.5rem }
+  #diagram { --axis-width: 1.5rem }
   .mark { padding-inline: 0 0.2rem }
   .axis-name { left: 0.2rem; max-width: 4.1rem; font-size: 0.65rem; line-height: 1.1 }
 }

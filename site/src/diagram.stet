@@ -18,7 +18,7 @@ const marked_energies: List<Int> = [100, 75, 50, 25, 0, -25, -50]
 pub view Diagram() {
   live warmth = F64(bench.setup.celsius - coldest) / F64(hottest - coldest)
 
-  <div id="stage" role="group" aria-label="Energy diagram">
+  <div id="diagram" role="group" aria-label="Energy diagram">
     <div class="heat" style.opacity={@warmth * @warmth}></div>
     <div class="frost" style.opacity={(1.0 - @warmth).powi(4)}></div>
     <Scenery/>

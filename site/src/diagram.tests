@@ -10,13 +10,13 @@ test "the dashes for a hill with no catalyst follow the skyline, and go nowhere 
   tab = open_tab("/")
   skyline = tab.attribute(css(".skyline"), "d")
   tab.press_in("Catalyst B", "pagedown")
-  expect tab.attribute(css("#stage .uncatalyzed"), "d") == skyline
+  expect tab.attribute(css("#diagram .uncatalyzed"), "d") == skyline
 }
 
 // These are on both sides of each change of layout, and where the words above the diagram wrap.
 const widths: List<Int> = [320, 340, 367, 368, 390, 543, 640, 703, 704, 768, 820, 900, 960, 1366]
 
-const diagram_and_swaps = css("#stage, .swaps button")
+const diagram_and_swaps = css("#diagram, .swaps button")
 
 // A row of choices that grew could gain a scroll bar, which the test's browser doesn't draw. So
 // this gives their widths too.
@@ -71,7 +71,7 @@ test "nor does anything that's said in a challenge, or its tick" {
         :sprint => for _ in 0..3 { tab.press_in("Catalyst B", "pagedown") }
         :freeze => tab.type("Temperature", "-30")
         :compromise => tab.type("Temperature", "85")
-        :swap => for target in ["Valley A", "Catalyst B"] { tab.press_in(target, "home") }
+        :trade_places => for target in ["Valley A", "Catalyst B"] { tab.press_in(target, "home") }
       }
 
       expect tab.is_visible("Solved: {challenge.title}")

@@ -25,8 +25,8 @@ fn id_of(handle: Handle) -> HtmlName {
 
 // This goes by the pointer's place in the window, so a drag isn't upset if the page scrolls.
 fn energy_under(event: PointerEvent) -> F64 {
-  stage = page.rect("#stage") else panic("handles are only drawn on the stage")
-  terrain.energy_at(100.0 * event.client_y / stage.height)
+  box = page.rect("#diagram") else panic("handles are only drawn on the diagram")
+  terrain.energy_at(100.0 * event.client_y / box.height)
 }
 
 fn press_key(handle: Handle, event: KeyEvent) {
@@ -79,7 +79,8 @@ fn is_out(handle: Handle) -> Bool {
   bench.setup.landscape.height(handle) != bench.experiment.landscape.height(handle)
 }
 
-view Slider(handle: Handle, children: view(), ...div) {
+// What every knob has, whatever is written on it: its place, its keys, and its role as a slider.
+view KnobBody(handle: Handle, children: view(), ...div) {
   live height = bench.experiment.landscape.height(handle)
   live reach = bench.experiment.landscape.reach(handle)
 
@@ -110,19 +111,19 @@ pub view Knob(handle: Handle) {
   live grip = if @is_free { icons.chevrons_up_down } else { icons.lock }
 
   match handle {
-    :valley(substance) => <Slider handle={handle} class="valley of-{substance.name}">
+    :valley(substance) => <KnobBody handle={handle} class="valley of-{substance.name}">
       <b>{substance.letter}</b>
       <span>{@height}</span>
       <Icon name={@grip}/>
-    </Slider>
-    :hill(product) => <Slider handle={handle} class="hill of-{product.name}">
+    </KnobBody>
+    :hill(product) => <KnobBody handle={handle} class="hill of-{product.name}">
       <span>{@height}</span>
       <Icon name={@grip}/>
-    </Slider>
+    </KnobBody>
     :catalyst(product) => {
       if not @is_free { return }
       lowering = bench.experiment.landscape.hill(product).lowering()
-      <Slider handle={handle} class="catalyst" class.in-use={lowering > 0 and not is_out(handle)}>
+      <KnobBody handle={handle} class="catalyst" class.in-use={lowering > 0 and not is_out(handle)}>
         <Icon name={icons.sparkles}/>
         <span>
           if is_out(handle) {
@@ -133,7 +134,7 @@ pub view Knob(handle: Handle) {
             "catalyst"
           }
         </span>
-      </Slider>
+      </KnobBody>
     }
   }
 }

@@ -4,8 +4,8 @@ import ./page_helpers { heights, open_still, pixels_down, press_times, skyline_e
 with test_tabs
 
 fn point(tab: BrowserTab, across: F64, energy: F64) {
-  x = tab.bounding_box(css("#stage")).width * across
-  tab.point_at(css("#stage"), x, pixels_down(tab, energy))
+  x = tab.bounding_box(css("#diagram")).width * across
+  tab.point_at(css("#diagram"), x, pixels_down(tab, energy))
 }
 
 // Takes hold of hill A's handle, which is a little above its peak of 65.
@@ -35,12 +35,12 @@ test "a hill stops at a valley, and a valley at a hill" {
 
 test "the ground is drawn through every height, and the old hill stays above a catalyst" {
   tab = open_tab("/")
-  expect tab.count(css("#stage .uncatalyzed")) == 0
+  expect tab.count(css("#diagram .uncatalyzed")) == 0
   press_times(tab, "Catalyst B", "pagedown", 3)
   expect tab.texts(css(".catalyst")) == ["catalyst", "50"]
   expect skyline_ends(tab).join(" ")
     == "L18.50,72.00 32.00,29.50 45.50,62.00 L54.50,62.00 68.00,37.00 81.50,77.00"
-  expect (tab.attribute(css("#stage .uncatalyzed"), "d") else "").contains(" 68.00,22.00 C")
+  expect (tab.attribute(css("#diagram .uncatalyzed"), "d") else "").contains(" 68.00,22.00 C")
 }
 
 test "a handle follows the pointer until it's let go" {
@@ -107,22 +107,22 @@ test "a drag is over once the browser takes the pointer away" {
 
 test "a second finger takes over from the first" {
   tab = open_tab("/")
-  width = tab.bounding_box(css("#stage")).width
-  tab.finger_down(css("#stage"), width * 0.32, pixels_down(tab, 75.0))
-  tab.finger_down(css("#stage"), width * 0.68, pixels_down(tab, 90.0), finger: 2)
-  tab.finger_move(css("#stage"), width * 0.32, pixels_down(tab, 20.0))
+  width = tab.bounding_box(css("#diagram")).width
+  tab.finger_down(css("#diagram"), width * 0.32, pixels_down(tab, 75.0))
+  tab.finger_down(css("#diagram"), width * 0.68, pixels_down(tab, 90.0), finger: 2)
+  tab.finger_move(css("#diagram"), width * 0.32, pixels_down(tab, 20.0))
   expect heights(tab) == "−20 65 0 80 −30"
   tab.finger_up()
-  tab.finger_move(css("#stage"), width * 0.68, pixels_down(tab, 60.0), finger: 2)
+  tab.finger_move(css("#diagram"), width * 0.68, pixels_down(tab, 60.0), finger: 2)
   expect heights(tab) == "−20 65 0 50 −30"
 }
 
 test "the scale's marks are at their energies" {
   tab = open_tab("/")
-  stage = tab.bounding_box(css("#stage"))
+  picture = tab.bounding_box(css("#diagram"))
   for (label, energy) in [("100", 100.0), ("−25", -25.0)] {
     mark = tab.bounding_box(css(".mark", text: label))
-    expect (mark.y + mark.height / 2.0 - stage.y).is_near(pixels_down(tab, energy), 1.0)
+    expect (mark.y + mark.height / 2.0 - picture.y).is_near(pixels_down(tab, energy), 1.0)
   }
 }
 

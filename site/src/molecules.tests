@@ -29,11 +29,11 @@ test "with reduced motion, the dots don't hop" {
 test "each heap sits on its valley's floor, and moves with it" {
   tab = open_tab("/")
   tab.press_in("Valley B", "pageup")
-  stage = tab.bounding_box(css("#stage"))
+  picture = tab.bounding_box(css("#diagram"))
   for (name, across, down) in [("a", 0.14, 0.72), ("reactant", 0.5, 0.62), ("b", 0.86, 0.72)] {
     box = tab.bounding_box(css(".heap.of-{name}"))
-    expect (box.x + box.width / 2.0 - stage.x).is_near(across * stage.width, 2.0)
-    expect (box.y + box.height - stage.y).is_near(down * stage.height, 2.0)
+    expect (box.x + box.width / 2.0 - picture.x).is_near(across * picture.width, 2.0)
+    expect (box.y + box.height - picture.y).is_near(down * picture.height, 2.0)
   }
 }
 

@@ -71,7 +71,7 @@ pub fn skyline_ends(tab: BrowserTab) -> List<Text> {
 pub fn percent_down(energy: F64) -> F64 { 62.0 - energy / 2.0 }
 
 pub fn pixels_down(tab: BrowserTab, energy: F64) -> F64 {
-  tab.bounding_box(css("#stage")).height * percent_down(energy) / 100.0
+  tab.bounding_box(css("#diagram")).height * percent_down(energy) / 100.0
 }
 
 // How many pixels tall so many kJ/mol are.

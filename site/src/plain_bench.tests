@@ -75,7 +75,7 @@ fn Version.is_locked(self, handle: Handle?) -> Bool {
     :rematch => handle is not some(:hill(_) | :catalyst(_))
     :sprint => handle is not some(:catalyst(_))
     :freeze | :compromise => handle is not none
-    :swap => false
+    :trade_places => false
   }
 }
 

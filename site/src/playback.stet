@@ -46,7 +46,7 @@ pub fn toggle() {
   @destination = very_end
 }
 
-// Plays a new setup's run without being asked, unless this device is set to reduce motion.
+// Plays a new experiment's run without being asked, unless this device is set to reduce motion.
 pub fn introduce() {
   until = if bench.origin is :example(example) { example.pause() } else { very_end }
   if prefers_stillness() { return stop_at(until) }

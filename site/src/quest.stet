@@ -13,10 +13,10 @@ Progress is Json
 
 live progress = storage.slot("reaction-energy-hills", Progress {})
 
-pub fn is_solved(challenge: Challenge) -> Bool { @progress.value.solved.has(challenge.name) }
+pub fn is_solved(challenge: Challenge) -> Bool { @progress.value.solved.has(challenge.saved_name) }
 
 fn record_solved(challenge: Challenge) {
-  name: Text = challenge.name
+  name: Text = challenge.saved_name
   @progress.change(it => if not it.solved.has(name) { it.solved.push(copy name) })
 }
 

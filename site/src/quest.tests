@@ -96,6 +96,8 @@ test "solving the last one ends the set" {
   tab.click("Challenges")
   tab.type("Temperature", "0")
   expect tab.is_visible("All 6 solved")
+  expect tab.stored(:local, "reaction-energy-hills")
+    == `{"solved":["upset","rematch","sprint","compromise","swap","freeze"]}`
 }
 
 test "Trade places is saved under the name that it has always had" {
@@ -162,13 +164,13 @@ test "a drag that ends too hot earns no tick" {
 
 test "a valley that's dragged past the answer and back earns no tick" {
   tab = open_challenge("An upset")
-  (stage, knob) = (tab.bounding_box(css("#stage")), tab.bounding_box("Valley A"))
-  (x, y) = (knob.x - stage.x + 20.0, knob.y - stage.y + 10.0)
-  tab.point_at(css("#stage"), x, y)
+  (picture, knob) = (tab.bounding_box(css("#diagram")), tab.bounding_box("Valley A"))
+  (x, y) = (knob.x - picture.x + 20.0, knob.y - picture.y + 10.0)
+  tab.point_at(css("#diagram"), x, y)
   tab.pointer_down()
-  tab.point_at(css("#stage"), x, y + pixels_for(tab, 20.0))
+  tab.point_at(css("#diagram"), x, y + pixels_for(tab, 20.0))
   expect heights(tab) == "−40 65 0 80 −30" and text_of(tab, ".reply").starts_with("Solved!")
-  tab.point_at(css("#stage"), x, y + pixels_for(tab, 5.0))
+  tab.point_at(css("#diagram"), x, y + pixels_for(tab, 5.0))
   tab.pointer_up()
   expect heights(tab) == "−25 65 0 80 −30" and not tab.is_visible("Solved: An upset")
 }

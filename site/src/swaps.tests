@@ -142,7 +142,7 @@ test "the buttons are whole, and cover nothing, even with every handle at the bo
   tab = open_still("/?hills=-50_-50_-50_-50_-50_-50_-50_25")
   for width in [320, 390, 960, 1366] {
     tab.resize(width, 768)
-    others = tab.bounding_boxes(css("#stage, .handle, .arrows, .coach"))
+    others = tab.bounding_boxes(css("#diagram, .handle, .arrows, .coach"))
     for label in ["Swap hills", "Swap valleys"] {
       box = tab.bounding_box(label)
       expect not others.any(other => other.overlaps(box)) and not tab.overflows_horizontally(label)
@@ -174,12 +174,12 @@ test "on a tablet, a second click in the same place swaps back" {
     tab.resize(width, 900)
     for example in Example.all {
       tab.click(example.title)
-      (first, places) = (heights(tab), tab.bounding_boxes(css("#stage, .swaps button")))
+      (first, places) = (heights(tab), tab.bounding_boxes(css("#diagram, .swaps button")))
       tab.hover("Swap hills")
       for is_back in [false, true] {
         tab.pointer_down()
         tab.pointer_up()
-        expect tab.bounding_boxes(css("#stage, .swaps button")) == places
+        expect tab.bounding_boxes(css("#diagram, .swaps button")) == places
         expect (heights(tab) == first) == is_back
       }
     }

@@ -2,10 +2,11 @@
 // tag, so it can be found again.
 import ./procedure { most_stages }
 
-type Tag = red | green | blue | yellow
+// A tag only has to differ from the others. It isn't its stage's number, though it starts as that.
+type Tag = Int where 0 <= it < most_stages
 
 // The stages' tags, in order, and then the spare ones.
-pub type Tags { order: [Tag; 4] = [:red, :green, :blue, :yellow] }
+pub type Tags { order: [Tag; 4] = [0, 1, 2, 3] }
   claim every tag: Tag { @order.has(tag) }
 
 pub fn Tags.new() -> Tags { Tags {} }

@@ -18,9 +18,9 @@ fn all_that_can_change(tab: BrowserTab) -> List<Text> {
 
 test "a touch that's interrupted changes nothing" {
   tab = open_tab("/")
-  x = tab.bounding_box(css("#stage")).width * 0.32
-  tab.finger_down(css("#stage"), x, pixels_down(tab, 75.0))
-  tab.finger_move(css("#stage"), x, pixels_down(tab, 45.0))
+  x = tab.bounding_box(css("#diagram")).width * 0.32
+  tab.finger_down(css("#diagram"), x, pixels_down(tab, 75.0))
+  tab.finger_move(css("#diagram"), x, pixels_down(tab, 45.0))
   expect heights(tab) == "−20 35 0 80 −30"
   tab.cancel_touch()
   expect heights(tab) == "−20 65 0 80 −30"
