@@ -36,26 +36,32 @@ pub fn superscript(number: Int) -> Text {
 
 pub const year = 31_557_600.0
 
-table Unit       | seconds: F64 | singular: Str    | plural: Str {
-  attosecond     | 1e-18        | "as"             | "as"
-  femtosecond    | 1e-15        | "fs"             | "fs"
-  picosecond     | 1e-12        | "ps"             | "ps"
-  nanosecond     | 1e-9         | "ns"             | "ns"
-  microsecond    | 1e-6         | "µs"             | "µs"
-  millisecond    | 1e-3         | "ms"             | "ms"
-  second         | 1.0          | "second"         | "seconds"
-  minute         | 60.0         | "minute"         | "minutes"
-  hour           | 3600.0       | "hour"           | "hours"
-  day            | 86_400.0     | "day"            | "days"
-  years          | year         | "year"           | "years"
-  thousand_years | year * 1e3   | "thousand years" | "thousand years"
-  million_years  | year * 1e6   | "million years"  | "million years"
-  billion_years  | year * 1e9   | "billion years"  | "billion years"
+// These are in order of size. Links hold the names of those that a stage's length can be in.
+pub table TimeUnit | in_seconds: F64 | singular: Str    | plural: Str {
+  attoseconds      | 1e-18           | "as"             | "as"
+  femtoseconds     | 1e-15           | "fs"             | "fs"
+  picoseconds      | 1e-12           | "ps"             | "ps"
+  nanoseconds      | 1e-9            | "ns"             | "ns"
+  microseconds     | 1e-6            | "µs"             | "µs"
+  ms               | 1e-3            | "ms"             | "ms"
+  seconds          | 1.0             | "second"         | "seconds"
+  minutes          | 60.0            | "minute"         | "minutes"
+  hours            | 3600.0          | "hour"           | "hours"
+  days             | 86_400.0        | "day"            | "days"
+  years            | year            | "year"           | "years"
+  thousand_years   | year * 1e3      | "thousand years" | "thousand years"
+  million_years    | year * 1e6      | "million years"  | "million years"
+  billion_years    | year * 1e9      | "billion years"  | "billion years"
+}
+
+pub fn TimeUnit.word_for(self, count: Int) -> Text {
+  if count == 1 { @singular } else { @plural }
 }
 
 pub fn duration(seconds: F64) -> Text {
   if rounded(seconds / year).power >= 12 { return "{two_figures(seconds / year)} years" }
-  unit = Unit.all.last_where(unit => rounded(seconds / unit.seconds).power >= 0) else :attosecond
-  count = two_figures(seconds / unit.seconds)
+  unit =
+    TimeUnit.all.last_where(it => rounded(seconds / it.in_seconds).power >= 0) else :attoseconds
+  count = two_figures(seconds / unit.in_seconds)
   if count == "1.0" { "1 {unit.singular}" } else { "{count} {unit.plural}" }
 }

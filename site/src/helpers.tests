@@ -3,7 +3,7 @@ import random
 import ./experiment { Experiment }
 import ./kinetics { Celsius, Setup, setup_of }
 import ./landscape { Energy, Hill, Landscape, Substance, Valleys }
-import ./procedure { Conditions, Count, Length, Procedure, TimeUnit, TimedStage }
+import ./procedure { Conditions, Count, Length, LengthUnit, Procedure, TimedStage, length_units }
 
 // Heights that needn't keep the rules. Tests generate these and not Setups, because
 // `stet test --js` can't compile a test that generates a type with claims.
@@ -85,7 +85,7 @@ pub fn extreme_setups() -> List<Setup> {
 pub fn timed(
   celsius: Celsius,
   count: Count,
-  unit: TimeUnit,
+  unit: LengthUnit,
   has_catalysts: Bool = true,
 ) -> TimedStage {
   TimedStage { conditions: Conditions { celsius, has_catalysts }, length: Length { count, unit } }
@@ -104,7 +104,7 @@ pub fn with_procedures(setups: [Setup]) -> List<Experiment> {
     var stages = List<TimedStage>()
     for _ in 0..rng.below(4) {
       count = [1, 999, 1 + rng.below(999)][rng.below(3)]
-      unit = TimeUnit.all[rng.below(6)]
+      unit = length_units[rng.below(6)]
       stages.push(timed(rng.below(281) - 80, count, unit, has_catalysts: rng.below(2) == 0))
     }
 

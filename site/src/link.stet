@@ -2,9 +2,10 @@
 // heights and then the temperature, as in "…_25". Any other procedure is written out after the
 // heights, as in "…~R~-80_in_1_hours~40_out", where "in" and "out" are for the catalysts.
 import ./experiment { Experiment }
+import ./figures { TimeUnit }
 import ./kinetics { Celsius }
 import ./landscape { Energy, Hill, Landscape, Substance, Valleys }
-import ./procedure { Conditions, Count, Length, Procedure, TimeUnit, TimedStage, most_stages }
+import ./procedure { Conditions, Count, Length, LengthUnit, Procedure, TimedStage, most_stages }
 
 pub fn write(chosen: Experiment) -> Text {
   (heights, plan) = (write_landscape(chosen.landscape), chosen.procedure)
@@ -106,9 +107,11 @@ fn write_timed(stage: TimedStage) -> Text {
 fn read_timed(text: Str) -> TimedStage? {
   (rest, some(unit)) = text.cut_last('_') else return none
   (conditions, some(count)) = rest.cut_last('_') else return none
-  length = Length { count: try Count.of(try count.to_int()), unit: try TimeUnit.from_name(unit) }
+  length = Length { count: try Count.of(try count.to_int()), unit: try read_unit(unit) }
   TimedStage { conditions: try read_conditions(conditions), length }
 }
+
+fn read_unit(text: Str) -> LengthUnit? { LengthUnit.of(try TimeUnit.from_name(text)) }
 
 fn write_conditions(conditions: Conditions) -> Text {
   claim read_conditions(result) == conditions and not result.has('~')

@@ -42,6 +42,8 @@ test "a link with a broken procedure is refused" {
     "R~25_in_0_hours~25_in",
     "R~25_in_1000_hours~25_in",
     "R~25_in_1.5_hours~25_in",
+    "R~25_in_1_microseconds~25_in",
+    "R~25_in_1_thousand_years~25_in",
     "R~25_in_1_weeks~25_in",
     "R~{stage.repeat(4)}25_in",
     "R~{stage.repeat(100_000)}25_in",
@@ -50,4 +52,14 @@ test "a link with a broken procedure is refused" {
   }
 
   expect read("-20_65_65_0_80_-1_-30~A~25_in") is none
+}
+
+test "a link names each unit as it always has" {
+  for (name, seconds) in [
+    ("ms", 0.002), ("seconds", 2.0), ("minutes", 120.0), ("hours", 7200.0), ("days", 172_800.0),
+    ("years", 63_115_200.0),
+  ] {
+    linked = read("-20_65_65_0_80_55_-30~R~25_in_2_{name}~25_in")
+    expect linked?.procedure.length(0)?.seconds() == seconds
+  }
 }

@@ -6,7 +6,7 @@ import ./examples { Example }
 import ./experiment { Experiment }
 import ./kinetics { Celsius }
 import ./landscape { Handle, Pair, Substance }
-import ./procedure { Edit, Length, TimeUnit }
+import ./procedure { Edit, Length, length_units }
 
 pub type Finger = first | second
 
@@ -367,7 +367,7 @@ pub fn staged_session(seed: Int, length: Int) -> List<Gesture> {
       4 | 5 => :revise(:remove(stage))
       6..=8 => :revise(:set_length(stage, Length {
         count: 1 + rng.below(999),
-        unit: TimeUnit.all[rng.below(6)],
+        unit: length_units[rng.below(6)],
       }))
       9 | 10 => :revise(:set_catalysts(stage, rng.below(2) == 0))
       11..=14 => :choose(u8(stage))

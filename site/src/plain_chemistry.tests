@@ -97,6 +97,7 @@ fn plain_seconds(length: Length) -> F64 {
     :hours => 60.0 * 60.0
     :days => 24.0 * 60.0 * 60.0
     :years => 365.25 * 24.0 * 60.0 * 60.0
+    else => panic("no stage is timed in that unit")
   }
 }
 

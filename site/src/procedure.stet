@@ -1,29 +1,20 @@
 // What's done to a flask: what it starts as, and the stages that it goes through. The code counts
 // stages from 0, and the page from 1.
-import ./figures { year }
+import ./figures { TimeUnit }
 import ./kinetics { Celsius }
 import ./landscape { Substance }
 
 pub const most_stages = 4
 
-pub table TimeUnit | in_seconds: F64 | singular: Str {
-  ms               | 1e-3            | "ms"
-  seconds          | 1.0             | "second"
-  minutes          | 60.0            | "minute"
-  hours            | 3600.0          | "hour"
-  days             | 86_400.0        | "day"
-  years            | year            | "year"
-}
+pub type LengthUnit = TimeUnit where it is :ms | :seconds | :minutes | :hours | :days | :years
+
+pub const length_units: List<LengthUnit> = TimeUnit.all.filter_map(unit => LengthUnit.of(unit))
 
 pub type Count = Int where 1 <= it <= 999
 
 pub fn read_count(typed: Str) -> Count? { Count.of(try typed.trim().parse_digits(10)) }
 
-pub fn TimeUnit.word_for(self, count: Count) -> Text {
-  if count == 1 { @singular } else { @name }
-}
-
-pub data Length { count: Count, unit: TimeUnit }
+pub data Length { count: Count, unit: LengthUnit }
 
 pub const an_hour = Length { count: 1, unit: :hours }
 

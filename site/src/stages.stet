@@ -7,7 +7,7 @@ import ./instant { Instant }
 import ./landscape { Substance }
 import ./mixture { Mixture }
 import ./playback
-import ./procedure { Length, TimeUnit, most_stages, read_count }
+import ./procedure { Length, length_units, most_stages, read_count }
 import ./results { Amounts }
 import ./toolbar
 
@@ -152,7 +152,7 @@ view LengthFields(stage: Int, length: Length) {
       value={length.unit}
       on.change={bench.revise(:set_length(stage, Length { ..length, unit: value }))}
     >
-      for unit in TimeUnit.all {
+      for unit in length_units {
         <option value={unit.name}>{unit.word_for(length.count)}</option>
       }
     </select>

@@ -1,7 +1,7 @@
 import test_tabs { BrowserTab, css, open_tab, wait }
 import ./page_helpers {
   flask, heights, open_on_phone, open_still, press_times, quench, set_length, slide_finger,
-  stage_ends, touch,
+  stage_ends, text_of, touch,
 }
 
 with test_tabs
@@ -100,6 +100,13 @@ test "a length that isn't a whole number from 1 to 999 is refused, with a reason
   set_length(tab, 1, 999, "years")
   tab.click("Stage 1")
   expect flask(tab).starts_with("Stage 1, after 999 years:")
+}
+
+test "a length has six units to choose from, which agree with its number" {
+  tab = open_still("/?hills=-45_45_45_0_47_47_-50~R~-80_in_1_hours~40_in")
+  expect text_of(tab, ".length option") == "ms second minute hour day year"
+  set_length(tab, 1, 2, "days")
+  expect text_of(tab, ".length option") == "ms seconds minutes hours days years"
 }
 
 test "the procedure can be edited with the keys, which never lose their place" {
