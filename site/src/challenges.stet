@@ -5,7 +5,7 @@ import ./experiment { Experiment, Run }
 import ./figures { duration }
 import ./instant { Instant, very_end }
 import ./kinetics { Course, Setup }
-import ./landscape { Handle, Product }
+import ./landscape { Product }
 import ./mixture { Mixture }
 import ./story
 import ./verdict { early_leader, winner }
@@ -54,6 +54,10 @@ pub fn Challenge.goal(self) -> Goal {
 
 // This goes by the rounded amount, so that it always agrees with what the page shows.
 pub fn Goal.is_met(self, setup: Setup) -> Bool {
+  claim if self is :a_wins {
+    result == (setup.landscape.valleys.a < setup.landscape.valleys.b)
+  }
+
   does_a_win = winner(setup.landscape.valleys) == Product.a
   match self {
     :a_wins => does_a_win
@@ -82,14 +86,6 @@ fn mixture_after(setup: Setup, seconds: F64) -> Mixture {
 }
 
 pub fn Challenge.is_possible(self) -> Bool { self != :rematch }
-
-// While A isn't winning, no move that the rematch allows can make it win.
-pub proof fn the_rematch_is_impossible(setup: Setup, handle: Handle, height: Int) {
-  require not Challenge.rematch.goal().is_met(setup)
-  require allows(Challenge.rematch.tools, :handle(handle))
-
-  claim not Challenge.rematch.goal().is_met(setup.moved(handle, height))
-}
 
 pub table brief(challenge: Challenge) -> Str {
   :upset        => "Make A win at equilibrium, using only the valleys."

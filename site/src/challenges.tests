@@ -1,4 +1,5 @@
 import ./kinetics { coldest, hottest }
+import ./landscape { Handle }
 
 test "no challenge begins solved" {
   for challenge in Challenge.all { expect not challenge.goal().is_met(challenge.start()) }

@@ -19,6 +19,9 @@ pub fn setup_of(heights: (Energy, Energy, Energy, Energy, Energy), celsius: Cels
 }
 
 pub fn Setup.moved(self, handle: Handle, wanted: Int) -> Setup {
+  claim handle is :valley(_)
+    or (result.landscape.valleys == @landscape.valleys and result.celsius == @celsius)
+
   Setup { ..self, landscape: @landscape.moved(handle, wanted) }
 }
 

@@ -33,12 +33,7 @@ pub fn ending(setup: Setup) -> Ending {
   Ending { winner: winner(valleys), mixture: Mixture(equilibrium(valleys, setup.celsius)) }
 }
 
-pub proof fn hills_never_change_the_ending(setup: Setup, product: Product, height: Int) {
-  claim ending(setup.moved(:hill(product), height)) == ending(setup)
-  claim ending(setup.moved(:catalyst(product), height)) == ending(setup)
-}
-
-// Nor does it matter how the hills came to differ.
+// So no move of a hill or a catalyst changes it, since that keeps the valleys and the heat.
 pub proof fn only_valleys_and_heat_decide_the_ending(one: Setup, other: Setup) {
   require one.landscape.valleys == other.landscape.valleys, one.celsius == other.celsius
 

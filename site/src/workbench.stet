@@ -45,6 +45,7 @@ spec fn differ_only_by(tools: Tools, one: Setup, other: Setup) -> Bool {
 pub proof fn the_rematch_is_never_won(scene: Scene) {
   claim if scene.challenge() == Challenge.rematch {
     ending(scene.experiment.last_setup()).winner == Product.b
+      and not Challenge.rematch.goal().is_met(scene.experiment.last_setup())
   }
 }
 
