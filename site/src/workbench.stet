@@ -63,7 +63,7 @@ pub fn Scene.allows(self, control: Control) -> Bool {
 data Grip { pointer: Int, handle: Handle, offset: F64 }
 
 // The browser moves the thermostat's slider itself, and goes on doing so after a drag is canceled.
-type Thermostat = free | held(stage: Int) | canceled
+pub type Thermostat = free | held(stage: Int) | canceled
 
 // What an interrupted touch goes back to.
 data Checkpoint { scene: Scene, history: History<Scene> }
@@ -74,13 +74,13 @@ pub type Workbench {
   pub readonly instant: Instant = very_start,
   // The latest adjustment. It stays after it's over, until something else happens.
   pub readonly adjustment: Adjustment? = none,
-  grip: Grip? = none,
-  thermostat: Thermostat = :free,
+  pub readonly grip: Grip? = none,
+  pub readonly thermostat: Thermostat = :free,
   // The pointers on the handles and the thermostat. They're forgotten if another edit cuts in, so
   // that an interruption can't take that back.
-  touch: Touch<Checkpoint> = Touch<Checkpoint>(),
+  pub readonly touch: Touch<Checkpoint> = Touch<Checkpoint>(),
   // The latest adjustment only joins the history once something else happens, as it may yet go on.
-  history: History<Scene>,
+  pub readonly history: History<Scene>,
   // The latest scene that wasn't a challenge, as it was when it was left, and the moment then.
   explored: Scene,
   explored_instant: Instant = very_start,
@@ -541,193 +541,4 @@ fn Workbench.put_back(edit self) {
   @scene.experiment = @adjustment?.before else @scene.experiment
   @grip = none
   @adjustment = none
-}
-
-// So Undo and Redo of a hill's move leave the ending alone too.
-pub proof fn undo_and_redo_retrace_a_pull(start: Workbench, handle: Handle, wanted: Int) {
-  require start.adjustment?.control != Control.handle(handle)
-
-  claim after_pull(start, handle, wanted) is some(pulled)
-    and after_undo(pulled) is some(undone)
-    and after_redo(undone) is some(redone)
-    and if pulled.scene != start.scene {
-      undone.scene == start.scene and redone.scene == pulled.scene
-    }
-}
-
-// Each edit of the procedure is one step. Undoing a removal gives the moment's stage its old
-// number.
-pub proof fn undo_and_redo_retrace_an_edit(start: Workbench, change: Edit) {
-  claim after_edit(start, change) is some(edited)
-    and after_undo(edited) is some(undone)
-    and after_redo(undone) is some(redone)
-    and if edited.scene != start.scene {
-      undone.scene == start.scene
-        and redone.scene == edited.scene
-        and if change is :remove(stage) and stage != start.instant.stage {
-          identical(undone.instant, start.instant)
-        }
-    }
-}
-
-// Each swap is one step, even straight after another.
-pub proof fn undo_and_redo_retrace_a_swap(start: Workbench, pair: Pair) {
-  claim after_swap(start, pair) is some(swapped)
-    and after_undo(swapped) is some(undone)
-    and after_redo(undone) is some(redone)
-    and if swapped.scene != start.scene {
-      undone.scene == start.scene and redone.scene == swapped.scene
-    }
-}
-
-// That's so whether or not the first one is refused.
-pub proof fn the_same_swap_twice_changes_nothing(start: Workbench, pair: Pair) {
-  claim after_swap(start, pair) is some(once) and after_swap(once, pair)?.scene == start.scene
-}
-
-// This holds at any depth in the history.
-pub proof fn undo_and_redo_cancel_out(start: Workbench) {
-  claim if start.can_undo() {
-    after_undo(start) is some(undone) and after_redo(undone)?.scene == start.scene
-  }
-
-  claim if start.can_redo() {
-    after_redo(start) is some(redone) and after_undo(redone)?.scene == start.scene
-  }
-}
-
-// A claim can't call a method that edits, so it calls these. Their results are optional only
-// because the prover doesn't assume that a call returns.
-fn after_pull(take bench: Workbench, handle: Handle, wanted: Int) -> Workbench? {
-  bench.pull(handle, wanted)
-  bench
-}
-
-fn after_edit(take bench: Workbench, change: Edit) -> Workbench? {
-  bench.revise(change)
-  bench
-}
-
-fn after_swap(take bench: Workbench, pair: Pair) -> Workbench? {
-  bench.swap(pair)
-  bench
-}
-
-fn after_undo(take bench: Workbench) -> Workbench? {
-  bench.undo()
-  bench
-}
-
-fn after_redo(take bench: Workbench) -> Workbench? {
-  bench.redo()
-  bench
-}
-
-// Where a pointer has got to, if it's on the thermostat and if it's on a handle.
-pub data Move { celsius: Celsius, energy: F64 }
-
-// However far a drag had got, and wherever the pointer goes afterward, Escape leaves no trace of
-// it. The page never calls this. It's here for its claims.
-pub fn after_canceled_drag(
-  take bench: Workbench,
-  control: Control,
-  moves: [Move],
-  later_moves: [Move],
-) -> Workbench {
-  require bench.thermostat == :free, bench.scene.allows(control), control is not :swap(_)
-  require if control is :temperature(stage) { stage == bench.instant.stage }
-
-  claim result.scene == old bench.scene
-  claim result.can_undo() == old bench.can_undo() and result.can_redo() == old bench.can_redo()
-
-  if control is :handle(handle) { bench.grab(handle, 0, 0.0) } else { bench.grab_thermostat(0) }
-  spec grabbed = bench
-  for move in moves {
-    invariant bench.adjustment?.before == grabbed.scene.experiment
-      and bench.adjustment?.control == control
-      and bench.scene.origin == grabbed.scene.origin
-      and identical(bench.history, grabbed.history)
-      and identical(bench.grip, grabbed.grip)
-      and bench.thermostat == grabbed.thermostat
-
-    follow(edit bench, control, move)
-  }
-
-  bench.cancel_drag()
-  spec canceled = bench
-  for move in later_moves {
-    invariant identical(bench, canceled)
-
-    follow(edit bench, control, move)
-  }
-
-  bench
-}
-
-fn follow(edit bench: Workbench, control: Control, move: Move) {
-  if control is :temperature(_) {
-    bench.set_temperature(move.celsius)
-  } else {
-    bench.drag(0, move.energy)
-  }
-}
-
-// What one of several fingers does. A handle of none stands for the thermostat.
-pub type Stroke =
-  | land(finger: Int, Handle?, energy: F64)
-  | slide(finger: Int, energy: F64)
-  | heat(Celsius)
-  | lift(finger: Int, is_on_thermostat: Bool)
-  | seek(Instant)
-
-// However many fingers come and go, and whatever they do, an interruption leaves no trace of any.
-// Each stroke is paired with a finger that stays down through it. The page never calls this either.
-pub fn after_interrupted_touch(
-  take bench: Workbench,
-  first: Handle?,
-  strokes: [(Stroke, Int)],
-  is_on_thermostat: Bool,
-) -> Workbench {
-  require not bench.touch.is_under_way()
-  require bench.scene.allows(
-    first.map(it => Control.handle(it)) else :temperature(bench.instant.stage)
-  )
-
-  claim result.scene == old bench.scene
-  claim result.can_undo() == old bench.can_undo() and result.can_redo() == old bench.can_redo()
-
-  var staying = 0
-  if first is some(handle) {
-    bench.grab(handle, staying, 0.0)
-  } else {
-    bench.grab_thermostat(staying)
-  }
-
-  spec landed = bench
-  for (stroke, wanted) in strokes {
-    invariant bench.touch.has(staying) and identical(bench.touch.before, landed.touch.before)
-
-    if bench.touch.has(wanted) { staying = wanted }
-    perform_beside(edit bench, stroke, staying)
-  }
-
-  if is_on_thermostat { bench.lose_thermostat(staying) } else { bench.lose(staying) }
-  bench
-}
-
-fn perform_beside(edit bench: Workbench, stroke: Stroke, staying: Int) {
-  proved require bench.touch.has(staying)
-
-  claim bench.touch.has(staying) and identical(bench.touch.before, old bench.touch.before)
-
-  match stroke {
-    :land(finger, _, _) | :lift(finger, _) if finger == staying => return
-    :land(finger, some(handle), energy) => bench.grab(handle, finger, energy)
-    :land(finger, none, _) => bench.grab_thermostat(finger)
-    :slide(finger, energy) => bench.drag(finger, energy)
-    :heat(celsius) => bench.set_temperature(celsius)
-    :lift(finger, true) => bench.let_go_of_thermostat(finger)
-    :lift(finger, false) => bench.let_go(finger)
-    :seek(moment) => bench.set_instant(moment)
-  }
 }
