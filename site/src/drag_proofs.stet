@@ -30,6 +30,7 @@ pub fn after_canceled_drag(
     invariant bench.adjustment?.before == grabbed.scene.experiment
       and bench.adjustment?.control == control
       and bench.scene.origin == grabbed.scene.origin
+      and bench.scene.tags == grabbed.scene.tags
       and identical(bench.history, grabbed.history)
       and identical(bench.grip, grabbed.grip)
       and bench.thermostat == grabbed.thermostat

@@ -2,62 +2,18 @@
 // history. It's one value with no vars, so that its rules can be proved.
 import extra/undo { History }
 import ./adjustment { Adjustment, Control }
-import ./challenges { Challenge, Tools }
+import ./challenges { Challenge }
 import ./examples { Example }
 import ./experiment { Experiment }
 import ./instant { Instant, very_end, very_start }
-import ./kinetics { Celsius, Setup, Step }
+import ./kinetics { Celsius, Step }
 import ./landscape { Handle, Pair, Product, differ_only_at, differ_only_in_pair }
-import ./procedure { Edit, differ_only_in_heat, most_stages }
-import ./tags { Tags }
+import ./procedure { Edit, differ_only_in_heat }
+import ./scene { Scene }
 import ./touch { Touch }
 import ./verdict { ending }
 
 must only panic explicitly
-
-// What an experiment began as.
-pub type Origin = example(Example) | link | challenge(Challenge)
-
-pub type Scene { pub readonly origin: Origin, pub readonly experiment: Experiment, tags: Tags }
-  // Whatever a challenge locks is as it was at the start. The history is made of scenes, so Undo
-  // and Redo can't get round that.
-  claim if @origin is :challenge(open) {
-    @experiment.procedure.is_plain()
-      and differ_only_by(open.tools, open.start(), @experiment.last_setup())
-  }
-
-spec fn differ_only_by(tools: Tools, one: Setup, other: Setup) -> Bool {
-  (x, y) = (one.landscape, other.landscape)
-  is_as_warm = one.celsius == other.celsius
-  match tools {
-    :valleys => is_as_warm and x.hill_a == y.hill_a and x.hill_b == y.hill_b
-    :hills => is_as_warm and x.valleys == y.valleys
-    :catalysts => is_as_warm
-      and x.valleys == y.valleys
-      and x.hill_a.peak == y.hill_a.peak
-      and x.hill_b.peak == y.hill_b.peak
-    :temperature => x == y
-    :all_but_swaps | :everything => true
-  }
-}
-
-// The page tells students that this one can't be done, so no scene may prove it wrong.
-pub proof fn the_rematch_is_never_won(scene: Scene) {
-  claim if scene.challenge() == Challenge.rematch {
-    ending(scene.experiment.last_setup()).winner == Product.b
-      and not Challenge.rematch.goal().is_met(scene.experiment.last_setup())
-  }
-}
-
-pub fn Scene.challenge(self) -> Challenge? {
-  if @origin is :challenge(open) { open } else { none }
-}
-
-pub fn Scene.allows(self, control: Control) -> Bool {
-  claim if @origin is not :challenge(_) { result }
-
-  challenges.allows(challenges.tools_in(@challenge()), control)
-}
 
 // The pointer that's dragging a handle, and how far above the handle's height it took hold.
 data Grip { pointer: Int, handle: Handle, offset: F64 }
@@ -113,7 +69,7 @@ pub type Workbench {
 
   // So the time is no part of Undo. The moment keeps to its stage, and only moves if it's cut off.
   claim every pub method except [set_instant, leave_challenges, revise] {
-    identical(@instant, carried(old @instant, old @scene.tags, @scene))
+    identical(@instant, @scene.carry(old @instant, old @scene.tags))
   }
 
   claim every pub method except [
@@ -187,9 +143,7 @@ spec fn form_as_fast(one: Experiment, other: Experiment) -> Bool {
 
 // For an experiment that the page is opened with, which leaves nothing to undo.
 pub fn Workbench.new(opened: Experiment) -> Workbench {
-  example = Example.all.first_where(example => example.experiment() == opened)
-  origin = example.map(found => Origin.example(found)) else :link
-  scene = Scene { origin, experiment: opened, tags: Tags() }
+  scene = Scene(opened)
   Workbench { scene, history: History<Scene>.new(), explored: scene }
 }
 
@@ -223,7 +177,7 @@ pub fn Workbench.can_redo(self) -> Bool { not @has_adjusted() and @history.can_r
 
 fn Workbench.finish_adjustment(edit self) {
   if @adjustment is some(latest) and @has_adjusted() {
-    @history.record(Scene { ..@scene, experiment: latest.before })
+    @history.record(@scene.with_experiment(latest.before))
   }
 
   @grip = none
@@ -245,20 +199,13 @@ fn Workbench.show(edit self, take next: Scene) {
     @thermostat = if next.experiment.procedure.has(stage) { :held(stage) } else { :canceled }
   }
 
-  @instant = carried(@instant, @scene.tags, next)
+  @instant = next.carry(@instant, @scene.tags)
   @scene = next
-}
-
-fn carried(moment: Instant, before: Tags, scene: Scene) -> Instant {
-  proved require 0 <= moment.stage < most_stages
-
-  stage = scene.tags.renumbered(moment.stage, before)
-  Instant { ..moment, stage }.within(scene.experiment.procedure)
 }
 
 pub fn Workbench.undo(edit self) {
   claim if old @has_adjusted() and old @adjustment is some(latest) {
-    @scene == Scene { ..old @scene, experiment: latest.before }
+    @scene == (old @scene).with_experiment(latest.before)
       and if latest.control is :handle(handle) and is_on_a_hill(handle) {
         end_alike(old @scene, @scene)
       }
@@ -284,17 +231,13 @@ pub fn Workbench.redo(edit self) {
 pub fn Workbench.open_example(edit self, example: Example) {
   claim @scene.experiment == example.experiment() and @scene.challenge() is none
 
-  @load(Scene { ..@scene, origin: :example(example), experiment: example.experiment() })
+  @load(@scene.with_example(example))
 }
 
 pub fn Workbench.open_challenge(edit self, challenge: Challenge) {
   claim @scene.experiment == Experiment.plain(challenge.start()) and @scene.challenge() == challenge
 
-  @load(Scene {
-    ..@scene,
-    origin: :challenge(challenge),
-    experiment: Experiment.plain(challenge.start()),
-  })
+  @load(@scene.with_challenge(challenge))
 }
 
 pub fn Workbench.leave_challenges(edit self) {
@@ -327,11 +270,7 @@ pub fn Workbench.revise(edit self, change: Edit) {
     }
   }
 
-  if @scene.challenge() is not none or not @scene.experiment.procedure.allows(change) { return }
-  var next = @scene
-  next.experiment.procedure = next.experiment.procedure.edited(change)
-  if change is :remove(stage) { next.tags = next.tags.without(stage) }
-  @load(next)
+  @load(@scene.revised(change) else return)
   if change == :add { @set_instant(very_end) }
 }
 
@@ -376,7 +315,7 @@ pub fn Workbench.set_temperature(edit self, celsius: Celsius) {
   stage = @thermostat_stage()
   if not @scene.allows(:temperature(stage)) or @thermostat == :canceled { return }
   _ = @resume(:temperature(stage))
-  @scene.experiment.procedure = @scene.experiment.procedure.heated(stage, celsius)
+  @scene.heat(stage, celsius)
 }
 
 pub fn Workbench.grab_thermostat(edit self, pointer: Int) {
@@ -411,7 +350,7 @@ pub fn Workbench.pull(edit self, handle: Handle, wanted: Int) {
 
   // Going by the heights from before lets a catalyst that was squeezed out on the way come back.
   before = @resume(:handle(handle))
-  @scene.experiment = before.moved(handle, wanted)
+  @scene = @scene.with_experiment(before.moved(handle, wanted))
   overshoot = wanted.saturating_sub(@scene.experiment.landscape.height(handle))
   @adjustment = Adjustment { control: :handle(handle), before, overshoot }
 
@@ -423,13 +362,10 @@ pub fn Workbench.pull(edit self, handle: Handle, wanted: Int) {
 pub fn Workbench.swap(edit self, pair: Pair) {
   spec before = old @scene.experiment
   claim if old @scene.challenge() is none {
-    @scene == Scene {
-      ..old @scene,
-      experiment: Experiment {
-        ..before,
-        landscape: before.landscape.swapped(pair) else before.landscape,
-      },
-    }
+    @scene == (old @scene).with_experiment(Experiment {
+      ..before,
+      landscape: before.landscape.swapped(pair) else before.landscape,
+    })
   } else {
     identical(self, old self)
   }
@@ -444,9 +380,7 @@ pub fn Workbench.swap(edit self, pair: Pair) {
   if not @scene.allows(:swap(pair)) { return }
   @begin(:swap(pair))
   @touch = Touch<Checkpoint>()
-  if @scene.experiment.landscape.swapped(pair) is some(swapped) {
-    @scene.experiment.landscape = swapped
-  }
+  @scene.swap(pair)
 }
 
 // The energy says how high the pointer is. Only its changes matter, so it may have any zero.
@@ -527,7 +461,7 @@ pub fn Workbench.lose_thermostat(edit self, pointer: Int) {
   claim if old @touch.has(pointer) {
     @scene == old @touch.before?.scene
   } else if old @adjustment is some(latest) and latest.control is :temperature(_) {
-    @scene == Scene { ..old @scene, experiment: latest.before }
+    @scene == (old @scene).with_experiment(latest.before)
   } else {
     @scene == old @scene
   }
@@ -538,7 +472,7 @@ pub fn Workbench.lose_thermostat(edit self, pointer: Int) {
 }
 
 fn Workbench.put_back(edit self) {
-  @scene.experiment = @adjustment?.before else @scene.experiment
+  if @adjustment is some(latest) { @scene = @scene.with_experiment(latest.before) }
   @grip = none
   @adjustment = none
 }
