@@ -12,7 +12,7 @@ import ./workbench { Workbench }
 
 var state = Workbench(Example.race.experiment())
 
-live scene = @state.scene
+live scene = @state.scene()
 
 pub live origin = @scene.origin
 pub live experiment = @scene.experiment
@@ -22,11 +22,11 @@ pub live shown_stage = @instant.stage
 pub live thermostat_stage = @state.thermostat_stage()
 pub live own_experiment = @state.own_scene().experiment
 pub live challenge: Challenge? = @scene.challenge()
-pub live adjustment: Adjustment? = @state.adjustment
+pub live adjustment: Adjustment? = @state.history.adjustment
 pub live held: Handle? = @state.held()
 pub live is_at_rest = @state.is_at_rest()
-pub live can_undo = @state.can_undo()
-pub live can_redo = @state.can_redo()
+pub live can_undo = @state.history.can_undo()
+pub live can_redo = @state.history.can_redo()
 
 // What the molecules meet in the stage that holds the moment.
 pub live setup = @experiment.setup(@shown_stage)

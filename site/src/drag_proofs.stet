@@ -18,20 +18,21 @@ pub fn after_canceled_drag(
   moves: [Move],
   later_moves: [Move],
 ) -> Workbench {
-  require bench.thermostat == :free, bench.scene.allows(control), control is not :swap(_)
+  require bench.thermostat == :free, bench.scene().allows(control), control is not :swap(_)
   require if control is :temperature(stage) { stage == bench.instant.stage }
 
-  claim result.scene == old bench.scene
-  claim result.can_undo() == old bench.can_undo() and result.can_redo() == old bench.can_redo()
+  claim result.scene() == old bench.scene()
+  claim result.history.can_undo() == old bench.history.can_undo()
+    and result.history.can_redo() == old bench.history.can_redo()
 
   if control is :handle(handle) { bench.grab(handle, 0, 0.0) } else { bench.grab_thermostat(0) }
   spec grabbed = bench
   for move in moves {
-    invariant bench.adjustment?.before == grabbed.scene.experiment
-      and bench.adjustment?.control == control
-      and bench.scene.origin == grabbed.scene.origin
-      and bench.scene.tags == grabbed.scene.tags
-      and identical(bench.history, grabbed.history)
+    invariant bench.history.adjustment?.before == grabbed.scene().experiment
+      and bench.history.adjustment?.control == control
+      and bench.scene().origin == grabbed.scene().origin
+      and bench.scene().tags == grabbed.scene().tags
+      and identical(bench.history.steps, grabbed.history.steps)
       and identical(bench.grip, grabbed.grip)
       and bench.thermostat == grabbed.thermostat
 
@@ -74,12 +75,12 @@ pub fn after_interrupted_touch(
   is_on_thermostat: Bool,
 ) -> Workbench {
   require not bench.touch.is_under_way()
-  require bench.scene.allows(
-    first.map(it => Control.handle(it)) else :temperature(bench.instant.stage)
-  )
+  require bench.scene()
+    .allows(first.map(it => Control.handle(it)) else :temperature(bench.instant.stage))
 
-  claim result.scene == old bench.scene
-  claim result.can_undo() == old bench.can_undo() and result.can_redo() == old bench.can_redo()
+  claim result.scene() == old bench.scene()
+  claim result.history.can_undo() == old bench.history.can_undo()
+    and result.history.can_redo() == old bench.history.can_redo()
 
   var staying = 0
   if first is some(handle) {

@@ -8,13 +8,13 @@ must only panic explicitly
 
 // So Undo and Redo of a hill's move leave the ending alone too.
 pub proof fn undo_and_redo_retrace_a_pull(start: Workbench, handle: Handle, wanted: Int) {
-  require start.adjustment?.control != Control.handle(handle)
+  require start.history.adjustment?.control != Control.handle(handle)
 
   claim after_pull(start, handle, wanted) is some(pulled)
     and after_undo(pulled) is some(undone)
     and after_redo(undone) is some(redone)
-    and if pulled.scene != start.scene {
-      undone.scene == start.scene and redone.scene == pulled.scene
+    and if pulled.scene() != start.scene() {
+      undone.scene() == start.scene() and redone.scene() == pulled.scene()
     }
 }
 
@@ -24,9 +24,9 @@ pub proof fn undo_and_redo_retrace_an_edit(start: Workbench, change: Edit) {
   claim after_edit(start, change) is some(edited)
     and after_undo(edited) is some(undone)
     and after_redo(undone) is some(redone)
-    and if edited.scene != start.scene {
-      undone.scene == start.scene
-        and redone.scene == edited.scene
+    and if edited.scene() != start.scene() {
+      undone.scene() == start.scene()
+        and redone.scene() == edited.scene()
         and if change is :remove(stage) and stage != start.instant.stage {
           identical(undone.instant, start.instant)
         }
@@ -38,24 +38,24 @@ pub proof fn undo_and_redo_retrace_a_swap(start: Workbench, pair: Pair) {
   claim after_swap(start, pair) is some(swapped)
     and after_undo(swapped) is some(undone)
     and after_redo(undone) is some(redone)
-    and if swapped.scene != start.scene {
-      undone.scene == start.scene and redone.scene == swapped.scene
+    and if swapped.scene() != start.scene() {
+      undone.scene() == start.scene() and redone.scene() == swapped.scene()
     }
 }
 
 // That's so whether or not the first one is refused.
 pub proof fn the_same_swap_twice_changes_nothing(start: Workbench, pair: Pair) {
-  claim after_swap(start, pair) is some(once) and after_swap(once, pair)?.scene == start.scene
+  claim after_swap(start, pair) is some(once) and after_swap(once, pair)?.scene() == start.scene()
 }
 
 // This holds at any depth in the history.
 pub proof fn undo_and_redo_cancel_out(start: Workbench) {
-  claim if start.can_undo() {
-    after_undo(start) is some(undone) and after_redo(undone)?.scene == start.scene
+  claim if start.history.can_undo() {
+    after_undo(start) is some(undone) and after_redo(undone)?.scene() == start.scene()
   }
 
-  claim if start.can_redo() {
-    after_redo(start) is some(redone) and after_undo(redone)?.scene == start.scene
+  claim if start.history.can_redo() {
+    after_redo(start) is some(redone) and after_undo(redone)?.scene() == start.scene()
   }
 }
 

@@ -1,14 +1,14 @@
 // The experiment and the moment that are on show, with the change that's being made and the
 // history. It's one value with no vars, so that its rules can be proved.
-import extra/undo { History }
-import ./adjustment { Adjustment, Control }
+import ./adjustment { Control }
 import ./challenges { Challenge }
 import ./examples { Example }
 import ./experiment { Experiment }
+import ./history { History, differ_only_in }
 import ./instant { Instant, very_end, very_start }
 import ./kinetics { Celsius, Step }
-import ./landscape { Handle, Pair, Product, differ_only_at, differ_only_in_pair }
-import ./procedure { Edit, differ_only_in_heat }
+import ./landscape { Handle, Pair, Product }
+import ./procedure { Edit }
 import ./scene { Scene }
 import ./touch { Touch }
 import ./verdict { ending }
@@ -21,55 +21,39 @@ data Grip { pointer: Int, handle: Handle, offset: F64 }
 // The browser moves the thermostat's slider itself, and goes on doing so after a drag is canceled.
 pub type Thermostat = free | held(stage: Int) | canceled
 
-// What an interrupted touch goes back to.
-data Checkpoint { scene: Scene, history: History<Scene> }
-
 pub type Workbench {
-  pub readonly scene: Scene,
+  pub readonly history: History,
   // This is a time and not a place on the axis, so "after an hour" stays so when the axis grows.
   pub readonly instant: Instant = very_start,
-  // The latest adjustment. It stays after it's over, until something else happens.
-  pub readonly adjustment: Adjustment? = none,
   pub readonly grip: Grip? = none,
   pub readonly thermostat: Thermostat = :free,
   // The pointers on the handles and the thermostat. They're forgotten if another edit cuts in, so
   // that an interruption can't take that back.
-  pub readonly touch: Touch<Checkpoint> = Touch<Checkpoint>(),
-  // The latest adjustment only joins the history once something else happens, as it may yet go on.
-  pub readonly history: History<Scene>,
+  pub readonly touch: Touch<History> = Touch<History>(),
   // The latest scene that wasn't a challenge, as it was when it was left, and the moment then.
   explored: Scene,
   explored_instant: Instant = very_start,
 }
-  // The experiment that an adjustment saved is never out of date, so going back to it can't undo
-  // what another control did.
-  claim if @adjustment is some(latest) {
-    differ_only_in(latest.control, latest.before, @scene.experiment)
-  }
-  claim if @grip is some(hold) { @adjustment?.control == Control.handle(hold.handle) }
-  claim if @adjustment is some(latest) { @scene.allows(latest.control) }
+  claim if @grip is some(hold) { @history.adjustment?.control == Control.handle(hold.handle) }
   claim @explored.challenge() is none
-  claim @history.max_steps > 0
-  claim @instant.is_in(@scene.experiment.procedure)
+  claim @instant.is_in(@scene().experiment.procedure)
   claim @explored_instant.is_in(@explored.experiment.procedure)
-  claim if @thermostat is :held(stage) { @scene.experiment.procedure.has(stage) }
+  claim if @thermostat is :held(stage) { @scene().experiment.procedure.has(stage) }
 
   // A handle's drag can always be interrupted, and that takes back only heights and temperatures.
   claim if @grip is some(hold) { @touch.has(hold.pointer) }
-  claim if @touch.before is some(kept) {
-    kept.history.max_steps > 0 and differ_only_by_drags(kept.scene, @scene)
-  }
+  claim if @touch.before is some(kept) { differ_only_by_drags(kept.scene, @scene()) }
 
   // However a challenge is entered, and whatever is done in it, the person's own scene and moment
   // are kept.
   claim every pub method {
-    @scene.challenge() is none
+    @scene().challenge() is none
       or (@own_scene() == old @own_scene() and identical(@own_instant(), old @own_instant()))
   }
 
   // So the time is no part of Undo. The moment keeps to its stage, and only moves if it's cut off.
   claim every pub method except [set_instant, leave_challenges, revise] {
-    identical(@instant, @scene.carry(old @instant, old @scene.tags))
+    identical(@instant, @scene().carry(old @instant, old @scene().tags))
   }
 
   claim every pub method except [
@@ -97,19 +81,7 @@ pub type Workbench {
     open_example,
     open_challenge,
     leave_challenges,
-  ] { @scene == old @scene }
-
-// Whether two experiments are the same, but for one control.
-spec fn differ_only_in(control: Control, one: Experiment, other: Experiment) -> Bool {
-  match control {
-    :handle(handle) =>
-      one.procedure == other.procedure and differ_only_at(handle, one.landscape, other.landscape)
-    :temperature(stage) => one.landscape == other.landscape
-      and differ_only_in_heat(stage, one.procedure, other.procedure)
-    :swap(pair) =>
-      one.procedure == other.procedure and differ_only_in_pair(pair, one.landscape, other.landscape)
-  }
-}
+  ] { @scene() == old @scene() }
 
 spec fn differ_only_by_drags(one: Scene, other: Scene) -> Bool {
   (x, y) = (one.experiment.procedure, other.experiment.procedure)
@@ -144,104 +116,81 @@ spec fn form_as_fast(one: Experiment, other: Experiment) -> Bool {
 // For an experiment that the page is opened with, which leaves nothing to undo.
 pub fn Workbench.new(opened: Experiment) -> Workbench {
   scene = Scene(opened)
-  Workbench { scene, history: History<Scene>.new(), explored: scene }
+  Workbench { history: History(scene), explored: scene }
 }
+
+pub fn Workbench.scene(self) -> read Scene { @history.scene }
 
 // What Explore shows, or would show if the challenge were left.
 pub fn Workbench.own_scene(self) -> Scene {
-  if @scene.challenge() is none { @scene } else { @explored }
+  if @scene().challenge() is none { @scene() } else { @explored }
 }
 
 fn Workbench.own_instant(self) -> Instant {
-  if @scene.challenge() is none { @instant } else { @explored_instant }
+  if @scene().challenge() is none { @instant } else { @explored_instant }
 }
 
 pub fn Workbench.set_instant(edit self, wanted: Instant) {
   claim identical(self, Workbench {
     ..old self,
-    instant: wanted.within(@scene.experiment.procedure),
+    instant: wanted.within(@scene().experiment.procedure),
   })
 
-  @instant = wanted.within(@scene.experiment.procedure)
+  @instant = wanted.within(@scene().experiment.procedure)
 }
 
 pub fn Workbench.held(self) -> Handle? { @grip?.handle }
 
-fn Workbench.has_adjusted(self) -> Bool {
-  @adjustment is some(latest) and latest.before != @scene.experiment
-}
-
-pub fn Workbench.can_undo(self) -> Bool { @has_adjusted() or @history.can_undo() }
-
-pub fn Workbench.can_redo(self) -> Bool { not @has_adjusted() and @history.can_redo() }
-
-fn Workbench.finish_adjustment(edit self) {
-  if @adjustment is some(latest) and @has_adjusted() {
-    @history.record(@scene.with_experiment(latest.before))
-  }
-
-  @grip = none
-  @adjustment = none
-}
-
-fn Workbench.prepare_to_leave_scene(edit self) {
-  @finish_adjustment()
-  @touch = Touch<Checkpoint>()
+// Every change to another scene comes through here. The moment, and a drag of the thermostat, keep
+// to their stages.
+fn Workbench.leave_scene(edit self, change: fn(edit History)) {
   (@explored, @explored_instant) = (@own_scene(), @own_instant())
-}
-
-// The moment, and a drag of the thermostat, keep to their stages.
-fn Workbench.show(edit self, take next: Scene) {
-  proved require @adjustment is none and not @touch.is_under_way()
-
+  (@grip, @touch) = (none, Touch<History>())
+  before = copy @history.scene.tags
+  change(edit @history)
+  next = @history.scene
   if @thermostat is :held(held) {
-    stage = next.tags.renumbered(held, @scene.tags)
+    stage = next.tags.renumbered(held, before)
     @thermostat = if next.experiment.procedure.has(stage) { :held(stage) } else { :canceled }
   }
 
-  @instant = next.carry(@instant, @scene.tags)
-  @scene = next
+  @instant = next.carry(@instant, before)
 }
 
 pub fn Workbench.undo(edit self) {
-  claim if old @has_adjusted() and old @adjustment is some(latest) {
-    @scene == (old @scene).with_experiment(latest.before)
+  claim if old @history.has_adjusted() and old @history.adjustment is some(latest) {
+    @scene() == (old @scene()).with_experiment(latest.before)
       and if latest.control is :handle(handle) and is_on_a_hill(handle) {
-        end_alike(old @scene, @scene)
+        end_alike(old @scene(), @scene())
       }
   }
 
-  claim if not old @can_undo() { @scene == old @scene }
+  claim if not old @history.can_undo() { @scene() == old @scene() }
 
-  @prepare_to_leave_scene()
-  var next = @scene
-  @history.undo(edit next)
-  @show(next)
+  @leave_scene(it => it.undo())
 }
 
 pub fn Workbench.redo(edit self) {
-  claim if not old @can_redo() { @scene == old @scene }
+  claim if not old @history.can_redo() { @scene() == old @scene() }
 
-  @prepare_to_leave_scene()
-  var next = @scene
-  @history.redo(edit next)
-  @show(next)
+  @leave_scene(it => it.redo())
 }
 
 pub fn Workbench.open_example(edit self, example: Example) {
-  claim @scene.experiment == example.experiment() and @scene.challenge() is none
+  claim @scene().experiment == example.experiment() and @scene().challenge() is none
 
-  @load(@scene.with_example(example))
+  @load(@scene().with_example(example))
 }
 
 pub fn Workbench.open_challenge(edit self, challenge: Challenge) {
-  claim @scene.experiment == Experiment.plain(challenge.start()) and @scene.challenge() == challenge
+  claim @scene().experiment == Experiment.plain(challenge.start())
+    and @scene().challenge() == challenge
 
-  @load(@scene.with_challenge(challenge))
+  @load(@scene().with_challenge(challenge))
 }
 
 pub fn Workbench.leave_challenges(edit self) {
-  claim @scene == old @own_scene() and @scene.challenge() is none
+  claim @scene() == old @own_scene() and @scene().challenge() is none
   claim identical(@instant, old @own_instant())
 
   @load(@own_scene())
@@ -249,10 +198,10 @@ pub fn Workbench.leave_challenges(edit self) {
 }
 
 pub fn Workbench.revise(edit self, change: Edit) {
-  spec before = old @scene.experiment
-  spec is_allowed = old @scene.challenge() is none and before.procedure.allows(change)
+  spec before = old @scene().experiment
+  spec is_allowed = old @scene().challenge() is none and before.procedure.allows(change)
   claim if is_allowed {
-    @scene.experiment == Experiment { ..before, procedure: before.procedure.edited(change) }
+    @scene().experiment == Experiment { ..before, procedure: before.procedure.edited(change) }
   } else {
     identical(self, old self)
   }
@@ -265,37 +214,24 @@ pub fn Workbench.revise(edit self, change: Edit) {
       :remove(stage) if stage == was.stage => @instant.elapsed is :equilibrium
       :remove(stage) if stage < was.stage =>
         identical(@instant.elapsed, was.elapsed) and @instant.stage == was.stage - 1
-      :set_length(_, _) => identical(@instant, was.within(@scene.experiment.procedure))
+      :set_length(_, _) => identical(@instant, was.within(@scene().experiment.procedure))
       else => identical(@instant, was)
     }
   }
 
-  @load(@scene.revised(change) else return)
+  @load(@scene().revised(change) else return)
   if change == :add { @set_instant(very_end) }
 }
 
-fn Workbench.load(edit self, take next: Scene) {
-  @prepare_to_leave_scene()
-  if next == @scene { return }
-  @history.record(@scene)
-  @show(next)
-}
-
-fn Workbench.begin(edit self, control: Control) {
-  if not @scene.allows(control) { return }
-  @finish_adjustment()
-  @adjustment = Adjustment { control, before: @scene.experiment }
-}
+fn Workbench.load(edit self, take next: Scene) { @leave_scene(it => it.load(next)) }
 
 fn Workbench.take_hold(edit self, control: Control, pointer: Int) {
-  @begin(control)
-  @touch.land(pointer, Checkpoint { scene: @scene, history: @history })
-}
+  proved require @scene().allows(control)
 
-// Carries on with this control's adjustment, or else begins one. Returns what it began with.
-fn Workbench.resume(edit self, control: Control) -> Experiment {
-  if @adjustment?.control != control { @begin(control) }
-  @adjustment?.before else @scene.experiment
+  @grip = none
+  @history.finish_adjustment()
+  @touch.land(pointer, @history)
+  @history.begin_adjustment(control)
 }
 
 // The thermostat goes with the moment, but a drag stays with the stage where it began.
@@ -305,26 +241,26 @@ pub fn Workbench.thermostat_stage(self) -> Int {
 
 pub fn Workbench.set_temperature(edit self, celsius: Celsius) {
   spec heated = if old @thermostat is :held(held) { held } else { old @instant.stage }
-  claim differ_only_in(:temperature(heated), old @scene.experiment, @scene.experiment)
+  claim differ_only_in(:temperature(heated), old @scene().experiment, @scene().experiment)
   claim if old @thermostat == :canceled {
     identical(self, old self)
-  } else if old @scene.allows(:temperature(heated)) {
-    @scene.experiment.procedure.conditions(heated).celsius == celsius
+  } else if old @scene().allows(:temperature(heated)) {
+    @scene().experiment.procedure.conditions(heated).celsius == celsius
   }
 
   stage = @thermostat_stage()
-  if not @scene.allows(:temperature(stage)) or @thermostat == :canceled { return }
-  _ = @resume(:temperature(stage))
-  @scene.heat(stage, celsius)
+  if not @scene().allows(:temperature(stage)) or @thermostat == :canceled { return }
+  @grip = none
+  @history.heat(stage, celsius)
 }
 
 pub fn Workbench.grab_thermostat(edit self, pointer: Int) {
-  claim if @scene.allows(:temperature(@instant.stage)) {
+  claim if @scene().allows(:temperature(@instant.stage)) {
     @thermostat == :held(@instant.stage) and @touch.has(pointer)
   }
 
   stage = @instant.stage
-  if not @scene.allows(:temperature(stage)) { return }
+  if not @scene().allows(:temperature(stage)) { return }
   @take_hold(:temperature(stage), pointer)
   @thermostat = :held(stage)
 }
@@ -337,32 +273,26 @@ pub fn Workbench.let_go_of_thermostat(edit self, pointer: Int) {
 }
 
 pub fn Workbench.pull(edit self, handle: Handle, wanted: Int) {
-  claim if is_on_a_hill(handle) { end_alike(old @scene, @scene) }
-  claim differ_only_in(:handle(handle), old @scene.experiment, @scene.experiment)
+  claim if is_on_a_hill(handle) { end_alike(old @scene(), @scene()) }
+  claim differ_only_in(:handle(handle), old @scene().experiment, @scene().experiment)
 
   // The handle goes where it's wanted, or to its limit.
-  spec reach = old @scene.experiment.landscape.reach(handle)
-  claim if old @scene.allows(:handle(handle)) {
-    @scene.experiment.landscape.height(handle) == wanted.clamp(reach.0, reach.1)
+  spec reach = old @scene().experiment.landscape.reach(handle)
+  claim if old @scene().allows(:handle(handle)) {
+    @scene().experiment.landscape.height(handle) == wanted.clamp(reach.0, reach.1)
   }
 
-  if not @scene.allows(:handle(handle)) { return }
-
-  // Going by the heights from before lets a catalyst that was squeezed out on the way come back.
-  before = @resume(:handle(handle))
-  @scene = @scene.with_experiment(before.moved(handle, wanted))
-  overshoot = wanted.saturating_sub(@scene.experiment.landscape.height(handle))
-  @adjustment = Adjustment { control: :handle(handle), before, overshoot }
+  if not @scene().allows(:handle(handle)) { return }
 
   // With no grip on this handle, it's a key that has cut in.
-  if @grip is none { @touch = Touch<Checkpoint>() }
+  if @held() != handle { (@grip, @touch) = (none, Touch<History>()) }
+  @history.pull(handle, wanted)
 }
 
-// A swap that comes to nothing is still an adjustment, so that the page can say why.
 pub fn Workbench.swap(edit self, pair: Pair) {
-  spec before = old @scene.experiment
-  claim if old @scene.challenge() is none {
-    @scene == (old @scene).with_experiment(Experiment {
+  spec before = old @scene().experiment
+  claim if old @scene().challenge() is none {
+    @scene() == (old @scene()).with_experiment(Experiment {
       ..before,
       landscape: before.landscape.swapped(pair) else before.landscape,
     })
@@ -370,38 +300,42 @@ pub fn Workbench.swap(edit self, pair: Pair) {
     identical(self, old self)
   }
 
-  claim if @scene == old @scene {
-    @can_undo() == old @can_undo() and @can_redo() == old @can_redo()
+  claim if @scene() == old @scene() {
+    @history.can_undo() == old @history.can_undo()
+      and @history.can_redo() == old @history.can_redo()
   }
 
-  claim if pair == :hills { end_alike(old @scene, @scene) }
-  claim if pair == :valleys { form_as_fast(before, @scene.experiment) }
+  claim if pair == :hills { end_alike(old @scene(), @scene()) }
+  claim if pair == :valleys { form_as_fast(before, @scene().experiment) }
 
-  if not @scene.allows(:swap(pair)) { return }
-  @begin(:swap(pair))
-  @touch = Touch<Checkpoint>()
-  @scene.swap(pair)
+  if not @scene().allows(:swap(pair)) { return }
+  (@grip, @touch) = (none, Touch<History>())
+  @history.swap(pair)
 }
 
 // The energy says how high the pointer is. Only its changes matter, so it may have any zero.
 pub fn Workbench.grab(edit self, handle: Handle, pointer: Int, energy: F64) {
-  claim if @scene.allows(:handle(handle)) { @held() == handle }
+  claim if @scene().allows(:handle(handle)) { @held() == handle }
 
-  if not @scene.allows(:handle(handle)) { return }
+  if not @scene().allows(:handle(handle)) { return }
   @take_hold(:handle(handle), pointer)
-  @grip = Grip { pointer, handle, offset: energy - F64(@scene.experiment.landscape.height(handle)) }
+  @grip = Grip {
+    pointer,
+    handle,
+    offset: energy - F64(@scene().experiment.landscape.height(handle)),
+  }
 }
 
 pub fn Workbench.drag(edit self, pointer: Int, energy: F64) {
-  claim if is_on_a_hill(old @held()) { end_alike(old @scene, @scene) }
+  claim if is_on_a_hill(old @held()) { end_alike(old @scene(), @scene()) }
   claim if old @held() is some(handle) {
-    differ_only_in(:handle(handle), old @scene.experiment, @scene.experiment)
+    differ_only_in(:handle(handle), old @scene().experiment, @scene().experiment)
   } else {
-    @scene == old @scene
+    @scene() == old @scene()
   }
 
   // Only the pointer that took hold moves the handle.
-  claim if old @grip?.pointer != pointer { @scene == old @scene }
+  claim if old @grip?.pointer != pointer { @scene() == old @scene() }
 
   hold = @grip else return
   if hold.pointer == pointer {
@@ -419,16 +353,16 @@ pub fn Workbench.is_at_rest(self) -> Bool { not @is_dragging() and not @touch.is
 
 // Whether the latest adjustment is a drag that's still under way.
 fn Workbench.is_dragging(self) -> Bool {
-  @grip is not none or (@thermostat is :held(_) and @adjustment?.control is some(:temperature(_)))
+  @grip is not none or (@thermostat is :held(_) and @history.is_heating())
 }
 
 // Puts back whatever is being dragged.
 pub fn Workbench.cancel_drag(edit self) {
-  claim if is_on_a_hill(old @held()) { end_alike(old @scene, @scene) }
+  claim if is_on_a_hill(old @held()) { end_alike(old @scene(), @scene()) }
   claim if old @is_dragging() {
-    @scene.experiment == old @adjustment?.before
+    @scene().experiment == old @history.adjustment?.before
   } else {
-    @scene == old @scene
+    @scene() == old @scene()
   }
 
   claim if old @held() is none and old @thermostat is not :held(_) { identical(self, old self) }
@@ -440,39 +374,37 @@ pub fn Workbench.cancel_drag(edit self) {
 // Puts back all that any pointer has done since this one's touch began.
 pub fn Workbench.lose(edit self, pointer: Int) {
   claim if is_on_a_hill(old @held())
-      and old @touch.before?.scene.experiment == old @adjustment?.before {
-    end_alike(old @scene, @scene)
+      and old @touch.before?.scene.experiment == old @history.adjustment?.before {
+    end_alike(old @scene(), @scene())
   }
 
   claim if old @touch.has(pointer) {
-    @scene == old @touch.before?.scene and @held() is none
+    @scene() == old @touch.before?.scene and @held() is none
   } else {
     identical(self, old self)
   }
 
-  kept = @touch.lose(pointer) else return
-  (@scene, @history) = (kept.scene, kept.history)
-  (@grip, @adjustment) = (none, none)
+  @history = @touch.lose(pointer) else return
+  @grip = none
 }
 
 // A drag of the thermostat outlasts an edit that cuts into its touch. Then only what came after
 // that is put back.
 pub fn Workbench.lose_thermostat(edit self, pointer: Int) {
   claim if old @touch.has(pointer) {
-    @scene == old @touch.before?.scene
-  } else if old @adjustment is some(latest) and latest.control is :temperature(_) {
-    @scene == (old @scene).with_experiment(latest.before)
+    @scene() == old @touch.before?.scene
+  } else if old @history.adjustment is some(latest) and latest.control is :temperature(_) {
+    @scene() == (old @scene()).with_experiment(latest.before)
   } else {
-    @scene == old @scene
+    @scene() == old @scene()
   }
 
-  if @adjustment?.control is some(:temperature(_)) { @put_back() }
+  if @history.is_heating() { @put_back() }
   @lose(pointer)
   @thermostat = :free
 }
 
 fn Workbench.put_back(edit self) {
-  if @adjustment is some(latest) { @scene = @scene.with_experiment(latest.before) }
   @grip = none
-  @adjustment = none
+  @history.take_back_adjustment()
 }

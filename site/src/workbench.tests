@@ -7,7 +7,8 @@ const grabbed_at = 12.25
 
 fn perform(edit bench: Workbench, gesture: Gesture) {
   match gesture {
-    :key(handle, rise) => bench.pull(handle, bench.scene.experiment.landscape.height(handle) + rise)
+    :key(handle, rise) =>
+      bench.pull(handle, bench.scene().experiment.landscape.height(handle) + rise)
     :grab(handle, finger) => bench.grab(handle, Int(finger), grabbed_at)
     :drag(finger, rise) => bench.drag(Int(finger), grabbed_at + F64(rise))
     :let_go(finger) => bench.let_go(Int(finger))
@@ -24,7 +25,7 @@ fn perform(edit bench: Workbench, gesture: Gesture) {
     :leave_challenges => bench.leave_challenges()
     :swap(pair) => bench.swap(pair)
     :revise(change) => bench.revise(change)
-    :choose(stage) => bench.set_instant(Instant.end_of(stage, bench.scene.experiment.procedure))
+    :choose(stage) => bench.set_instant(Instant.end_of(stage, bench.scene().experiment.procedure))
   }
 }
 
@@ -41,13 +42,14 @@ fn check_against_model(gestures: [Gesture]) {
   for gesture in gestures {
     perform(edit bench, gesture)
     model.perform(gesture)
-    example: Example? = if bench.scene.origin is :example(found) { found } else { none }
-    expect version_of(bench.scene.experiment, example, bench.scene.challenge())
+    example: Example? = if bench.scene().origin is :example(found) { found } else { none }
+    expect version_of(bench.scene().experiment, example, bench.scene().challenge())
       == Version { ..model.now(), ids: [] }
     expect (bench.instant.stage, seconds_at(bench.instant)) == model.time()
-    expect bench.scene.experiment.procedure.conditions(bench.thermostat_stage()).celsius
+    expect bench.scene().experiment.procedure.conditions(bench.thermostat_stage()).celsius
       == model.celsius()
-    expect bench.can_undo() == model.can_undo() and bench.can_redo() == model.can_redo()
+    expect bench.history.can_undo() == model.can_undo()
+      and bench.history.can_redo() == model.can_redo()
   }
 }
 
@@ -82,7 +84,8 @@ test "a session that leaves the valleys and the heat alone never changes the end
       else => perform(edit bench, gesture)
     }
 
-    expect ending(bench.scene.experiment.last_setup()) == ending(example.experiment().last_setup())
+    expect ending(bench.scene().experiment.last_setup())
+      == ending(example.experiment().last_setup())
   }
 }
 
@@ -90,7 +93,7 @@ test "a pointer that's nowhere near the diagram only takes a handle to its limit
   var bench = Workbench(Example.race.experiment())
   bench.grab(:hill(:a), 0, 65.0)
   bench.drag(0, -1e15)
-  expect bench.scene.experiment.landscape.hill_a.peak == 0
+  expect bench.scene().experiment.landscape.hill_a.peak == 0
   bench.drag(0, 1e15)
-  expect bench.scene.experiment.landscape.hill_a.peak == 100
+  expect bench.scene().experiment.landscape.hill_a.peak == 100
 }
