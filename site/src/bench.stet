@@ -1,6 +1,7 @@
 // The page's workbench, and what follows from it. The rules for changing it are in workbench.stet.
 import ./adjustment { Adjustment, Control }
 import ./challenges { Challenge }
+import ./drags { DragEnd, Pointer }
 import ./examples { Example }
 import ./experiment { Experiment, Run }
 import ./instant { Instant }
@@ -23,7 +24,7 @@ pub live thermostat_stage = @state.thermostat_stage()
 pub live own_experiment = @state.own_scene().experiment
 pub live challenge: Challenge? = @scene.challenge()
 pub live adjustment: Adjustment? = @state.history.adjustment
-pub live held: Handle? = @state.held()
+pub live held: Handle? = @state.drags.held()
 pub live is_at_rest = @state.is_at_rest()
 pub live can_undo = @state.history.can_undo()
 pub live can_redo = @state.history.can_redo()
@@ -49,13 +50,8 @@ pub fn revise(change: Edit) { @state.revise(change) }
 pub fn swap(pair: Pair) { @state.swap(pair) }
 pub fn undo() { @state.undo() }
 pub fn redo() { @state.redo() }
-pub fn grab_thermostat(pointer: Int) { @state.grab_thermostat(pointer) }
-pub fn let_go_of_thermostat(pointer: Int) { @state.let_go_of_thermostat(pointer) }
 pub fn set_temperature(celsius: Celsius) { @state.set_temperature(celsius) }
 pub fn pull(handle: Handle, wanted: Int) { @state.pull(handle, wanted) }
-pub fn grab(handle: Handle, pointer: Int, energy: F64) { @state.grab(handle, pointer, energy) }
+pub fn grab(pointer: Pointer, energy: F64 = 0.0) { @state.grab(pointer, energy) }
 pub fn drag(pointer: Int, energy: F64) { @state.drag(pointer, energy) }
-pub fn let_go(pointer: Int) { @state.let_go(pointer) }
-pub fn cancel_drag() { @state.cancel_drag() }
-pub fn lose(pointer: Int) { @state.lose(pointer) }
-pub fn lose_thermostat(pointer: Int) { @state.lose_thermostat(pointer) }
+pub fn end_drag(how: DragEnd) { @state.end_drag(how) }

@@ -2,6 +2,7 @@
 import icons { Icon }
 import page
 import ./bench
+import ./drags { on_handle }
 import ./figures { signed }
 import ./landscape { Handle }
 import ./terrain
@@ -56,12 +57,12 @@ view Pullable(handle: Handle, children: view(), ...div) {
     on.pointerdown={
       if event.button != 0 { return }
       Window.focus(id_of(handle))
-      bench.grab(handle, event.id, energy_under(event))
+      bench.grab(on_handle(handle, event.id), energy_under(event))
     }
     on.pointermove={if bench.held is not none { bench.drag(event.id, energy_under(event)) }}
-    on.pointerup={bench.let_go(event.id)}
-    on.lostpointercapture={bench.let_go(event.id)}
-    on.pointercancel={bench.lose(event.id)}
+    on.pointerup={bench.end_drag(:lift(on_handle(handle, event.id)))}
+    on.lostpointercapture={bench.end_drag(:lift(on_handle(handle, event.id)))}
+    on.pointercancel={bench.end_drag(:interruption(on_handle(handle, event.id)))}
     on.mousedown={event.prevent_default()}
     ...
   >

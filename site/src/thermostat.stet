@@ -1,6 +1,7 @@
 // The temperature control.
 import icons { Icon }
 import ./bench
+import ./drags { on_thermostat }
 import ./figures { signed }
 import ./kinetics { coldest, hottest, kelvin }
 import ./slider { Slider }
@@ -21,9 +22,9 @@ pub view Thermostat() {
       max={hottest}
       position={@celsius}
       aria-valuetext="{signed(@celsius)} °C{bench.procedure.in_stage(@stage)}"
-      on.grab={bench.grab_thermostat(value)}
-      on.let_go={bench.let_go_of_thermostat(value)}
-      on.lose={bench.lose_thermostat(value)}
+      on.grab={bench.grab(on_thermostat(value))}
+      on.let_go={bench.end_drag(:lift(on_thermostat(value)))}
+      on.lose={bench.end_drag(:interruption(on_thermostat(value)))}
       on.slide={bench.set_temperature(value.clamp(coldest, hottest))}
     />
     <span class="reading">

@@ -32,7 +32,7 @@ fn perform(chosen: Action) {
   match chosen {
     :undo => bench.undo()
     :redo => bench.redo()
-    :cancel_drag => bench.cancel_drag()
+    :cancel_drag => bench.end_drag(:escape)
   }
 }
 

@@ -1,3 +1,4 @@
+import ./drags { on_handle, on_thermostat }
 import ./plain_bench {
   Gesture, PlainBench, Version, session, staged_session, version_of, with_swaps,
 }
@@ -5,18 +6,21 @@ import ./plain_bench {
 // Where the pointer takes hold, which needn't be at the handle's height.
 const grabbed_at = 12.25
 
+// It makes no difference which handle hears that a pointer has gone.
+const any_handle = Handle.valley(:reactant)
+
 fn perform(edit bench: Workbench, gesture: Gesture) {
   match gesture {
     :key(handle, rise) =>
       bench.pull(handle, bench.scene().experiment.landscape.height(handle) + rise)
-    :grab(handle, finger) => bench.grab(handle, Int(finger), grabbed_at)
+    :grab(handle, finger) => bench.grab(on_handle(handle, Int(finger)), grabbed_at)
     :drag(finger, rise) => bench.drag(Int(finger), grabbed_at + F64(rise))
-    :let_go(finger) => bench.let_go(Int(finger))
-    :lose(finger) => bench.lose(Int(finger))
-    :escape => bench.cancel_drag()
-    :touch_thermostat(finger) => bench.grab_thermostat(Int(finger))
-    :let_go_of_thermostat(finger) => bench.let_go_of_thermostat(Int(finger))
-    :lose_thermostat(finger) => bench.lose_thermostat(Int(finger))
+    :let_go(finger) => bench.end_drag(:lift(on_handle(any_handle, Int(finger))))
+    :lose(finger) => bench.end_drag(:interruption(on_handle(any_handle, Int(finger))))
+    :escape => bench.end_drag(:escape)
+    :touch_thermostat(finger) => bench.grab(on_thermostat(Int(finger)), grabbed_at)
+    :let_go_of_thermostat(finger) => bench.end_drag(:lift(on_thermostat(Int(finger))))
+    :lose_thermostat(finger) => bench.end_drag(:interruption(on_thermostat(Int(finger))))
     :heat(celsius) => bench.set_temperature(celsius)
     :undo => bench.undo()
     :redo => bench.redo()
@@ -91,7 +95,7 @@ test "a session that leaves the valleys and the heat alone never changes the end
 
 test "a pointer that's nowhere near the diagram only takes a handle to its limit" {
   var bench = Workbench(Example.race.experiment())
-  bench.grab(:hill(:a), 0, 65.0)
+  bench.grab(on_handle(:hill(:a), 0), 65.0)
   bench.drag(0, -1e15)
   expect bench.scene().experiment.landscape.hill_a.peak == 0
   bench.drag(0, 1e15)
