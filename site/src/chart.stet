@@ -1,5 +1,6 @@
 // The chart of amounts over time.
 import ./bench
+import ./draggable { Draggable, pointer_follower }
 import ./figures { signed }
 import ./landscape { Substance }
 import ./markers
@@ -7,38 +8,34 @@ import ./playback
 
 const back_to_front: List<Substance> = [:reactant, :a, :b]
 
-pub view Chart() {
-  var is_scrubbing = false
+fn seek_under(event: PointerEvent) { playback.seek(event.x / event.width) }
 
-  fn let_go(pointer: Int) {
-    @is_scrubbing = false
-    playback.let_go(pointer)
-  }
+fn take_hold(event: PointerEvent) {
+  playback.grab(event.id)
+  seek_under(event)
+}
+
+pub view Chart() {
+  live follower = pointer_follower(
+    on.grab: take_hold(value),
+    on.let_go: playback.let_go(value),
+    on.lose: playback.lose(value),
+  )
 
   <figure>
-    <div
+    <Draggable
+      follower={@follower}
       class="plot"
       role="img"
       aria-label="The amounts of A, R and B over time"
-      on.pointerdown={
-        @is_scrubbing = event.button == 0
-        if not @is_scrubbing { return }
-        playback.grab(event.id)
-        playback.seek(event.x / event.width)
-      }
-      on.pointermove={if @is_scrubbing { playback.seek(event.x / event.width) }}
-      on.pointerup={let_go(event.id)}
-      on.lostpointercapture={let_go(event.id)}
-      on.pointercancel={
-        @is_scrubbing = false
-        playback.lose(event.id)
-      }
+      on.pointerdown={if event.button != 0 { @follower.stop_following() }}
+      on.pointermove={if @follower.is_held { seek_under(event) }}
     >
       <Grid/>
       <Curves/>
       <Leaders/>
       <Playhead/>
-    </div>
+    </Draggable>
     if bench.procedure.has_several() { <StageLabels/> }
     <figcaption>
       if bench.procedure.has_several() {

@@ -2,6 +2,7 @@
 import icons { Icon }
 import page
 import ./bench
+import ./draggable { Draggable, pointer_follower }
 import ./drags { on_handle }
 import ./figures { signed }
 import ./landscape { Handle }
@@ -50,24 +51,28 @@ fn press_key(handle: Handle, event: KeyEvent) {
 
 // Something that moves a handle when it's dragged.
 view Pullable(handle: Handle, children: view(), ...div) {
-  <div
+  fn take_hold(event: PointerEvent) {
+    Window.focus(id_of(handle))
+    bench.grab(on_handle(handle, event.id), energy_under(event))
+  }
+
+  live follower = pointer_follower(
+    on.grab: take_hold(value),
+    on.let_go: bench.end_drag(:lift(on_handle(handle, value))),
+    on.lose: bench.end_drag(:interruption(on_handle(handle, value))),
+  )
+
+  <Draggable
+    follower={@follower}
     class.locked={not bench.allows(:handle(handle))}
     class.held={bench.held == handle}
     style.left="{terrain.x_of(handle)}%"
-    on.pointerdown={
-      if event.button != 0 { return }
-      Window.focus(id_of(handle))
-      bench.grab(on_handle(handle, event.id), energy_under(event))
-    }
     on.pointermove={if bench.held is not none { bench.drag(event.id, energy_under(event)) }}
-    on.pointerup={bench.end_drag(:lift(on_handle(handle, event.id)))}
-    on.lostpointercapture={bench.end_drag(:lift(on_handle(handle, event.id)))}
-    on.pointercancel={bench.end_drag(:interruption(on_handle(handle, event.id)))}
     on.mousedown={event.prevent_default()}
     ...
   >
     children()
-  </div>
+  </Draggable>
 }
 
 // The whole column of a hill or a valley, so that a mouse needn't find the handle.

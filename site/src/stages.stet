@@ -2,6 +2,7 @@
 import browser
 import icons { Icon }
 import ./bench
+import ./draggable { leave_before_any_drag }
 import ./figures { signed }
 import ./instant { Instant }
 import ./landscape { Substance }
@@ -109,17 +110,6 @@ view Stage(stage: Int) {
       />
     </div>
   </li>
-}
-
-const draggable = "[role=slider], input[type=range], .column, .plot"
-
-// A mouse leaves a field before it takes hold of anything. A finger has to be made to, or what's
-// typed would be left waiting, or would arrive once the drag has begun, and end it.
-fn leave_before_any_drag(field: HTMLElement) {
-  document.on_pointerdown(
-    event => if event.target?.as<Element>()?.closest(draggable) is not none { field.blur() },
-    capture: true,
-  )
 }
 
 view LengthFields(stage: Int, length: Length) {
