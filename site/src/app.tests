@@ -1,10 +1,22 @@
-import test_tabs { css, open_tab }
-import ./page_helpers { open_still, quench }
+import test_tabs { css, open_tab, wait }
+import ./page_helpers { flask, heights, open_still, quench, text_of }
 
 with test_tabs
 
 // Four stages with the longest labels.
 const longest: Text = "/?hills=-50_100_100_-50_100_0_-50~A~{"-80_out_999_minutes~".repeat(3)}-80_in"
+
+test "the example in README.md runs as it's shown" {
+  tab = open_tab("/?hills=-20_65_65_0_80_80_-30_25")
+  tab.set_frame_rate(5)
+  wait(9500ms)
+  expect tab.is_visible("A forms first, but B wins in the end.")
+  expect flask(tab) == "At equilibrium: 1.7% 0.0% 98.3%" and heights(tab) == "−20 65 0 80 −30"
+  tab.click("Swap hills")
+  expect tab.is_visible("B forms first, and wins in the end too.")
+  expect text_of(tab, "#early p").ends_with("so it forms 420 times as fast as A.")
+  expect flask(tab) == "At equilibrium: 1.7% 0.0% 98.3%" and heights(tab) == "−20 80 0 65 −30"
+}
 
 test "the page fits a phone, even with its longest figures" {
   tab = open_tab("/?hills=-50_100_100_-50_100_0_-50_-80")
